@@ -1,4 +1,5 @@
 // What engineers register, as plain values that know nothing of HTTP or the store.
+import json { Json }
 
 // The name of a region or a server. It appears in paths, and has only one spelling.
 pub type Name = Text
@@ -15,3 +16,21 @@ fn is_name(text: Str) -> Bool {
 pub type RequiredCapacity = Int where 0 <= it <= 10_000_000_000_000
 
 pub data Region { required_capacity: RequiredCapacity }
+
+pub type Capacity = Int where 1 <= it <= 1_000_000_000
+pub type MaxAgeHours = Int where 1 <= it <= 1_000_000
+pub type RebuildMinutes = Int where 1 <= it <= 1_000_000
+
+// What an engineer may change about a server at will. Its age isn't among these.
+pub data Profile is Json {
+  capacity: Capacity,
+  max_age_hours: MaxAgeHours,
+  rebuild_minutes: RebuildMinutes,
+}
+
+// `built_at` is when the server's age was zero.
+pub data Server { region: Text, profile: Profile, built_at: Moment }
+
+pub fn Server.max_age(self) -> Duration { @profile.max_age_hours * 1h }
+
+pub fn Server.expires_at(self) -> Moment { @built_at + @max_age() }

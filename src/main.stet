@@ -11,11 +11,13 @@ import server/members
 import server/saved_state
 import ./accounts
 import ./regions
+import ./servers
 import ./state { admin_rank, database }
 
 fn add_routes(edit router: http.Router<Text>) {
   accounts.add_routes(edit router)
   regions.add_routes(edit router)
+  servers.add_routes(edit router)
   router.health("/healthz", () => true)
 }
 
@@ -30,7 +32,7 @@ pub fn main() {
   http_config = http.Config {
     max_body: 65_536,
     staff_role: admin_rank,
-    logged_params: ["person", "region"],
+    logged_params: ["person", "region", "server"],
   }
 
   // Check the settings first, since opening the data may upgrade it, and that can't be undone.

@@ -1,4 +1,5 @@
 // The routes for regions, and the capacity that each has to keep in service.
+import error
 import json { Json }
 import server/http { Request, Response, SignedIn }
 import server/verbs { Verbs }
@@ -10,6 +11,7 @@ import ./state { database }
 pub fn add_routes(edit router: http.Router<Text>) {
   router.read("GET /regions", list)
   router.write("PUT /regions/:region", set)
+  router.write("DELETE /regions/:region", remove)
 }
 
 data RegionSettings is Json { required_capacity: RequiredCapacity }
@@ -32,5 +34,18 @@ fn set(caller: SignedIn<Text>, request: Request, region: Name, given: RegionSett
     status: u16 = if state.regions.has(region) { 200 } else { 201 }
     state.regions.put(region, Region { required_capacity: given.required_capacity })
     http.json_of(status, RegionReply { name: region, required_capacity: given.required_capacity })
+  })
+}
+
+fn remove(caller: SignedIn<Text>, request: Request, region: Name) -> Response {
+  database.write(request, caller, (state, tx) => {
+    access.require_role(state, tx.user_id, :engineer)
+    _ = error.found(state.regions.get(region))
+    if state.server_count(region) > 0 {
+      fail error.conflict("Retire its servers first.", code: "region_not_empty")
+    }
+
+    state.regions.remove(region)
+    http.empty(204)
   })
 }

@@ -1,5 +1,6 @@
 // Helpers for tests that run the real server on a simulated network, disk and clock.
-import server/scenarios { TestClient, anonymous, as_user }
+import json
+import server/scenarios { Reply, TestClient, anonymous, as_user }
 import ./main
 
 pub fn with_server(scene: fn()) {
@@ -18,4 +19,33 @@ pub fn hire(name: Str, role: Str) -> TestClient {
   person = sign_up(name)
   expect admin().put("/roles/{name}", "\{\"roles\":[\"{role}\"]}").status() == 200
   person
+}
+
+// Scenes start just after 09:00 on 2027-03-01. This turns "02T10:30" into a time in that month.
+pub fn march(time: Str) -> Text { "2027-03-{time}:00.000Z" }
+
+// Returns an engineer, who has added the region "east".
+pub fn engineer_in_east(required_capacity: Int) -> TestClient {
+  ann = hire("ann", "engineer")
+  body = json.object().put("required_capacity", required_capacity).finish()
+  expect ann.put("/regions/east", body).status() == 201
+  ann
+}
+
+// Registers a server of capacity 10, which takes an hour to rebuild.
+pub fn add_server(
+  engineer: TestClient,
+  name: Str,
+  max_age_hours: Int = 240,
+  built: Str = "01T00:00",
+  region: Str = "east",
+) -> Reply {
+  body = json.object()
+    .put("name", name)
+    .put("region", region)
+    .put("capacity", 10)
+    .put("max_age_hours", max_age_hours)
+    .put("rebuild_minutes", 60)
+    .put("built_at", march(built))
+  engineer.post("/servers", body.finish())
 }

@@ -1,16 +1,26 @@
 // The stored data, and the rules that every change to it has to keep.
 import server/saved_state { Tx }
 import server/store
-import ./fleet { Region }
+import ./fleet { Region, Server }
 
 pub type Role = viewer | engineer | release_manager
 
 // The admin is an account that has this rank in server/members. They grant the roles above.
 pub const admin_rank = 1
 
+pub data ServerIndexes { region: store.Index<Text> }
+
+pub ServerIndexes is store.Indexes<Text, Server> {
+  fn add_keys(edit self, _name: Text, server: Server) { @region.add(server.region) }
+}
+
 pub type State {
   pub roles: store.Table<Text, List<Role>> = store.Table(),  // by member, for those who have any
   pub regions: store.Table<Text, Region> = store.Table(),
+  pub servers: store.Table<Text, Server, store.InMemory, ServerIndexes> = store.Table(),
+
+  // When each retired server was built, so that registering it again can't make it younger.
+  pub retired: store.Table<Text, Moment> = store.Table(),
 }
 
 pub State is store.Tables
@@ -21,12 +31,25 @@ pub fn State.has_role(self, member: Str, role: Role) -> Bool {
   @roles.get(member) is some(roles) and roles.has(role)
 }
 
+pub fn State.server_count(self, region: Str) -> Int { @servers.count_by(it => it.region, region) }
+
+fn State.built_at(self, name: Str) -> Moment? {
+  @servers.get(name)?.built_at else @retired.get(name)
+}
+
+// Whether a change leaves this server's age on record, and no less than it was.
+fn keeps_age(before: State, after: State, name: Str) -> Bool {
+  earlier = before.built_at(name) else return true
+  later = after.built_at(name) else return false
+  later <= earlier
+}
+
 pub State is saved_state.Stored {
   keeps_members = true
 
   fn rules(before: State, after: State, edit tx: Tx) {
     // A new table won't compile until it's listed here.
-    State { roles, regions } = after
+    State { roles, regions, servers, retired } = after
 
     tx.guard_rule(
       "only the admin grants roles",
@@ -34,15 +57,44 @@ pub State is saved_state.Stored {
     )
 
     is_engineer = before.has_role(tx.user_id, :engineer)
-    tx.guard_rule(
-      "only an engineer changes regions",
-      regions.all_changes(before.regions, (_, _, _) => is_engineer),
-    )
+    only_engineers = regions.all_changes(before.regions, (_, _, _) => is_engineer)
+      and servers.all_changes(before.servers, (_, _, _) => is_engineer)
+      and retired.all_changes(before.retired, (_, _, _) => is_engineer)
+    kept_engineers = tx.keeps_rule("only an engineer changes regions and servers", only_engineers)
+    proved require kept_engineers
 
+    ages = servers.all_changes(before.servers, (name, _, _) => keeps_age(before, after, name))
+      and retired.all_changes(before.retired, (name, _, _) => keeps_age(before, after, name))
+    kept_ages = tx.keeps_rule("only a completed rebuild resets a server's age", ages)
+    proved require kept_ages
+
+    // A plan is made for each region, so a server that had none would be left out.
+    in_regions = servers.all_new_values(before.servers, row => row.region, it => regions.has(it))
+      and regions.all_changes(before.regions, (name, _, _) => {
+        regions.has(name) or after.server_count(name) == 0
+      })
+
+    tx.guard_rule("every server's region exists", in_regions)
+
+    // Quotas, which bound the time that a plan takes.
     tx.guard_rule(
       "there are at most 1,000 regions",
       regions.size() <= max(1_000, before.regions.size()),
       message: "There are too many regions.",
+    )
+    tx.guard_rule(
+      "there are at most 50,000 servers",
+      servers.size() <= max(50_000, before.servers.size()),
+      message: "There are too many servers.",
+    )
+    tx.guard_rule(
+      "a region has at most 10,000 servers",
+      servers.all_new_values(
+        before.servers,
+        row => row.region,
+        it => after.server_count(it) <= 10_000,
+      ),
+      message: "That region has too many servers.",
     )
   }
 }

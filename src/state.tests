@@ -1,12 +1,25 @@
 // These tests break each rule in `State.rules` on purpose. The routes never do, so nothing else
 // would notice if a rule were weakened.
+import ./fleet { Profile }
 
 const now = Moment.from_seconds(1_800_000_000)
+const built_at = now - 24h
+
+fn server_in(region: Str) -> Server {
+  Server {
+    region,
+    profile: Profile { capacity: 1, max_age_hours: 48, rebuild_minutes: 1 },
+    built_at,
+  }
+}
 
 // Returns whether the rules let `member` make this edit. Each role has a member named after it.
 fn is_allowed(member: Str, make_edit: fn(edit State)) -> Bool {
   var before = State {}
   for role in Role.all { before.roles.put(role.name, [role]) }
+  before.regions.put("east", Region { required_capacity: 0 })
+  before.servers.put("web", server_in("east"))
+  before.retired.put("old", built_at)
   var after = copy before
   var tx = saved_state.fake_tx(member, now, if member == "admin" { admin_rank } else { 0 })
   make_edit(edit after)
@@ -22,17 +35,48 @@ fn add_regions(edit state: State, count: Int) {
   for i in 0..count { state.regions.put("{i}", Region { required_capacity: 0 }) }
 }
 
+fn add_servers(edit state: State, region: Str, count: Int) {
+  for i in 0..count { state.servers.put("{region}-{i}", server_in(region)) }
+}
+
 test "only the admin grants roles" {
   member = anyone()
   expect is_allowed(member, state => state.roles.put("bo", [:engineer])) == (member == "admin")
 }
 
-test "only an engineer changes regions" {
+test "only an engineer changes regions and servers" {
   member = anyone()
+  expect is_allowed(member, state => add_servers(edit state, "east", 1)) == (member == "engineer")
+  expect is_allowed(member, state => state.retired.put("x", now)) == (member == "engineer")
   expect is_allowed(member, state => add_regions(edit state, 1)) == (member == "engineer")
 }
 
 test "there are at most 1,000 regions" {
-  expect is_allowed("engineer", state => add_regions(edit state, 1_000))
-  expect not is_allowed("engineer", state => add_regions(edit state, 1_001))
+  expect is_allowed("engineer", state => add_regions(edit state, 999))
+  expect not is_allowed("engineer", state => add_regions(edit state, 1_000))
+}
+
+test "a server's age can't be reset or forgotten" {
+  younger = Server { ..server_in("east"), built_at: now }
+  expect not is_allowed("engineer", state => state.servers.put("web", younger))
+  expect not is_allowed("engineer", state => state.servers.put("old", younger))
+  expect not is_allowed("engineer", state => state.servers.remove("web"))
+  expect not is_allowed("engineer", state => state.retired.remove("old"))
+  expect not is_allowed("engineer", state => state.retired.put("old", now))
+}
+
+test "every server's region exists" {
+  expect not is_allowed("engineer", state => add_servers(edit state, "west", 1))
+  expect not is_allowed("engineer", state => state.regions.remove("east"))
+}
+
+test "there are at most 10,000 servers in a region, and 50,000 in all" {
+  extra = each(0, 1)
+  expect is_allowed("engineer", state => add_servers(edit state, "east", 9_999 + extra))
+    == (extra == 0)
+  expect (extra == 0) == is_allowed("engineer", state => {
+    add_regions(edit state, 5)
+    for region in 0..5 { add_servers(edit state, "{region}", 9_999) }
+    add_servers(edit state, "east", 4 + extra)
+  })
 }
