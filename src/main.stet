@@ -10,6 +10,7 @@ import server/http
 import server/members
 import server/saved_state
 import ./accounts
+import ./freezes
 import ./regions
 import ./servers
 import ./state { admin_rank, database }
@@ -18,6 +19,7 @@ fn add_routes(edit router: http.Router<Text>) {
   accounts.add_routes(edit router)
   regions.add_routes(edit router)
   servers.add_routes(edit router)
+  freezes.add_routes(edit router)
   router.health("/healthz", () => true)
 }
 
@@ -32,7 +34,7 @@ pub fn main() {
   http_config = http.Config {
     max_body: 65_536,
     staff_role: admin_rank,
-    logged_params: ["person", "region", "server"],
+    logged_params: ["person", "region", "server", "freeze"],
   }
 
   // Check the settings first, since opening the data may upgrade it, and that can't be undone.

@@ -49,3 +49,10 @@ pub fn add_server(
     .put("built_at", march(built))
   engineer.post("/servers", body.finish())
 }
+
+pub fn freeze_json(start: Str, end: Str, regions: List<Text>? = none) -> Text {
+  var body =
+    json.object().put("title", "Premiere").put("starts_at", march(start)).put("ends_at", march(end))
+  if regions is some(names) { body = body.put("regions", names) }
+  body.finish()
+}

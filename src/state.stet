@@ -1,7 +1,8 @@
 // The stored data, and the rules that every change to it has to keep.
 import server/saved_state { Tx }
 import server/store
-import ./fleet { Region, Server }
+import ./fleet { Name, Region, Server }
+import ./span { Span }
 
 pub type Role = viewer | engineer | release_manager
 
@@ -14,10 +15,20 @@ pub ServerIndexes is store.Indexes<Text, Server> {
   fn add_keys(edit self, _name: Text, server: Server) { @region.add(server.region) }
 }
 
+// A freeze that has no `regions` applies to them all, including any that are added later.
+pub data Freeze { title: Text, span: Span, regions: List<Name>? }
+
+pub data FreezeIndexes { end: store.Index<Moment> }
+
+pub FreezeIndexes is store.Indexes<Text, Freeze> {
+  fn add_keys(edit self, _id: Text, freeze: Freeze) { @end.add(freeze.span.end) }
+}
+
 pub type State {
   pub roles: store.Table<Text, List<Role>> = store.Table(),  // by member, for those who have any
   pub regions: store.Table<Text, Region> = store.Table(),
   pub servers: store.Table<Text, Server, store.InMemory, ServerIndexes> = store.Table(),
+  pub freezes: store.Table<Text, Freeze, store.InMemory, FreezeIndexes> = store.Table(),
 
   // When each retired server was built, so that registering it again can't make it younger.
   pub retired: store.Table<Text, Moment> = store.Table(),
@@ -49,7 +60,7 @@ pub State is saved_state.Stored {
 
   fn rules(before: State, after: State, edit tx: Tx) {
     // A new table won't compile until it's listed here.
-    State { roles, regions, servers, retired } = after
+    State { roles, regions, servers, freezes, retired } = after
 
     tx.guard_rule(
       "only the admin grants roles",
@@ -62,6 +73,11 @@ pub State is saved_state.Stored {
       and retired.all_changes(before.retired, (_, _, _) => is_engineer)
     kept_engineers = tx.keeps_rule("only an engineer changes regions and servers", only_engineers)
     proved require kept_engineers
+
+    is_manager = before.has_role(tx.user_id, :release_manager)
+    only_managers = freezes.all_changes(before.freezes, (_, _, _) => is_manager)
+    kept_managers = tx.keeps_rule("only a release manager changes freezes", only_managers)
+    proved require kept_managers
 
     ages = servers.all_changes(before.servers, (name, _, _) => keeps_age(before, after, name))
       and retired.all_changes(before.retired, (name, _, _) => keeps_age(before, after, name))
@@ -95,6 +111,12 @@ pub State is saved_state.Stored {
         it => after.server_count(it) <= 10_000,
       ),
       message: "That region has too many servers.",
+    )
+    tx.guard_rule(
+      "at most 1,000 freezes are yet to end",
+      freezes.size() <= before.freezes.size()
+        or freezes.all_by(it => it.end).after(tx.now).count() <= 1_000,
+      message: "There are too many freezes.",
     )
   }
 }

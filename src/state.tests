@@ -80,3 +80,22 @@ test "there are at most 10,000 servers in a region, and 50,000 in all" {
     add_servers(edit state, "east", 4 + extra)
   })
 }
+
+fn add_freezes(edit state: State, count: Int, end: Moment) {
+  freeze = Freeze { title: "Premiere", span: Span { start: end - 1h, end }, regions: none }
+  for i in 0..count { state.freezes.put("{end}-{i}", freeze) }
+}
+
+test "only a release manager changes freezes" {
+  member = anyone()
+  expect is_allowed(member, state => add_freezes(edit state, 1, now))
+    == (member == "release_manager")
+}
+
+test "at most 1,000 freezes are yet to end" {
+  expect not is_allowed("release_manager", state => add_freezes(edit state, 1_001, now + 1h))
+  expect is_allowed("release_manager", state => {
+    add_freezes(edit state, 1_000, now + 1h)
+    add_freezes(edit state, 1, now)
+  })
+}

@@ -1,0 +1,78 @@
+// The routes that declare and lift freezes.
+import error
+import json { Json }
+import server/http { Created, Reply, Request, Response, SignedIn }
+import server/verbs { Verbs }
+import ./access
+import ./fleet { Name }
+import ./paging { Listing, Wanted }
+import ./span { Span }
+import ./state { database, Freeze, State }
+
+pub fn add_routes(edit router: http.Router<Text>) {
+  router.read("GET /freezes", list)
+  router.write("POST /freezes", declare)
+  router.write("DELETE /freezes/:freeze", lift)
+}
+
+pub type Title = Text where 1 <= it.char_count() <= 200
+
+// An empty list is refused, since it could mean everywhere or nowhere.
+pub type Regions = List<Name>
+  where 1 <= it.size <= 1_000, "must name 1 to 1,000 regions, or be left out"
+
+pub data Proposal is Json { title: Title, starts_at: Moment, ends_at: Moment, regions: Regions? }
+
+// Fails with 400 unless the proposal could be declared now.
+pub fn Proposal.to_freeze(self, state: State, now: Moment) -> Freeze {
+  error.check(@starts_at < @ends_at, "ends_at has to be after starts_at.", code: "empty_freeze")
+  error.check(now < @ends_at, "That freeze is already over.", code: "freeze_over")
+  if @regions is some(names) {
+    are_known = names.all(name => state.regions.has(name))
+    error.check(are_known, "There's no such region.", code: "unknown_region")
+  }
+
+  Freeze { title: @title, span: Span { start: @starts_at, end: @ends_at }, regions: @regions }
+}
+
+data FreezeReply is Json {
+  id: Text,
+  title: Text,
+  starts_at: Moment,
+  ends_at: Moment,
+  regions: List<Name>?,
+}
+
+fn reply_for(id: Str, freeze: Freeze) -> FreezeReply {
+  Freeze { title, span, regions } = freeze
+  FreezeReply { id, title, starts_at: span.start, ends_at: span.end, regions }
+}
+
+fn list(caller: SignedIn<Text>, request: Request, wanted: Wanted) -> Listing<FreezeReply> {
+  now = Clock.now()
+  database.read(request, state => {
+    access.require_any_role(state, caller.id)
+    not_over = state.freezes.all_by(it => it.end).after(now)
+    page = not_over.page(wanted.from, wanted.limit, (id, freeze) => reply_for(id, freeze))
+    Listing { items: page.items, next: page.next }
+  })
+}
+
+fn declare(caller: SignedIn<Text>, request: Request, proposal: Proposal) -> Response {
+  database.write(request, caller, (state, tx) => {
+    access.require_role(state, tx.user_id, :release_manager)
+    freeze = proposal.to_freeze(state, tx.now)
+    id = tx.new_id()
+    state.freezes.insert(id, freeze)
+    Created(reply_for(id, freeze)).respond()
+  })
+}
+
+fn lift(caller: SignedIn<Text>, request: Request, freeze: Str) -> Response {
+  database.write(request, caller, (state, tx) => {
+    access.require_role(state, tx.user_id, :release_manager)
+    _ = error.found(state.freezes.get(freeze))
+    state.freezes.remove(freeze)
+    http.empty(204)
+  })
+}

@@ -1,0 +1,38 @@
+import server/scenarios { day, move_clock }
+import ./scenes { engineer_in_east, freeze_json, hire, march, with_server }
+
+with scenarios
+
+test "only a release manager declares and lifts a freeze" {
+  with_server(() => {
+    (ann, rita) = (engineer_in_east(0), hire("rita", "release_manager"))
+    premiere = freeze_json("05T00:00", "08T00:00")
+    expect ann.post("/freezes", premiere).status() == 403
+    id = rita.post("/freezes", premiere).text_at("id")
+    expect ann.get("/freezes").text_at("items.0.ends_at") == march("08T00:00")
+    expect ann.delete("/freezes/{id}").status() == 403
+    expect rita.delete("/freezes/{id}").status() == 204
+    expect rita.delete("/freezes/{id}").status() == 404
+  })
+}
+
+test "a freeze has to cover some time to come, in regions that exist" {
+  with_server(() => {
+    (_, rita) = (engineer_in_east(0), hire("rita", "release_manager"))
+    expect rita.post("/freezes", freeze_json("05T00:00", "05T00:00")).contains("empty_freeze")
+    expect rita.post("/freezes", freeze_json("01T00:00", "01T08:00")).contains("freeze_over")
+    expect rita.post("/freezes", freeze_json("05T00:00", "06T00:00", ["west"])).status() == 400
+    expect rita.post("/freezes", freeze_json("05T00:00", "06T00:00", [])).status() == 400
+    expect rita.post("/freezes", freeze_json("01T00:00", "06T00:00", ["east"])).status() == 201
+  })
+}
+
+test "a freeze that's over isn't listed" {
+  with_server(() => {
+    rita = hire("rita", "release_manager")
+    for end in ["09T00:00", "02T00:00"] { _ = rita.post("/freezes", freeze_json("01T00:00", end)) }
+    expect rita.get("/freezes").text_at("items.0.ends_at") == march("02T00:00")
+    move_clock(day)
+    expect rita.get("/freezes").int_at("items.size") == 1
+  })
+}
