@@ -34,3 +34,7 @@ pub data Server { region: Text, profile: Profile, built_at: Moment }
 pub fn Server.max_age(self) -> Duration { @profile.max_age_hours * 1h }
 
 pub fn Server.expires_at(self) -> Moment { @built_at + @max_age() }
+
+pub fn Server.rebuild_time(self) -> Duration { @profile.rebuild_minutes * 1m }
+
+pub data NamedServer { name: Text, server: Server }

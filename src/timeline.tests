@@ -1,6 +1,4 @@
-fn hour(n: Int) -> Moment { Moment.epoch() + n * 1h }
-
-fn hours(start: Int, end: Int) -> Span { Span { start: hour(start), end: hour(end) } }
+import ./samples { hour, hours }
 
 test "a slot is as late as it can be, and may touch what's reserved" {
   var timeline = Timeline(hour(0), 3)

@@ -1,0 +1,118 @@
+// What a region's plan is made from, what it says, and what makes it right. planner.stet is proved
+// against the definitions here, and its code shares none of them.
+import json { Json }
+import ./fleet { NamedServer, Server }
+import ./span { Span }
+
+// All that matters about one region at one moment.
+pub data Situation {
+  now: Moment,
+  required_capacity: Int,
+  servers: List<NamedServer>,
+  freezes: List<Span>,
+}
+
+// Why a server has no slot. The first of these that applies is given.
+pub type Reason =
+  | expired            // It has already reached its maximum age.
+  | too_late           // Even a rebuild that began now would end after it expires.
+  | no_spare_capacity  // The region can't spare it, even with every other server up.
+  | frozen             // Freezes leave no gap long enough before it expires.
+  | crowded            // Other rebuilds take the spare capacity in every such gap.
+
+pub Reason is Json
+
+pub type Outcome = scheduled(Span) | unplaced(Reason)
+
+pub data Placement { name: Text, server: Server, outcome: Outcome }
+
+pub spec fn Placement.is_planned_at(self, moment: Moment) -> Bool {
+  @outcome is :scheduled(slot) and slot.start <= moment < slot.end
+}
+
+// The capacity that these planned rebuilds have down at `moment`.
+pub spec fn planned_down(plan: [Placement], moment: Moment) -> Int {
+  plan.sum(it => if it.is_planned_at(moment) { it.server.profile.capacity } else { 0 })
+}
+
+// The capacity that's in service at `moment`, before any planned rebuild takes some away.
+pub spec fn Situation.available(self, _moment: Moment) -> Int {
+  @servers.sum(it => it.server.profile.capacity)
+}
+
+pub spec fn Situation.is_frozen(self, moment: Moment) -> Bool {
+  any freeze in @freezes { freeze.start <= moment < freeze.end }
+}
+
+// Whether `slot` is a whole rebuild of this server, between now and its expiration.
+pub spec fn Situation.is_in_time(self, server: Server, slot: Span) -> Bool {
+  @now <= slot.start
+    and slot.end - slot.start == server.profile.rebuild_minutes * 1m
+    and slot.end <= server.built_at + server.profile.max_age_hours * 1h
+}
+
+// Whether one of the plan's servers could be rebuilt in `slot`, if no other were moved.
+pub spec fn Situation.could_move(self, plan: [Placement], moved: Placement, slot: Span) -> Bool {
+  @is_in_time(moved.server, slot) and every moment: Moment {
+    if slot.start <= moment < slot.end {
+      added = if moved.is_planned_at(moment) { 0 } else { moved.server.profile.capacity }
+      not @is_frozen(moment)
+        and @available(moment) - planned_down(plan, moment) - added >= @required_capacity
+    }
+  }
+}
+
+// Every server is in the plan exactly once.
+pub spec fn Situation.is_complete(self, plan: [Placement]) -> Bool {
+  is_permutation(plan.map(it => NamedServer { name: it.name, server: it.server }), @servers)
+}
+
+// Every planned rebuild is in time, avoids every freeze and leaves the required capacity up.
+pub spec fn Situation.is_safe(self, plan: [Placement]) -> Bool {
+  every placed in plan {
+    if placed.outcome is :scheduled(slot) {
+      @is_in_time(placed.server, slot) and every moment: Moment {
+        if slot.start <= moment < slot.end {
+          not @is_frozen(moment)
+            and @available(moment) - planned_down(plan, moment) >= @required_capacity
+        }
+      }
+    }
+  }
+}
+
+// Without moving the others, no rebuild could start later, and no unplaced server could fit.
+pub spec fn Situation.is_tight(self, plan: [Placement]) -> Bool {
+  every placed in plan {
+    every other: Span {
+      if @could_move(plan, placed, other) {
+        placed.outcome is :scheduled(slot) and other.end <= slot.end
+      }
+    }
+  }
+}
+
+pub spec fn Situation.is_between_freezes(self, server: Server, slot: Span) -> Bool {
+  @is_in_time(server, slot) and every moment: Moment {
+    if slot.start <= moment < slot.end { not @is_frozen(moment) }
+  }
+}
+
+pub spec fn Situation.is_true_reason(self, server: Server, reason: Reason) -> Bool {
+  expiration = server.built_at + server.profile.max_age_hours * 1h
+  spare = @servers.sum(it => it.server.profile.capacity) - @required_capacity
+  match reason {
+    :expired => expiration <= @now
+    :too_late => 0s < expiration - @now < server.profile.rebuild_minutes * 1m
+    :no_spare_capacity => spare < server.profile.capacity
+    :frozen => every slot: Span { not @is_between_freezes(server, slot) }
+    :crowded => server.profile.capacity <= spare
+      and any slot: Span { @is_between_freezes(server, slot) }
+  }
+}
+
+pub spec fn Situation.is_explained(self, plan: [Placement]) -> Bool {
+  every placed in plan {
+    if placed.outcome is :unplaced(reason) { @is_true_reason(placed.server, reason) }
+  }
+}

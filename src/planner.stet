@@ -1,0 +1,101 @@
+// Schedules one region's rebuilds, backward from each server's expiration.
+import ./fleet { NamedServer, Server }
+import ./plan { Placement, planned_down, Reason, Situation }
+import ./span { Span }
+import ./timeline { Timeline }
+
+pub fn make_plan(situation: Situation) -> List<Placement> {
+  claim situation.is_complete(result)
+  claim situation.is_safe(result)
+  claim situation.is_tight(result)
+  claim situation.is_explained(result)
+
+  // The last to expire go first, so a crowd is pushed earlier and keeps its order.
+  place_in_order(
+    situation,
+    situation.servers.sorted_by(it => situation.now - it.server.expires_at()),
+  )
+}
+
+// Gives each server in turn the latest slot that the ones before it have left.
+fn place_in_order(situation: Situation, order: [NamedServer]) -> List<Placement> {
+  claim result.map(it => NamedServer { name: it.name, server: it.server }) == order
+  claim situation.is_safe(result)
+  claim situation.is_tight(result)
+  claim situation.is_explained(result)
+
+  unfrozen = between_freezes(situation)
+  spare = spare_capacity(situation)
+  var timeline = copy unfrozen, plan = List<Placement>()
+  for done, NamedServer { name, server } in order {
+    invariant plan.map(it => NamedServer { name: it.name, server: it.server }) == order[..done]
+    invariant timeline.origin() == situation.now
+    invariant every moment: Moment {
+      if situation.now <= moment {
+        timeline.free_at(moment) == unfrozen.free_at(moment) - planned_down(plan, moment)
+      }
+    }
+
+    invariant situation.is_safe(plan)
+    invariant situation.is_tight(plan)
+    invariant situation.is_explained(plan)
+
+    if latest_slot(timeline, server) is some(slot) {
+      timeline.reserve(slot, server.profile.capacity)
+      plan.push(Placement { name, server, outcome: :scheduled(slot) })
+    } else {
+      reason = why_unplaced(server, situation.now, spare, unfrozen)
+      plan.push(Placement { name, server, outcome: :unplaced(reason) })
+    }
+  }
+
+  plan
+}
+
+fn latest_slot(timeline: Timeline, server: Server) -> Span? {
+  timeline.latest_slot(server.expires_at(), server.rebuild_time(), server.profile.capacity)
+}
+
+fn spare_capacity(situation: Situation) -> Int {
+  situation.servers.sum(it => it.server.profile.capacity) - situation.required_capacity
+}
+
+// The region's spare capacity from now on, of which a freeze leaves nothing.
+fn between_freezes(situation: Situation) -> Timeline {
+  claim result.origin() == situation.now
+  claim every moment: Moment {
+    if situation.now <= moment {
+      if situation.is_frozen(moment) {
+        result.free_at(moment) <= 0
+      } else {
+        result.free_at(moment) == spare_capacity(situation)
+      }
+    }
+  }
+
+  spare = spare_capacity(situation)
+  var timeline = Timeline(situation.now, spare)
+  for done, freeze in situation.freezes {
+    invariant timeline.origin() == situation.now
+    invariant every moment: Moment {
+      if situation.now <= moment {
+        if situation.freezes[..done].any(it => it.covers(moment)) {
+          timeline.free_at(moment) <= 0
+        } else {
+          timeline.free_at(moment) == spare
+        }
+      }
+    }
+
+    timeline.reserve(freeze, max(spare, 0))
+  }
+
+  timeline
+}
+
+fn why_unplaced(server: Server, now: Moment, spare: Int, unfrozen: Timeline) -> Reason {
+  if server.expires_at() <= now { return :expired }
+  if server.expires_at() - now < server.rebuild_time() { return :too_late }
+  if spare < server.profile.capacity { return :no_spare_capacity }
+  if latest_slot(unfrozen, server) is none { :frozen } else { :crowded }
+}

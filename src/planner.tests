@@ -1,0 +1,65 @@
+import ./samples { hour, hours, region, server, summary }
+
+fn planned(spare: Int, servers: [NamedServer], freezes: [Span] = []) -> Text {
+  summary(make_plan(region(spare, servers, freezes)))
+}
+
+expect planned(0, []) == ""
+
+test "a rebuild ends just as its server expires" {
+  expect planned(1, [server("a", 10, takes: 3), server("b", 900)]) == "a 7, b 899"
+}
+
+test "crowded deadlines pull work earlier, as far as the spare capacity requires" {
+  tied = [server("a", 10), server("b", 10), server("c", 10)]
+  expect planned(1, tied) == "a 9, b 8, c 7"
+  expect planned(2, tied) == "a 9, b 9, c 8"
+  expect planned(3, tied) == "a 9, b 9, c 9"
+  expect planned(1, [server("a", 10, takes: 2), server("b", 11, takes: 9)]) == "a 0, b 2"
+  expect planned(3, [server("a", 10, capacity: 2), server("b", 10, capacity: 2), server("c", 10)])
+    == "a 9, b 8, c 9"
+}
+
+test "a deadline in a freeze is pulled to the last gap that's long enough" {
+  freezes = [hours(9, 20), hours(5, 8), hours(12, 15)]
+  expect planned(2, [server("a", 14), server("b", 21, takes: 2)], freezes) == "a 8, b 3"
+}
+
+test "each kind of unplaced server has its reason" {
+  expect planned(1, [server("a", 0), server("b", -5)]) == "a expired, b expired"
+  expect planned(1, [server("a", 1, takes: 2)]) == "a too_late"
+  expect planned(1, [server("a", 10, capacity: 2)]) == "a no_spare_capacity"
+  expect planned(-1, [server("a", 10)], [hours(1, 2)]) == "a no_spare_capacity"
+  expect planned(1, [server("a", 10, takes: 2)], [hours(1, 9)]) == "a frozen"
+  expect planned(1, [server("a", 1), server("b", 1)]) == "a 0, b crowded"
+}
+
+type Hour = Int where -2 <= it <= 24
+type Few = Int where 1 <= it <= 4
+data Drawn { expires: Hour, takes: Few, capacity: Few }
+
+fn drawn_region(spare: Int, drawn: [Drawn], freezes: [(Hour, Few)]) -> Situation {
+  var servers = List<NamedServer>()
+  for i, it in drawn {
+    servers.push(server("s{i}", it.expires, it.takes, it.capacity))
+  }
+
+  region(spare, servers, freezes.map(((start, length)) => hours(start, start + length)))
+}
+
+// This goes by the spec's words, an hour at a time, in case plan.stet has defined a rule wrongly.
+test "no hour is short of capacity, or both frozen and busy" (
+  spare: Few,
+  drawn: [Drawn],
+  freezes: [(Hour, Few)],
+) {
+  situation = drawn_region(spare, drawn, freezes)
+  plan = make_plan(situation)
+  expect plan.size == drawn.size and Set.of(plan.map(it => it.name)).size == drawn.size
+  for n in -5..30 {
+    down = plan.filter(it => it.outcome is :scheduled(slot) and slot.start <= hour(n) < slot.end)
+    expect down.sum(it => it.server.profile.capacity) <= spare
+    expect down.all(it => 0 <= n and hour(n + 1) - it.server.built_at <= 1_000h)
+    if freezes.any(((start, length)) => start <= n < start + length) { expect down.is_empty() }
+  }
+}

@@ -1,0 +1,38 @@
+// Small regions for tests, in which it's hour 0 and times are whole hours.
+import ./fleet { NamedServer, Profile, Server }
+import ./plan { Outcome, Placement, Situation }
+import ./span { Span }
+
+pub fn hour(n: Int) -> Moment { Moment.from_seconds(1_800_000_000) + n * 1h }
+
+pub fn hours(start: Int, end: Int) -> Span { Span { start: hour(start), end: hour(end) } }
+
+pub fn server(
+  name: Str,
+  expires: Int,
+  takes: Int = 1,
+  capacity: Int = 1,
+  max_age: Int = 1_000,
+) -> NamedServer {
+  profile = Profile { capacity, max_age_hours: max_age, rebuild_minutes: takes * 60 }
+  NamedServer {
+    name,
+    server: Server { region: "east", profile, built_at: hour(expires - max_age) },
+  }
+}
+
+pub fn region(spare: Int, servers: [NamedServer], freezes: [Span] = []) -> Situation {
+  required_capacity = servers.sum(it => it.server.profile.capacity) - spare
+  Situation { now: hour(0), required_capacity, servers, freezes }
+}
+
+// Writes a plan as "a 3, b frozen", with each server's start-by hour or its reason.
+pub fn summary(plan: [Placement]) -> Text {
+  plan
+    .sorted_by(it => it.name[..])
+    .map(it => match it.outcome {
+      :scheduled(slot) => "{it.name} {(slot.start - hour(0)) / 1h}"
+      :unplaced(reason) => "{it.name} {reason}"
+    })
+    .join(", ")
+}
