@@ -32,7 +32,8 @@ pub fn Proposal.to_freeze(self, state: State, now: Moment) -> Freeze {
     error.check(are_known, "There's no such region.", code: "unknown_region")
   }
 
-  Freeze { title: @title, span: Span { start: @starts_at, end: @ends_at }, regions: @regions }
+  regions = @regions.map(names => Set<Text>.of(names.map(name => "{name}")))
+  Freeze { title: @title, span: Span { start: @starts_at, end: @ends_at }, regions }
 }
 
 data FreezeReply is Json {
@@ -40,7 +41,7 @@ data FreezeReply is Json {
   title: Text,
   starts_at: Moment,
   ends_at: Moment,
-  regions: List<Name>?,
+  regions: Set<Text>?,
 }
 
 fn reply_for(id: Str, freeze: Freeze) -> FreezeReply {

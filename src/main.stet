@@ -11,6 +11,7 @@ import server/members
 import server/saved_state
 import ./accounts
 import ./freezes
+import ./plans
 import ./regions
 import ./servers
 import ./state { admin_rank, database }
@@ -20,6 +21,7 @@ fn add_routes(edit router: http.Router<Text>) {
   regions.add_routes(edit router)
   servers.add_routes(edit router)
   freezes.add_routes(edit router)
+  plans.add_routes(edit router)
   router.health("/healthz", () => true)
 }
 

@@ -67,6 +67,16 @@ pub spec fn Situation.is_complete(self, plan: [Placement]) -> Bool {
   is_permutation(plan.map(it => NamedServer { name: it.name, server: it.server }), @servers)
 }
 
+pub proof fn lists_each_name(situation: Situation, plan: [Placement]) {
+  require situation.is_complete(plan)
+  claim every name: Text {
+    plan.count(it => it.name == name) == situation.servers.count(it => it.name == name)
+  } by {
+    servers = plan.map(it => NamedServer { name: it.name, server: it.server })
+    prove plan.count(it => it.name == name) == servers.count(it => it.name == name)
+  }
+}
+
 // Every planned rebuild is in time, avoids every freeze and leaves the required capacity up.
 pub spec fn Situation.is_safe(self, plan: [Placement]) -> Bool {
   every placed in plan {

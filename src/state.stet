@@ -1,7 +1,8 @@
 // The stored data, and the rules that every change to it has to keep.
 import server/saved_state { Tx }
 import server/store
-import ./fleet { Name, Region, Server }
+import ./fleet { NamedServer, Region, Server }
+import ./plan { Situation }
 import ./span { Span }
 
 pub type Role = viewer | engineer | release_manager
@@ -16,7 +17,11 @@ pub ServerIndexes is store.Indexes<Text, Server> {
 }
 
 // A freeze that has no `regions` applies to them all, including any that are added later.
-pub data Freeze { title: Text, span: Span, regions: List<Name>? }
+pub data Freeze { title: Text, span: Span, regions: Set<Text>? }
+
+pub fn Freeze.applies_to(self, region: Str) -> Bool {
+  if @regions is some(names) { names.has(region) } else { true }
+}
 
 pub data FreezeIndexes { end: store.Index<Moment> }
 
@@ -43,6 +48,27 @@ pub fn State.has_role(self, member: Str, role: Role) -> Bool {
 }
 
 pub fn State.server_count(self, region: Str) -> Int { @servers.count_by(it => it.region, region) }
+
+pub fn State.freezes_after(self, now: Moment) -> List<Freeze> {
+  @freezes.all_by(it => it.end).after(now).values()
+}
+
+// The freezes are passed in so that they're read once, however many regions are planned.
+pub fn State.situation(self, region: Str, freezes: [Freeze], now: Moment) -> Situation {
+  settings = @regions.get(region) else panic("the caller has checked that the region exists")
+  rows = @servers.all_with_key(it => it.region, region).to_list()
+  var spans = List<Span>()
+  for freeze in freezes {
+    if freeze.applies_to(region) { spans.push(freeze.span) }
+  }
+
+  Situation {
+    now,
+    required_capacity: settings.required_capacity,
+    servers: rows.map(((name, server)) => NamedServer { name, server }),
+    freezes: spans,
+  }
+}
 
 fn State.built_at(self, name: Str) -> Moment? {
   @servers.get(name)?.built_at else @retired.get(name)
