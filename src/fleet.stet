@@ -28,13 +28,23 @@ pub data Profile is Json {
   rebuild_minutes: RebuildMinutes,
 }
 
-// `built_at` is when the server's age was zero.
-pub data Server { region: Text, profile: Profile, built_at: Moment }
+// `built_at` is when the server's age was zero, and `down_since` is when its current rebuild began.
+pub data Server { region: Text, profile: Profile, built_at: Moment, down_since: Moment? = none }
 
 pub fn Server.max_age(self) -> Duration { @profile.max_age_hours * 1h }
 
 pub fn Server.expires_at(self) -> Moment { @built_at + @max_age() }
 
 pub fn Server.rebuild_time(self) -> Duration { @profile.rebuild_minutes * 1m }
+
+// When a server that's being rebuilt should be up again, or `now` for any other. A rebuild that has
+// overrun is allowed its whole time again.
+pub fn Server.back_at(self, now: Moment) -> Moment {
+  claim if @down_since is none { result == now } else { now + 1us <= result }
+  claim if @down_since is some(start) { start + @profile.rebuild_minutes * 1m <= result }
+
+  due = (@down_since else return now) + @rebuild_time()
+  if now < due { due } else { now + @rebuild_time() }
+}
 
 pub data NamedServer { name: Text, server: Server }

@@ -12,6 +12,7 @@ import server/saved_state
 import ./accounts
 import ./freezes
 import ./plans
+import ./rebuilds
 import ./regions
 import ./servers
 import ./state { admin_rank, database }
@@ -20,6 +21,7 @@ fn add_routes(edit router: http.Router<Text>) {
   accounts.add_routes(edit router)
   regions.add_routes(edit router)
   servers.add_routes(edit router)
+  rebuilds.add_routes(edit router)
   freezes.add_routes(edit router)
   plans.add_routes(edit router)
   router.health("/healthz", () => true)

@@ -1,5 +1,5 @@
 // What a region's plan is made from, what it says, and what makes it right. planner.stet is proved
-// against the definitions here, and its code shares none of them.
+// against the definitions here.
 import json { Json }
 import ./fleet { NamedServer, Server }
 import ./span { Span }
@@ -14,6 +14,7 @@ pub data Situation {
 
 // Why a server has no slot. The first of these that applies is given.
 pub type Reason =
+  | rebuilding         // Its rebuild has started, so it needs none.
   | expired            // It has already reached its maximum age.
   | too_late           // Even a rebuild that began now would end after it expires.
   | no_spare_capacity  // The region can't spare it, even with every other server up.
@@ -35,18 +36,24 @@ pub spec fn planned_down(plan: [Placement], moment: Moment) -> Int {
   plan.sum(it => if it.is_planned_at(moment) { it.server.profile.capacity } else { 0 })
 }
 
+// The capacity that rebuilds which have already started still have down at `moment`.
+pub spec fn Situation.already_down(self, servers: [NamedServer], moment: Moment) -> Int {
+  servers.sum(it => if moment < it.server.back_at(@now) { it.server.profile.capacity } else { 0 })
+}
+
 // The capacity that's in service at `moment`, before any planned rebuild takes some away.
-pub spec fn Situation.available(self, _moment: Moment) -> Int {
-  @servers.sum(it => it.server.profile.capacity)
+pub spec fn Situation.available(self, moment: Moment) -> Int {
+  @servers.sum(it => it.server.profile.capacity) - @already_down(@servers, moment)
 }
 
 pub spec fn Situation.is_frozen(self, moment: Moment) -> Bool {
   any freeze in @freezes { freeze.start <= moment < freeze.end }
 }
 
-// Whether `slot` is a whole rebuild of this server, between now and its expiration.
+// Whether `slot` is a whole rebuild of a server that needs one, between now and its expiration.
 pub spec fn Situation.is_in_time(self, server: Server, slot: Span) -> Bool {
-  @now <= slot.start
+  server.down_since is none
+    and @now <= slot.start
     and slot.end - slot.start == server.profile.rebuild_minutes * 1m
     and slot.end <= server.built_at + server.profile.max_age_hours * 1h
 }
@@ -111,7 +118,9 @@ pub spec fn Situation.is_between_freezes(self, server: Server, slot: Span) -> Bo
 pub spec fn Situation.is_true_reason(self, server: Server, reason: Reason) -> Bool {
   expiration = server.built_at + server.profile.max_age_hours * 1h
   spare = @servers.sum(it => it.server.profile.capacity) - @required_capacity
+  if server.down_since is not none { return reason is :rebuilding }
   match reason {
+    :rebuilding => false
     :expired => expiration <= @now
     :too_late => 0s < expiration - @now < server.profile.rebuild_minutes * 1m
     :no_spare_capacity => spare < server.profile.capacity

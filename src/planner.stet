@@ -26,13 +26,14 @@ fn place_in_order(situation: Situation, order: [NamedServer]) -> List<Placement>
 
   unfrozen = between_freezes(situation)
   spare = spare_capacity(situation)
-  var timeline = copy unfrozen, plan = List<Placement>()
+  open = after_started_rebuilds(situation, unfrozen)
+  var timeline = copy open, plan = List<Placement>()
   for done, NamedServer { name, server } in order {
     invariant plan.map(it => NamedServer { name: it.name, server: it.server }) == order[..done]
     invariant timeline.origin() == situation.now
     invariant every moment: Moment {
       if situation.now <= moment {
-        timeline.free_at(moment) == unfrozen.free_at(moment) - planned_down(plan, moment)
+        timeline.free_at(moment) == open.free_at(moment) - planned_down(plan, moment)
       }
     }
 
@@ -53,6 +54,7 @@ fn place_in_order(situation: Situation, order: [NamedServer]) -> List<Placement>
 }
 
 fn latest_slot(timeline: Timeline, server: Server) -> Span? {
+  if server.down_since is not none { return none }
   timeline.latest_slot(server.expires_at(), server.rebuild_time(), server.profile.capacity)
 }
 
@@ -93,7 +95,36 @@ fn between_freezes(situation: Situation) -> Timeline {
   timeline
 }
 
+// What's left of `unfrozen` once the rebuilds that have started are given their share.
+fn after_started_rebuilds(situation: Situation, unfrozen: Timeline) -> Timeline {
+  proved require unfrozen.origin() == situation.now
+  claim result.origin() == situation.now
+  claim every moment: Moment {
+    if situation.now <= moment {
+      result.free_at(moment)
+        == unfrozen.free_at(moment) - situation.already_down(situation.servers, moment)
+    }
+  }
+
+  var timeline = copy unfrozen
+  for done, NamedServer { server, .. } in situation.servers {
+    invariant timeline.origin() == situation.now
+    invariant every moment: Moment {
+      if situation.now <= moment {
+        timeline.free_at(moment)
+          == unfrozen.free_at(moment) - situation.already_down(situation.servers[..done], moment)
+      }
+    }
+
+    rest = Span { start: situation.now, end: server.back_at(situation.now) }
+    timeline.reserve(rest, server.profile.capacity)
+  }
+
+  timeline
+}
+
 fn why_unplaced(server: Server, now: Moment, spare: Int, unfrozen: Timeline) -> Reason {
+  if server.down_since is not none { return :rebuilding }
   if server.expires_at() <= now { return :expired }
   if server.expires_at() - now < server.rebuild_time() { return :too_late }
   if spare < server.profile.capacity { return :no_spare_capacity }

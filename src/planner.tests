@@ -1,4 +1,4 @@
-import ./samples { hour, hours, region, server, summary }
+import ./samples { hour, hours, region, server, started, summary }
 
 fn planned(spare: Int, servers: [NamedServer], freezes: [Span] = []) -> Text {
   summary(make_plan(region(spare, servers, freezes)))
@@ -32,6 +32,14 @@ test "each kind of unplaced server has its reason" {
   expect planned(-1, [server("a", 10)], [hours(1, 2)]) == "a no_spare_capacity"
   expect planned(1, [server("a", 10, takes: 2)], [hours(1, 9)]) == "a frozen"
   expect planned(1, [server("a", 1), server("b", 1)]) == "a 0, b crowded"
+}
+
+test "a rebuild that has started holds its capacity, and gets its time again if it overruns" {
+  slow = server("a", 50, takes: 3)
+  expect planned(1, [started(slow, -1), server("b", 2)]) == "a rebuilding, b crowded"
+  expect planned(1, [started(slow, -1), server("b", 3)]) == "a rebuilding, b 2"
+  expect planned(1, [started(slow, -3), server("b", 3)]) == "a rebuilding, b crowded"
+  expect planned(1, [started(slow, -9), server("b", 4)]) == "a rebuilding, b 3"
 }
 
 type Hour = Int where -2 <= it <= 24

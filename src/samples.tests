@@ -36,3 +36,8 @@ pub fn summary(plan: [Placement]) -> Text {
     })
     .join(", ")
 }
+
+pub fn started(take named: NamedServer, at: Int) -> NamedServer {
+  named.server.down_since = hour(at)
+  named
+}

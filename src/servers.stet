@@ -24,6 +24,7 @@ pub data ServerReply is Json {
   rebuild_minutes: Int,
   built_at: Moment,
   expires_at: Moment,
+  down_since: Moment?,
 }
 
 pub fn reply_for(name: Str, server: Server) -> ServerReply {
@@ -35,6 +36,7 @@ pub fn reply_for(name: Str, server: Server) -> ServerReply {
     rebuild_minutes: server.profile.rebuild_minutes,
     built_at: server.built_at,
     expires_at: server.expires_at(),
+    down_since: server.down_since,
   }
 }
 

@@ -74,11 +74,21 @@ fn State.built_at(self, name: Str) -> Moment? {
   @servers.get(name)?.built_at else @retired.get(name)
 }
 
-// Whether a change leaves this server's age on record, and no less than it was.
-fn keeps_age(before: State, after: State, name: Str) -> Bool {
+fn State.is_down(self, name: Str) -> Bool { @servers.get(name)?.down_since is not none }
+
+// Whether a change leaves this server's age on record, and no less unless it ends a rebuild.
+fn keeps_age(before: State, after: State, name: Str, now: Moment) -> Bool {
   earlier = before.built_at(name) else return true
   later = after.built_at(name) else return false
-  later <= earlier
+  later <= earlier or (later == now and before.is_down(name) and not after.is_down(name))
+}
+
+// Whether this server's region has the capacity that it needs, and no freeze during the rebuild.
+fn State.is_safe_start(self, server: Server, now: Moment) -> Bool {
+  situation = @situation(server.region, @freezes_after(now), now)
+  up = situation.servers.filter(it => it.server.down_since is none)
+  up.sum(it => it.server.profile.capacity) >= situation.required_capacity
+    and situation.freezes.all(freeze => now + server.rebuild_time() <= freeze.start)
 }
 
 pub State is saved_state.Stored {
@@ -105,8 +115,14 @@ pub State is saved_state.Stored {
     kept_managers = tx.keeps_rule("only a release manager changes freezes", only_managers)
     proved require kept_managers
 
-    ages = servers.all_changes(before.servers, (name, _, _) => keeps_age(before, after, name))
-      and retired.all_changes(before.retired, (name, _, _) => keeps_age(before, after, name))
+    ages = servers.all_changes(
+      before.servers,
+      (name, _, _) => keeps_age(before, after, name, tx.now),
+    )
+      and retired.all_changes(
+        before.retired,
+        (name, _, _) => keeps_age(before, after, name, tx.now),
+      )
     kept_ages = tx.keeps_rule("only a completed rebuild resets a server's age", ages)
     proved require kept_ages
 
@@ -117,6 +133,13 @@ pub State is saved_state.Stored {
       })
 
     tx.guard_rule("every server's region exists", in_regions)
+
+    safe_starts = servers.all_changes(before.servers, (name, _, row) => {
+      server = row else return true
+      server.down_since is none or before.is_down(name) or after.is_safe_start(server, tx.now)
+    })
+
+    tx.guard_rule("a rebuild starts only outside freezes, with capacity to spare", safe_starts)
 
     // Quotas, which bound the time that a plan takes.
     tx.guard_rule(

@@ -13,13 +13,22 @@ fn server_in(region: Str) -> Server {
   }
 }
 
+fn rebuilding() -> Server { Server { ..server_in("east"), down_since: now } }
+
 // Returns whether the rules let `member` make this edit. Each role has a member named after it.
 fn is_allowed(member: Str, make_edit: fn(edit State)) -> Bool {
   var before = State {}
   for role in Role.all { before.roles.put(role.name, [role]) }
   before.regions.put("east", Region { required_capacity: 0 })
   before.servers.put("web", server_in("east"))
+  before.servers.put("down", rebuilding())
   before.retired.put("old", built_at)
+  before.freezes.put("soon", Freeze {
+    title: "Premiere",
+    span: Span { start: now + 1h, end: now + 2h },
+    regions: none,
+  })
+
   var after = copy before
   var tx = saved_state.fake_tx(member, now, if member == "admin" { admin_rank } else { 0 })
   make_edit(edit after)
@@ -72,12 +81,12 @@ test "every server's region exists" {
 
 test "there are at most 10,000 servers in a region, and 50,000 in all" {
   extra = each(0, 1)
-  expect is_allowed("engineer", state => add_servers(edit state, "east", 9_999 + extra))
+  expect is_allowed("engineer", state => add_servers(edit state, "east", 9_998 + extra))
     == (extra == 0)
   expect (extra == 0) == is_allowed("engineer", state => {
     add_regions(edit state, 5)
     for region in 0..5 { add_servers(edit state, "{region}", 9_999) }
-    add_servers(edit state, "east", 4 + extra)
+    add_servers(edit state, "east", 3 + extra)
   })
 }
 
@@ -93,9 +102,33 @@ test "only a release manager changes freezes" {
 }
 
 test "at most 1,000 freezes are yet to end" {
-  expect not is_allowed("release_manager", state => add_freezes(edit state, 1_001, now + 1h))
+  expect not is_allowed("release_manager", state => add_freezes(edit state, 1_000, now + 1h))
   expect is_allowed("release_manager", state => {
-    add_freezes(edit state, 1_000, now + 1h)
+    add_freezes(edit state, 999, now + 1h)
     add_freezes(edit state, 1, now)
+  })
+}
+
+test "an age is reset only as a rebuild ends, and only to zero" {
+  rebuilt = Server { ..server_in("east"), built_at: now }
+  expect is_allowed("engineer", state => state.servers.put("down", rebuilt))
+  expect not is_allowed("engineer", state => state.servers.put("down", Server {
+    ..rebuilt,
+    down_since: now,
+  }))
+
+  expect not is_allowed("engineer", state => state.servers.put("down", Server {
+    ..rebuilt,
+    built_at: now + 1h,
+  }))
+}
+
+test "a rebuild starts only outside freezes, with capacity to spare" {
+  (required_capacity, minutes) = (each(0, 1), each(60, 61))
+  var server = rebuilding()
+  server.profile.rebuild_minutes = minutes
+  expect (required_capacity == 0 and minutes == 60) == is_allowed("engineer", state => {
+    state.regions.put("east", Region { required_capacity })
+    state.servers.put("web", server)
   })
 }

@@ -1,0 +1,99 @@
+// The routes by which engineers report that a rebuild has started, been completed or been given up.
+import error
+import server/http { Request, Response, SignedIn }
+import server/verbs { Verbs }
+import ./access
+import ./fleet { Name, Server }
+import ./plan { Situation }
+import ./servers
+import ./span { Span }
+import ./state { database }
+
+pub fn add_routes(edit router: http.Router<Text>) {
+  router.write("POST /servers/:server/rebuild/start", start)
+  router.write("POST /servers/:server/rebuild/complete", complete)
+  router.write("POST /servers/:server/rebuild/abandon", abandon)
+}
+
+table Refusal        | message: Literal {
+  already_rebuilding | "Its rebuild has already started."
+  frozen             | "The rebuild would overlap a freeze."
+  below_capacity     | "The region would fall below its required capacity."
+}
+
+// This goes by what's down now, and not by the plan, so a rebuild may start early or late.
+fn refusal_to_start(situation: Situation, server: Server) -> Refusal? {
+  claim (result is none)
+    == (server.down_since is none
+      and situation.servers
+            .filter(it => it.server.down_since is none)
+            .sum(it => it.server.profile.capacity)
+          - server.profile.capacity
+        >= situation.required_capacity
+      and every moment: Moment {
+        if situation.now <= moment < situation.now + server.profile.rebuild_minutes * 1m {
+          not situation.is_frozen(moment)
+        }
+      })
+
+  if server.down_since is not none { return :already_rebuilding }
+  slot = Span { start: situation.now, end: situation.now + server.rebuild_time() }
+  if situation.freezes.any(freeze => freeze.overlaps(slot)) { return :frozen }
+  in_service = situation.servers.sum(it => {
+    if it.server.down_since is none { it.server.profile.capacity } else { 0 }
+  })
+
+  if in_service - server.profile.capacity < situation.required_capacity { return :below_capacity }
+  none
+}
+
+fn start(caller: SignedIn<Text>, request: Request, server: Name) -> Response {
+  database.write(request, caller, (state, tx) => {
+    access.require_role(state, tx.user_id, :engineer)
+    var row = error.found(state.servers.get(server))
+    situation = state.situation(row.region, state.freezes_after(tx.now), tx.now)
+    if refusal_to_start(situation, row) is some(refusal) {
+      fail error.conflict("{refusal.message}", code: "{refusal}")
+    }
+
+    row.down_since = tx.now
+    state.servers.put(server, row)
+    http.json_of(200, servers.reply_for(server, row))
+  })
+}
+
+fn complete(caller: SignedIn<Text>, request: Request, server: Name) -> Response {
+  end_rebuild(caller, request, server, :completed)
+}
+
+fn abandon(caller: SignedIn<Text>, request: Request, server: Name) -> Response {
+  end_rebuild(caller, request, server, :abandoned)
+}
+
+type Ending = completed | abandoned
+
+fn end_rebuild(caller: SignedIn<Text>, request: Request, name: Str, ending: Ending) -> Response {
+  database.write(request, caller, (state, tx) => {
+    access.require_role(state, tx.user_id, :engineer)
+    row = back_in_service(error.found(state.servers.get(name)), ending, tx.now)
+    state.servers.put(name, row)
+    http.json_of(200, servers.reply_for(name, row))
+  })
+}
+
+fn back_in_service(server: Server, ending: Ending, now: Moment) -> Server {
+  claim fails == (server.down_since is none)
+  claim if succeeds { result.down_since is none }
+  claim if succeeds {
+    result.built_at == if ending is :completed { now } else { server.built_at }
+  }
+
+  if server.down_since is none {
+    fail error.conflict("No rebuild has started.", code: "not_rebuilding")
+  }
+
+  match ending {
+    :completed => Server { ..server, down_since: none, built_at: now }
+    :abandoned => Server { ..server, down_since: none }
+  }
+}

@@ -1,0 +1,66 @@
+import tasks
+import server/scenarios { Reply, TestClient, day, move_clock }
+import ./scenes { add_server, engineer_in_east, freeze_json, hire, march, with_server }
+
+with scenarios
+
+fn report(engineer: TestClient, server: Str, step: Str) -> Reply {
+  engineer.post("/servers/{server}/rebuild/{step}", "")
+}
+
+test "only a completed rebuild resets a server's age" {
+  with_server(() => {
+    ann = engineer_in_east(0)
+    _ = add_server(ann, "a")
+    expect report(ann, "a", "complete").contains("not_rebuilding")
+    expect report(ann, "a", "start").text_at("built_at") == march("01T00:00")
+    expect report(ann, "a", "start").contains("already_rebuilding")
+    move_clock(day)
+    expect ann.get("/servers/a/plan").text_at("reason") == "rebuilding"
+    expect report(ann, "a", "abandon").text_at("built_at") == march("01T00:00")
+    expect report(ann, "a", "complete").status() == 409
+
+    _ = report(ann, "a", "start")
+    move_clock(1h)
+    expect report(ann, "a", "complete").is_time_near("built_at", 0s)
+    expect ann.get("/servers/a/plan").is_time_near("start_by", 239h)
+    expect report(ann, "a", "complete").status() == 409
+  })
+}
+
+test "a rebuild can't start in a freeze or run into one, but can always be completed" {
+  with_server(() => {
+    (ann, rita) = (engineer_in_east(0), hire("rita", "release_manager"))
+    for name in ["a", "b"] { _ = add_server(ann, name) }
+    expect report(ann, "a", "start").status() == 200
+    _ = rita.post("/freezes", freeze_json("01T09:30", "02T00:00"))
+    expect report(ann, "b", "start").contains("frozen")
+    move_clock(1h)
+    expect report(ann, "b", "start").contains("frozen")
+    expect report(ann, "a", "complete").status() == 200
+    move_clock(day)
+    expect report(ann, "b", "start").status() == 200
+  })
+}
+
+test "a rebuild that overruns still holds its capacity, even against an expired server" {
+  with_server(() => {
+    ann = engineer_in_east(10)
+    for name in ["a", "b"] { _ = add_server(ann, name) }
+    _ = report(ann, "a", "start")
+    move_clock(day * 20)
+    expect report(ann, "b", "start").contains("below_capacity")
+    _ = report(ann, "a", "complete")
+    expect report(ann, "b", "start").status() == 200
+  })
+}
+
+test "when engineers race for the spare capacity, only as many win as it allows" {
+  with_server(() => {
+    ann = engineer_in_east(20)
+    for i in 0..4 { _ = add_server(ann, "s{i}") }
+    statuses =
+      simulate(only: [], () => tasks.map_index(4, i => report(ann, "s{i}", "start").status()))
+    expect statuses.sorted() == [200, 200, 409, 409]
+  })
+}
