@@ -4,17 +4,52 @@ import ./plan { Placement, planned_down, Reason, Situation }
 import ./span { Span }
 import ./timeline { Timeline }
 
+// Fitting rebuilds into gaps is bin packing, so no quick method always finds room when there is
+// some. These orders are tried in turn, until one crowds nobody out. None of them depends on the
+// time, so a plan that has room for everyone still does when its first rebuild falls due.
+type Order =
+  | last_to_expire   // A crowd is pushed earlier, and keeps its order.
+  | first_to_expire  // If some can't fit, they're the ones with the most time left.
+  | largest          // The hardest to fit get the pick of the gaps.
+
 pub fn make_plan(situation: Situation) -> List<Placement> {
   claim situation.is_complete(result)
   claim situation.is_safe(result)
   claim situation.is_tight(result)
   claim situation.is_explained(result)
 
-  // The last to expire go first, so a crowd is pushed earlier and keeps its order.
-  place_in_order(
-    situation,
-    situation.servers.sorted_by(it => situation.now - it.server.expires_at()),
-  )
+  var best = place_in_order(situation, arrange(situation.servers, :last_to_expire))
+  for order in [Order.first_to_expire, Order.largest] {
+    invariant situation.is_complete(best) and situation.is_safe(best)
+    invariant situation.is_tight(best) and situation.is_explained(best)
+
+    if not best.any(it => it.outcome is :unplaced(:crowded)) { break }
+    plan = place_in_order(situation, arrange(situation.servers, order))
+    if shortfall(plan) < shortfall(best) { best = plan }
+  }
+
+  best
+}
+
+fn arrange(servers: [NamedServer], order: Order) -> List<NamedServer> {
+  claim is_permutation(result, servers)
+
+  match order {
+    :last_to_expire => servers.sorted_by(it => -it.server.expires_at().micros())
+    :first_to_expire => servers.sorted_by(it => it.server.expires_at())
+    :largest => servers.sorted_by(it => {
+      (
+        -it.server.profile.rebuild_minutes * it.server.profile.capacity,
+        -it.server.expires_at().micros(),
+      )
+    })
+  }
+}
+
+// A plan is better if it crowds out fewer servers, or as many that expire later.
+fn shortfall(plan: [Placement]) -> (Int, Int) {
+  crowded = plan.filter(it => it.outcome is :unplaced(:crowded))
+  (crowded.size, -crowded.sum(it => it.server.expires_at().seconds()))
 }
 
 // Gives each server in turn the latest slot that the ones before it have left.

@@ -42,6 +42,16 @@ test "a rebuild that has started holds its capacity, and gets its time again if 
   expect planned(1, [started(slow, -9), server("b", 4)]) == "a rebuilding, b 3"
 }
 
+test "when not all can fit, those with the most time left are the ones left out" {
+  servers = [server("a", 5), server("b", 6), server("c", 7)]
+  expect planned(1, servers, [hours(2, 9)]) == "a 1, b 0, c crowded"
+}
+
+test "a long rebuild gets the only gap that it fits" {
+  servers = [server("a", 8), server("b", 9, takes: 3), server("c", 10)]
+  expect planned(1, servers, [hours(2, 4), hours(7, 12)]) == "a 0, b 4, c 1"
+}
+
 type Hour = Int where -2 <= it <= 24
 type Few = Int where 1 <= it <= 4
 data Drawn { expires: Hour, takes: Few, capacity: Few }
@@ -70,4 +80,34 @@ test "no hour is short of capacity, or both frozen and busy" (
     expect down.all(it => 0 <= n and hour(n + 1) - it.server.built_at <= 1_000h)
     if freezes.any(((start, length)) => start <= n < start + length) { expect down.is_empty() }
   }
+}
+
+test "following a plan that has room for everyone leaves nobody overdue" (
+  spare: Few,
+  drawn: [Drawn],
+  freezes: [(Hour, Few)],
+) {
+  var situation = drawn_region(spare, drawn, freezes)
+  while make_plan(situation).first_where(it => it.outcome is :unplaced(_)) is some(left_out) {
+    situation =
+      region(spare, situation.servers.filter(it => it.name != left_out.name), situation.freezes)
+  }
+
+  for n in 0..=24 {
+    situation.now = hour(n)
+    for edit it in situation.servers {
+      if it.server.down_since == hour(n) - it.server.rebuild_time() {
+        it.server = Server { ..it.server, down_since: none, built_at: hour(n) }
+      }
+    }
+
+    plan = make_plan(situation)
+    expect plan.all(it => it.outcome is :scheduled(_) | :unplaced(:rebuilding))
+    due = plan.filter(it => it.outcome is :scheduled(slot) and slot.start == hour(n))
+    for edit it in situation.servers {
+      if due.any(placed => placed.name == it.name) { it.server.down_since = hour(n) }
+    }
+  }
+
+  expect situation.servers.all(it => it.server.built_at > hour(0))
 }
