@@ -1,30 +1,32 @@
-// The routes that declare and lift freezes.
+// The routes that preview, declare and lift freezes.
 import error
 import json { Json }
 import server/http { Created, Reply, Request, Response, SignedIn }
 import server/verbs { Verbs }
 import ./access
 import ./fleet { Name }
+import ./impact { Impact }
 import ./paging { Listing, Wanted }
 import ./span { Span }
 import ./state { database, Freeze, State }
 
 pub fn add_routes(edit router: http.Router<Text>) {
   router.read("GET /freezes", list)
+  router.read("POST /freezes/preview", preview)
   router.write("POST /freezes", declare)
   router.write("DELETE /freezes/:freeze", lift)
 }
 
-pub type Title = Text where 1 <= it.char_count() <= 200
+type Title = Text where 1 <= it.char_count() <= 200
 
 // An empty list is refused, since it could mean everywhere or nowhere.
-pub type Regions = List<Name>
+type Regions = List<Name>
   where 1 <= it.size <= 1_000, "must name 1 to 1,000 regions, or be left out"
 
-pub data Proposal is Json { title: Title, starts_at: Moment, ends_at: Moment, regions: Regions? }
+data Proposal is Json { title: Title, starts_at: Moment, ends_at: Moment, regions: Regions? }
 
 // Fails with 400 unless the proposal could be declared now.
-pub fn Proposal.to_freeze(self, state: State, now: Moment) -> Freeze {
+fn Proposal.to_freeze(self, state: State, now: Moment) -> Freeze {
   error.check(@starts_at < @ends_at, "ends_at has to be after starts_at.", code: "empty_freeze")
   error.check(now < @ends_at, "That freeze is already over.", code: "freeze_over")
   if @regions is some(names) {
@@ -56,6 +58,21 @@ fn list(caller: SignedIn<Text>, request: Request, wanted: Wanted) -> Listing<Fre
     not_over = state.freezes.all_by(it => it.end).after(now)
     page = not_over.page(wanted.from, wanted.limit, (id, freeze) => reply_for(id, freeze))
     Listing { items: page.items, next: page.next }
+  })
+}
+
+data Preview is Json { as_of: Moment, overdue_count: Int, regions: List<Impact> }
+
+fn preview(caller: SignedIn<Text>, request: Request, proposal: Proposal) -> Preview {
+  now = Clock.now()
+  database.read(request, state => {
+    access.require_any_role(state, caller.id)
+    freeze = proposal.to_freeze(state, now)
+    declared = state.freezes_after(now)
+    names = state.regions.all().keys().filter(name => freeze.applies_to(name))
+    regions =
+      names.map(name => impact.assess(name, state.situation(name, declared, now), freeze.span))
+    Preview { as_of: now, overdue_count: regions.sum(it => it.overdue.size), regions }
   })
 }
 

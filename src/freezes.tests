@@ -1,5 +1,5 @@
 import server/scenarios { day, move_clock }
-import ./scenes { engineer_in_east, freeze_json, hire, march, with_server }
+import ./scenes { add_server, engineer_in_east, freeze_json, hire, march, with_server }
 
 with scenarios
 
@@ -34,5 +34,26 @@ test "a freeze that's over isn't listed" {
     expect rita.get("/freezes").text_at("items.0.ends_at") == march("02T00:00")
     move_clock(day)
     expect rita.get("/freezes").int_at("items.size") == 1
+  })
+}
+
+test "a preview saves nothing, and agrees with the plan once the freeze is declared" {
+  with_server(() => {
+    (ann, rita) = (engineer_in_east(10), hire("rita", "release_manager"))
+    _ = ann.put("/regions/west", `{"required_capacity":0}`)
+    for name in ["a", "b"] { _ = add_server(ann, name, max_age_hours: 120) }
+    _ = add_server(ann, "w", max_age_hours: 120, region: "west")
+    before = ann.get("/plan").json_at("regions")
+
+    premiere = freeze_json("01T10:30", "06T01:00", ["east"])
+    shown = rita.post("/freezes/preview", premiere)
+    expect shown.int_at("overdue_count") == 1 and shown.int_at("regions.size") == 1
+    expect shown.text_at("regions.0.overdue.0.server") == "b"
+    expect shown.text_at("regions.0.pulled_earlier.0.new_start_by") == march("01T09:30")
+    expect ann.get("/plan").json_at("regions") == before
+
+    _ = rita.post("/freezes", premiere)
+    expect ann.get("/plan").json_at("regions.0.unplaced") == shown.json_at("regions.0.overdue")
+    expect ann.get("/servers/a/plan").text_at("start_by") == march("01T09:30")
   })
 }
