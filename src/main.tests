@@ -1,6 +1,9 @@
 // These tests run the real server on a simulated network, disk and clock.
-import server/scenarios { anonymous, kill, start }
-import ./scenes { admin, hire, sign_up, with_server }
+import tasks
+import server/access_test { Customer }
+import server/request_search
+import server/scenarios { Reply, TestClient, anonymous, kill, start }
+import ./scenes { add_server, admin, engineer_in_east, freeze_json, hire, sign_up, with_server }
 
 with scenarios
 
@@ -33,4 +36,72 @@ test "access begins and ends with the roles that the admin grants" {
     expect root.put("/roles/ann", `{"roles":[]}`).status() == 200
     expect ann.get("/regions").status() == 403
   })
+}
+
+// The first of these completes a rebuild, and the second declares a freeze.
+fn send_once(engineer: TestClient, manager: TestClient, i: Int) -> Reply {
+  if i == 0 {
+    return engineer.with_header("idempotency-key", "k").post("/servers/a/rebuild/complete", "")
+  }
+
+  manager.with_header("idempotency-key", "k").post("/freezes", freeze_json("05T00:00", "06T00:00"))
+}
+
+test "whatever fails, what was acknowledged is kept, and a retry doesn't do it twice" {
+  with_server(() => {
+    (ann, rita) = (engineer_in_east(0), hire("rita", "release_manager"))
+    _ = add_server(ann, "a")
+    _ = ann.post("/servers/a/rebuild/start", "")
+    replies = simulate(() => tasks.map_index(2, i => send_once(ann, rita, i)))
+    if replies[0].end is :status(200) { expect ann.get("/servers/a").body == replies[0].body }
+    if replies[1].end is :status(201) {
+      expect ann.get("/freezes").json_at("items.0") == replies[1].body
+    }
+
+    expect send_once(ann, rita, 0).body == ann.get("/servers/a").body
+    expect send_once(ann, rita, 1).status() == 201
+    expect ann.get("/freezes").int_at("items.size") == 1
+  })
+}
+
+// Passes through each state that's hard to reach by chance, for the two searches below.
+fn set_up_team(name: Str) -> Customer {
+  engineer = hire(name, "engineer")
+  (manager, viewer) = (hire("{name}-manager", "release_manager"), hire("{name}-viewer", "viewer"))
+  stranger = sign_up("{name}-stranger")
+  for region in [name, "{name}-empty"] {
+    _ = engineer.put("/regions/{region}", `{"required_capacity":10}`)
+  }
+
+  for i in 0..4 { _ = add_server(engineer, "{name}-{i}", region: name) }
+  _ = engineer.patch("/servers/{name}-1", `{"rebuild_minutes":30}`)
+  _ = engineer.delete("/servers/{name}-3")
+  for step in ["start", "abandon", "start", "complete", "start"] {
+    _ = engineer.post("/servers/{name}-0/rebuild/{step}", "")
+  }
+
+  for path in ["/freezes/preview", "/freezes"] {
+    _ = manager.post(path, freeze_json("09T00:00", "12T00:00", [name]))
+  }
+
+  Customer {
+    people: [engineer, manager, viewer, stranger],
+    staff: [admin()],
+    staff_only: ["/roles/*"],
+    refused: [
+      (engineer, "POST DELETE /freezes/* except /freezes/preview"),
+      (manager, "POST PUT PATCH DELETE /servers/* /regions/*"),
+      (viewer, "POST PUT PATCH DELETE /* except /freezes/preview /join /login /logout"),
+      (stranger, "/* except /join /login /logout /healthz"),
+    ],
+  }
+}
+
+test "each route refuses those who lack its role" {
+  set_time_limit(5m)
+  access_test.run(with_server, set_up_team, [:shared("/*")])
+}
+
+test "no sequence of requests breaks a rule, panics or gets a 500" (seed: request_search.Seed) {
+  request_search.run(with_server, seed, set_up_team)
 }
