@@ -7,12 +7,13 @@ import ./access
 import ./fleet { Name }
 import ./impact { Impact }
 import ./paging { Listing, Wanted }
+import ./plans
 import ./span { Span }
 import ./state { database, Freeze, State }
 
 pub fn add_routes(edit router: http.Router<Text>) {
   router.read("GET /freezes", list)
-  router.read("POST /freezes/preview", preview)
+  router.with(plans.planning, group => group.read("POST /freezes/preview", preview))
   router.write("POST /freezes", declare)
   router.write("DELETE /freezes/:freeze", lift)
 }

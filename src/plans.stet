@@ -9,9 +9,14 @@ import ./plan { lists_each_name, Placement, Reason, Situation }
 import ./planner
 import ./state { database }
 
+// Planning the largest fleet takes seconds, which is more than a request usually gets.
+pub const planning = http.Options { slow: :finish }
+
 pub fn add_routes(edit router: http.Router<Text>) {
-  router.read("GET /plan", show_plan)
-  router.read("GET /servers/:server/plan", show_server)
+  router.with(planning, group => {
+    group.read("GET /plan", show_plan)
+    group.read("GET /servers/:server/plan", show_server)
+  })
 }
 
 // A scheduled server has `start_by` and `finish_by`, and an unplaced one has `reason`.

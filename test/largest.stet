@@ -1,0 +1,100 @@
+// Fills the built server to its quotas, with regions so crowded that every order is tried, and asks
+// for the whole plan and a preview. It runs in an empty folder, with PROGRAM, PORT and URL set.
+import exec
+import json { Json }
+import settings
+import tasks
+import time
+import web
+
+const region_count = 1_000
+const server_count = 50_000
+const servers_per_region = 10_000
+const freeze_count = 1_000
+const senders = 50
+
+data Login is Json { name: Text = "root", password: Text = "a long password" }
+data Session is Json { token: Text }
+data Entry is Json { server: Text }
+data RegionPlan is Json { scheduled: List<Entry>, unplaced: List<Entry> }
+data Plan is Json { regions: List<RegionPlan> }
+data Preview is Json { overdue_count: Int }
+
+// Starts the server, and waits until it says that it's ready.
+fn start() -> exec.Child {
+  program = settings.program("PROGRAM") else panic("PROGRAM isn't set")
+  options = exec.Start {
+    output: :pipe,
+    env: [
+      exec.Variable { name: "ADMIN_NAME", value: Login {}.name },
+      exec.Variable { name: "ADMIN_PASSWORD", value: Login {}.password },
+    ],
+    overrides: exec.any_environment(),
+  }
+
+  :started(server) = exec.start(program, options) else panic("the server didn't start")
+  if Exec.stream(server, :output)?.next() is none { panic("the server didn't start") }
+  server
+}
+
+fn send(api: web.Client, method: Str, path: Url, body: Str) {
+  _ = api.request(path, web.Request { method, body: :bytes("application/json", body) })
+}
+
+fn send_each<E>(count: Int, send_one: fn(Int) fails E) {
+  _ = tasks.map_index(senders, first => {
+    for i in first..count by senders { send_one(i) }
+  })
+}
+
+fn server_json(i: Int, now: Moment) -> Text {
+  json.object()
+    .put("name", "s{i}")
+    .put("region", "r{i / servers_per_region}")
+    .put("capacity", 6 + i % 5)
+    .put("max_age_hours", 2_400)
+    .put("rebuild_minutes", 10 + i * 7 % 23)
+    .put("built_at", time.format(now - i % 977 * 1m))
+    .finish()
+}
+
+fn freeze_json(start: Moment, end: Moment) -> Text {
+  json.object()
+    .put("title", "Premiere")
+    .put("starts_at", time.format(start))
+    .put("ends_at", time.format(end))
+    .finish()
+}
+
+fn main() {
+  url = settings.url("URL") else panic("URL isn't set")
+  var api = web.Client { site: web.site(url), timeout: 120s }, server = start()
+  token = api.post_json<Session>("/login", json.encode(Login {})).token
+  api.auth = web.bearer_from_secret(copy token, url)
+  send(api, "PUT", "/roles/root", `{"roles":["engineer","release_manager"]}`)
+
+  // A full region has a capacity of 80,000, so this leaves room for one rebuild at a time.
+  now = Clock.now()
+  send_each(region_count, i => send(api, "PUT", "/regions/r{i}", `{"required_capacity":79990}`))
+  send_each(server_count, i => send(api, "POST", "/servers", server_json(i, now)))
+  send_each(
+    freeze_count,
+    i => send(api, "POST", "/freezes", freeze_json(now + i * 2h, now + i * 2h + 5m)),
+  )
+  Console.print("filled after {Clock.now() - now}")
+
+  _ = exec.stop(server, :kill, 0s)
+  server = start()
+  plan = api.get_json<Plan>("/plan")
+  Console.print("restarted and planned after {Clock.now() - now}")
+  names = plan.regions.flat_map(it => it.scheduled + it.unplaced).map(it => it.server)
+  if names.size != server_count or Set.of(names).size != server_count {
+    panic("the plan doesn't have each server once")
+  }
+
+  preview = api.post_json<Preview>("/freezes/preview", freeze_json(now + 24h, now + 240h))
+  Console.print("previewed after {Clock.now() - now}")
+  if preview.overdue_count == 0 { panic("a long freeze left nobody overdue") }
+
+  if exec.stop(server, :term, 10s) is not :exited(0) { panic("the server didn't stop cleanly") }
+}
