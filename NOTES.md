@@ -19,3 +19,27 @@
 5. Only a completed rebuild resets a server's age.
 6. Nobody starts a rebuild that would overlap a freeze or leave its region short.
 7. Only engineers change servers and regions, and only release managers change freezes.
+
+## Other rules
+- A start-by time is the latest start, with no slack. An earlier one may be refused, since a freeze
+  or another rebuild may be in the way then.
+- A plan is worked out afresh for each request, so it moves with the data, and reserves nothing. A
+  safe start is accepted even if it takes a slot that was planned for another server.
+- A rebuild may end exactly as its server expires or a freeze starts, and start as a freeze ends.
+- If not all fit, the order that leaves out the fewest wins, and then the one whose left-out servers
+  expire later. Servers that tie take the latest slots in order of name.
+- A server's new age counts from when its rebuild is reported complete, which a freeze doesn't stop.
+  An abandoned rebuild puts the server back in service at its old age.
+- An expired server still counts toward its region's capacity.
+- `built_at` can't be in the future, and can't be edited. A retired name can be registered again, in
+  any region, but not with a later `built_at`, so a new machine needs a new name.
+- Retiring a server, shrinking it or raising a region's requirement is accepted even if that leaves
+  the region short. No rebuild is then planned or started there.
+- A region can be removed only when it has no servers. A freeze that names it applies again if it's
+  added back, and a freeze that names none also covers regions added later.
+- A freeze may have begun already, but can't be over. One that's over is no longer listed.
+- A new account has no role, and sees nothing. The admin needs a role to see or change the fleet too.
+- Names have 1 to 253 of `a-z 0-9 . _ -`, and begin with a letter or a digit. A server's name is
+  unique across regions.
+- The quotas are 1,000 regions, 50,000 servers, 10,000 in a region, and 1,000 freezes yet to end.
+  Past one, a write gets 409.
