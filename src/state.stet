@@ -80,7 +80,8 @@ fn State.is_down(self, name: Str) -> Bool { @servers.get(name)?.down_since is no
 fn keeps_age(before: State, after: State, name: Str, now: Moment) -> Bool {
   earlier = before.built_at(name) else return true
   later = after.built_at(name) else return false
-  later <= earlier or (later == now and before.is_down(name) and not after.is_down(name))
+  is_back_up = before.is_down(name) and after.servers.has(name) and not after.is_down(name)
+  later <= earlier or (is_back_up and later == now)
 }
 
 // Whether this server's region has the capacity that it needs, and no freeze during the rebuild.

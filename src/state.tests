@@ -111,6 +111,11 @@ test "at most 1,000 freezes are yet to end" {
 
 test "an age is reset only as a rebuild ends, and only to zero" {
   rebuilt = Server { ..server_in("east"), built_at: now }
+  expect not is_allowed("engineer", state => {
+    state.servers.remove("down")
+    state.retired.put("down", now)
+  })
+
   expect is_allowed("engineer", state => state.servers.put("down", rebuilt))
   expect not is_allowed("engineer", state => state.servers.put("down", Server {
     ..rebuilt,
