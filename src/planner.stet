@@ -20,9 +20,6 @@ pub fn make_plan(situation: Situation) -> List<Placement> {
 
   var best = place_in_order(situation, arrange(situation.servers, :last_to_expire))
   for order in [Order.first_to_expire, Order.largest] {
-    invariant situation.is_complete(best) and situation.is_safe(best)
-    invariant situation.is_tight(best) and situation.is_explained(best)
-
     if not best.any(it => it.outcome is :unplaced(:crowded)) { break }
     plan = place_in_order(situation, arrange(situation.servers, order))
     if shortfall(plan) < shortfall(best) { best = plan }
@@ -113,7 +110,6 @@ fn between_freezes(situation: Situation) -> Timeline {
   spare = spare_capacity(situation)
   var timeline = Timeline(situation.now, spare)
   for done, freeze in situation.freezes {
-    invariant timeline.origin() == situation.now
     invariant every moment: Moment {
       if situation.now <= moment {
         if situation.freezes[..done].any(it => it.covers(moment)) {
@@ -142,15 +138,7 @@ fn after_started_rebuilds(situation: Situation, unfrozen: Timeline) -> Timeline 
   }
 
   var timeline = copy unfrozen
-  for done, NamedServer { server, .. } in situation.servers {
-    invariant timeline.origin() == situation.now
-    invariant every moment: Moment {
-      if situation.now <= moment {
-        timeline.free_at(moment)
-          == unfrozen.free_at(moment) - situation.already_down(situation.servers[..done], moment)
-      }
-    }
-
+  for NamedServer { server, .. } in situation.servers {
     rest = Span { start: situation.now, end: server.back_at(situation.now) }
     timeline.reserve(rest, server.profile.capacity)
   }

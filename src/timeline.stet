@@ -13,12 +13,6 @@ spec fn is_in_order(steps: [Step]) -> Bool {
   }
 }
 
-spec fn is_in_step(steps: [Step], i: Int, moment: Moment) -> Bool {
-  0 <= i < steps.size
-    and steps[i].start <= moment
-    and (i + 1 == steps.size or moment < steps[i + 1].start)
-}
-
 // The position of the step that `moment` is in, or -1 if it's before them all.
 spec fn step_at(steps: [Step], moment: Moment) -> Int {
   claim -1 <= result < steps.size
@@ -88,16 +82,7 @@ pub fn Timeline.reserve(edit self, span: Span, amount: Int) {
   if span.end <= max(span.start, @steps[0].start) { return }
   first = @split_at(span.start)
   end = @split_at(span.end)
-  spec whole = @steps
-  for at in first..end {
-    invariant @steps.size == whole.size
-    invariant every i, step in @steps {
-      step.start == whole[i].start
-        and step.free == whole[i].free - if first <= i < at { amount } else { 0 }
-    }
-
-    @steps[at].free -= amount
-  }
+  for at in first..end { @steps[at].free -= amount }
 }
 
 // Returns the latest span of this length that ends by `deadline` and has `amount` free throughout.
@@ -115,13 +100,14 @@ pub fn Timeline.latest_slot(self, deadline: Moment, length: Duration, amount: In
 
   var end = deadline
   for at in reverse 0..@count_before(deadline) {
-    invariant end <= deadline
+    // There's room from the last step visited up to `end`, but not yet enough of it.
     invariant every i in at..@steps.size {
       if @steps[i].start < end { amount <= @steps[i].free }
     }
 
     invariant at == @steps.size or end - @steps[at].start < length
-    invariant at == 0 or @steps[at - 1].start < end
+
+    // No slot that fits ends after `end`, which is why the first one found is the latest.
     invariant every other: Span {
       if other.end - other.start == length and other.end <= deadline and @has_room(other, amount) {
         other.end <= end
@@ -130,10 +116,6 @@ pub fn Timeline.latest_slot(self, deadline: Moment, length: Duration, amount: In
 
     step = @steps[at]
     if step.free < amount {
-      prove every moment: Moment {
-        if is_in_step(@steps, at, moment) { @free_at(moment) == step.free }
-      }
-
       end = step.start
     } else if end - step.start >= length {
       return Span { start: end - length, end }
