@@ -41,7 +41,10 @@ pub fn Server.rebuild_time(self) -> Duration { @profile.rebuild_minutes * 1m }
 // overrun is allowed its whole time again.
 pub fn Server.back_at(self, now: Moment) -> Moment {
   claim if @down_since is none { result == now } else { now + 1us <= result }
-  claim if @down_since is some(start) { start + @profile.rebuild_minutes * 1m <= result }
+  claim if @down_since is some(start) {
+    whole_time = @profile.rebuild_minutes * 1m
+    result == if now - start < whole_time { start + whole_time } else { now + whole_time }
+  }
 
   due = (@down_since else return now) + @rebuild_time()
   if now < due { due } else { now + @rebuild_time() }

@@ -115,18 +115,19 @@ pub spec fn Situation.is_between_freezes(self, server: Server, slot: Span) -> Bo
   }
 }
 
+// Whether `reason` is the first that applies to a server that has no slot, so only one is ever
+// true. That a crowded server can't be fitted in as the plan stands is part of `is_tight`.
 pub spec fn Situation.is_true_reason(self, server: Server, reason: Reason) -> Bool {
-  expiration = server.built_at + server.profile.max_age_hours * 1h
+  time_left = server.built_at + server.profile.max_age_hours * 1h - @now
   spare = @servers.sum(it => it.server.profile.capacity) - @required_capacity
   if server.down_since is not none { return reason is :rebuilding }
+  if time_left <= 0s { return reason is :expired }
+  if time_left < server.profile.rebuild_minutes * 1m { return reason is :too_late }
+  if spare < server.profile.capacity { return reason is :no_spare_capacity }
   match reason {
-    :rebuilding => false
-    :expired => expiration <= @now
-    :too_late => 0s < expiration - @now < server.profile.rebuild_minutes * 1m
-    :no_spare_capacity => spare < server.profile.capacity
     :frozen => every slot: Span { not @is_between_freezes(server, slot) }
-    :crowded => server.profile.capacity <= spare
-      and any slot: Span { @is_between_freezes(server, slot) }
+    :crowded => any slot: Span { @is_between_freezes(server, slot) }
+    else => false
   }
 }
 

@@ -34,6 +34,15 @@ test "each kind of unplaced server has its reason" {
   expect planned(1, [server("a", 1), server("b", 1)]) == "a 0, b crowded"
 }
 
+test "where several reasons apply, the first is given" {
+  always_frozen = [hours(-1, 99)]
+  expect planned(0, [started(server("a", -1, takes: 2), -1)], always_frozen) == "a rebuilding"
+  expect planned(0, [server("a", 0, takes: 2)], always_frozen) == "a expired"
+  expect planned(0, [server("a", 1, takes: 2)], always_frozen) == "a too_late"
+  expect planned(0, [server("a", 2, takes: 2)], always_frozen) == "a no_spare_capacity"
+  expect planned(1, [server("a", 2, takes: 2)], always_frozen) == "a frozen"
+}
+
 test "a rebuild that has started holds its capacity, and gets its time again if it overruns" {
   slow = server("a", 50, takes: 3)
   expect planned(1, [started(slow, -1), server("b", 2)]) == "a rebuilding, b crowded"
