@@ -15,7 +15,10 @@ import ./plans
 import ./rebuilds
 import ./regions
 import ./servers
-import ./state { admin_rank, database }
+import ./state { admin_rank, database, State }
+
+// The rules let an age be reset only by `complete_rebuild`, and only one route may call that.
+claim never uses State.complete_rebuild except [rebuilds.complete]
 
 fn add_routes(edit router: http.Router<Text>) {
   accounts.add_routes(edit router)

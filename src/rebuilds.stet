@@ -7,7 +7,7 @@ import ./fleet { Name, Server }
 import ./plan { Situation }
 import ./servers
 import ./span { Span }
-import ./state { database }
+import ./state { database, State }
 
 pub fn add_routes(edit router: http.Router<Text>) {
   router.write("POST /servers/:server/rebuild/start", start)
@@ -63,37 +63,31 @@ fn start(caller: SignedIn<Text>, request: Request, server: Name) -> Response {
 }
 
 fn complete(caller: SignedIn<Text>, request: Request, server: Name) -> Response {
-  end_rebuild(caller, request, server, :completed)
-}
-
-fn abandon(caller: SignedIn<Text>, request: Request, server: Name) -> Response {
-  end_rebuild(caller, request, server, :abandoned)
-}
-
-type Ending = completed | abandoned
-
-fn end_rebuild(caller: SignedIn<Text>, request: Request, name: Str, ending: Ending) -> Response {
   database.write(request, caller, (state, tx) => {
     access.require_role(state, tx.user_id, :engineer)
-    row = back_in_service(error.found(state.servers.get(name)), ending, tx.now)
-    state.servers.put(name, row)
-    http.json_of(200, servers.reply_for(name, row))
+    _ = being_rebuilt(state, server)
+    state.complete_rebuild(server, tx.now)
+    http.json_of(200, servers.reply_for(server, error.found(state.servers.get(server))))
   })
 }
 
-fn back_in_service(server: Server, ending: Ending, now: Moment) -> Server {
-  claim fails == (server.down_since is none)
-  claim if succeeds { result.down_since is none }
-  claim if succeeds {
-    result.built_at == if ending is :completed { now } else { server.built_at }
-  }
+fn abandon(caller: SignedIn<Text>, request: Request, server: Name) -> Response {
+  database.write(request, caller, (state, tx) => {
+    access.require_role(state, tx.user_id, :engineer)
+    row = Server { ..being_rebuilt(state, server), down_since: none }
+    state.servers.put(server, row)
+    http.json_of(200, servers.reply_for(server, row))
+  })
+}
 
+fn being_rebuilt(state: State, name: Str) -> Server {
+  claim succeeds == (state.servers.row(name)?.down_since is not none)
+  claim if succeeds { state.servers.row(name) == result }
+
+  server = error.found(state.servers.get(name))
   if server.down_since is none {
     fail error.conflict("No rebuild has started.", code: "not_rebuilding")
   }
 
-  match ending {
-    :completed => Server { ..server, down_since: none, built_at: now }
-    :abandoned => Server { ..server, down_since: none }
-  }
+  server
 }

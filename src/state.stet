@@ -37,6 +37,10 @@ pub type State {
 
   // When each retired server was built, so that registering it again can't make it younger.
   pub retired: store.Table<Text, Moment> = store.Table(),
+
+  // A count for each server, by which the rules tell a completed rebuild from an abandoned one.
+  // It's private, so that only `complete_rebuild` can add to it.
+  completions: store.Table<Text, Int> = store.Table(),
 }
 
 pub State is store.Tables
@@ -70,18 +74,36 @@ pub fn State.situation(self, region: Str, freezes: [Freeze], now: Moment) -> Sit
   }
 }
 
+// Puts a server whose rebuild has started back in service, at the age of zero.
+pub fn State.complete_rebuild(edit self, name: Str, now: Moment) {
+  require @is_down(name)
+  claim (old @servers).row(name) is some(was)
+    and @servers.row(name) == Server { ..was, down_since: none, built_at: now }
+  claim @servers.differs_only_at(old @servers, name)
+
+  _ = @servers.update(name, server => {
+    server.down_since = none
+    server.built_at = now
+  })
+
+  @completions.put(name, @completion_count(name) + 1)
+}
+
+fn State.completion_count(self, name: Str) -> Int { @completions.get(name) else 0 }
+
 fn State.built_at(self, name: Str) -> Moment? {
   @servers.get(name)?.built_at else @retired.get(name)
 }
 
 fn State.is_down(self, name: Str) -> Bool { @servers.get(name)?.down_since is not none }
 
-// Whether a change leaves this server's age on record, and no less unless it ends a rebuild.
+// Whether a change leaves this server's age on record, and no less unless it completes a rebuild.
 fn keeps_age(before: State, after: State, name: Str, now: Moment) -> Bool {
   earlier = before.built_at(name) else return true
   later = after.built_at(name) else return false
   is_back_up = before.is_down(name) and after.servers.has(name) and not after.is_down(name)
-  later <= earlier or (is_back_up and later == now)
+  is_completed = after.completion_count(name) > before.completion_count(name)
+  later <= earlier or (is_back_up and is_completed and later == now)
 }
 
 // Whether this server's region has the capacity that it needs, and no freeze during the rebuild.
@@ -97,7 +119,7 @@ pub State is saved_state.Stored {
 
   fn rules(before: State, after: State, edit tx: Tx) {
     // A new table won't compile until it's listed here.
-    State { roles, regions, servers, freezes, retired } = after
+    State { roles, regions, servers, freezes, retired, completions } = after
 
     tx.guard_rule(
       "only the admin grants roles",
@@ -108,6 +130,7 @@ pub State is saved_state.Stored {
     only_engineers = regions.all_changes(before.regions, (_, _, _) => is_engineer)
       and servers.all_changes(before.servers, (_, _, _) => is_engineer)
       and retired.all_changes(before.retired, (_, _, _) => is_engineer)
+      and completions.all_changes(before.completions, (_, _, _) => is_engineer)
     kept_engineers = tx.keeps_rule("only an engineer changes regions and servers", only_engineers)
     proved require kept_engineers
 

@@ -57,6 +57,7 @@ test "only an engineer changes regions and servers" {
   member = anyone()
   expect is_allowed(member, state => add_servers(edit state, "east", 1)) == (member == "engineer")
   expect is_allowed(member, state => state.retired.put("x", now)) == (member == "engineer")
+  expect is_allowed(member, state => state.completions.put("x", 1)) == (member == "engineer")
   expect is_allowed(member, state => add_regions(edit state, 1)) == (member == "engineer")
 }
 
@@ -109,23 +110,35 @@ test "at most 1,000 freezes are yet to end" {
   })
 }
 
-test "an age is reset only as a rebuild ends, and only to zero" {
+test "an age is reset only as a rebuild is completed, and only to zero" {
   rebuilt = Server { ..server_in("east"), built_at: now }
+  expect is_allowed("engineer", state => state.complete_rebuild("down", now))
+  expect not is_allowed("engineer", state => state.complete_rebuild("down", now + 1h))
   expect not is_allowed("engineer", state => {
+    state.complete_rebuild("down", now)
     state.servers.remove("down")
     state.retired.put("down", now)
   })
 
-  expect is_allowed("engineer", state => state.servers.put("down", rebuilt))
-  expect not is_allowed("engineer", state => state.servers.put("down", Server {
-    ..rebuilt,
-    down_since: now,
-  }))
+  expect not is_allowed("engineer", state => {
+    state.complete_rebuild("down", now)
+    state.servers.put("down", Server { ..rebuilt, down_since: now })
+  })
 
-  expect not is_allowed("engineer", state => state.servers.put("down", Server {
-    ..rebuilt,
-    built_at: now + 1h,
-  }))
+  expect not is_allowed("engineer", state => {
+    state.completions.put("web", 1)
+    state.servers.put("web", rebuilt)
+  })
+}
+
+test "an abandoned rebuild can't reset an age, even as another server's is completed" {
+  rebuilt = Server { ..server_in("east"), built_at: now }
+  expect is_allowed("engineer", state => state.servers.put("down", server_in("east")))
+  expect not is_allowed("engineer", state => state.servers.put("down", rebuilt))
+  expect not is_allowed("engineer", state => {
+    state.completions.put("web", 1)
+    state.servers.put("down", rebuilt)
+  })
 }
 
 test "a rebuild starts only outside freezes, with capacity to spare" {
