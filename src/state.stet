@@ -23,6 +23,11 @@ pub fn Freeze.applies_to(self, region: Str) -> Bool {
   if @regions is some(names) { names.has(region) } else { true }
 }
 
+pub spec fn Freeze.covers(self, region: Str, moment: Moment) -> Bool {
+  @span.start <= moment < @span.end
+    and (@regions is none or (@regions is some(names) and names.has(region)))
+}
+
 pub data FreezeIndexes { end: store.Index<Moment> }
 
 pub FreezeIndexes is store.Indexes<Text, Freeze> {
@@ -53,24 +58,89 @@ pub fn State.has_role(self, member: Str, role: Role) -> Bool {
 
 pub fn State.server_count(self, region: Str) -> Int { @servers.count_by(it => it.region, region) }
 
+// Whether any stored freeze covers this region at this moment.
+pub spec fn State.is_frozen(self, region: Str, moment: Moment) -> Bool {
+  any id: Text {
+    @freezes.row(id) is some(freeze) and freeze.covers(region, moment)
+  }
+}
+
+// Whether these are the servers that are stored for a region, each once.
+pub spec fn State.are_servers_in(self, servers: [NamedServer], region: Str) -> Bool {
+  servers.all_distinct(it => it.name)
+    and every named in servers {
+      @servers.row(named.name) == named.server and named.server.region == region
+    }
+    and every name: Text {
+      if @servers.row(name)?.region == region {
+        any named in servers { named.name == name }
+      }
+    }
+}
+
+// Whether `situation` is what's stored about a region, with nothing dropped or made up.
+pub spec fn State.is_situation(self, situation: Situation, region: Str, now: Moment) -> Bool {
+  situation.now == now
+    and @regions.row(region)?.required_capacity == situation.required_capacity
+    and @are_servers_in(situation.servers, region)
+    and every moment: Moment {
+      if now <= moment { situation.is_frozen(moment) == @is_frozen(region, moment) }
+    }
+}
+
+// Whether these are the stored freezes that have yet to end.
+pub spec fn State.are_freezes_after(self, freezes: [Freeze], now: Moment) -> Bool {
+  every freeze in freezes {
+    now < freeze.span.end and any id: Text { identical(@freezes.row(id), some(freeze)) }
+  }
+    and every id: Text {
+      if @freezes.row(id) is some(stored) and now < stored.span.end {
+        any freeze in freezes { identical(freeze, stored) }
+      }
+    }
+}
+
 pub fn State.freezes_after(self, now: Moment) -> List<Freeze> {
+  claim @are_freezes_after(result, now)
+
   @freezes.all_by(it => it.end).after(now).values()
+}
+
+fn State.servers_in(self, region: Str) -> List<NamedServer> {
+  claim @are_servers_in(result, region)
+
+  rows = @servers.all_with_key(it => it.region, region).to_list()
+  rows.map(((name, server)) => NamedServer { name, server })
+}
+
+fn spans_in(region: Str, freezes: [Freeze]) -> List<Span> {
+  claim every moment: Moment {
+    result.any(it => it.covers(moment)) == freezes.any(it => it.covers(region, moment))
+  }
+
+  var spans = List<Span>()
+  for done, freeze in freezes {
+    invariant every moment: Moment {
+      spans.any(it => it.covers(moment)) == freezes[..done].any(it => it.covers(region, moment))
+    }
+
+    if freeze.applies_to(region) { spans.push(freeze.span) }
+  }
+
+  spans
 }
 
 // The freezes are passed in so that they're read once, however many regions are planned.
 pub fn State.situation(self, region: Str, freezes: [Freeze], now: Moment) -> Situation {
-  settings = @regions.get(region) else panic("the caller has checked that the region exists")
-  rows = @servers.all_with_key(it => it.region, region).to_list()
-  var spans = List<Span>()
-  for freeze in freezes {
-    if freeze.applies_to(region) { spans.push(freeze.span) }
-  }
+  proved require @are_freezes_after(freezes, now)
+  claim @is_situation(result, region, now)
 
+  settings = @regions.get(region) else panic("the caller has checked that the region exists")
   Situation {
     now,
     required_capacity: settings.required_capacity,
-    servers: rows.map(((name, server)) => NamedServer { name, server }),
-    freezes: spans,
+    servers: @servers_in(region),
+    freezes: spans_in(region, freezes),
   }
 }
 
