@@ -4,7 +4,6 @@ import server/http { Request, Response, SignedIn }
 import server/verbs { Verbs }
 import ./access
 import ./fleet { Name, Server }
-import ./plan { Situation }
 import ./servers
 import ./span { Span }
 import ./state { database, State }
@@ -22,22 +21,20 @@ table Refusal        | message: Literal {
 }
 
 // This goes by what's down now, and not by the plan, so a rebuild may start early or late.
-fn refusal_to_start(situation: Situation, server: Server) -> Refusal? {
-  claim (result is none)
-    == (server.down_since is none
-      and situation.servers
-            .filter(it => it.server.down_since is none)
-            .sum(it => it.server.profile.capacity)
-          - server.profile.capacity
-        >= situation.required_capacity
-      and every moment: Moment {
-        if situation.now <= moment < situation.now + server.profile.rebuild_minutes * 1m {
-          not situation.is_frozen(moment)
-        }
-      })
+fn refusal_to_start(state: State, server: Server, now: Moment) -> Refusal? {
+  claim state.regions.row(server.region) is some(region) and match result {
+    some(:already_rebuilding) => server.down_since is not none
+    some(:frozen) => not state.is_unfrozen_for(server, now)
+    some(:below_capacity) =>
+      state.in_service(server.region) - server.profile.capacity < region.required_capacity
+    none => server.down_since is none
+      and state.is_unfrozen_for(server, now)
+      and state.in_service(server.region) - server.profile.capacity >= region.required_capacity
+  }
 
+  situation = state.situation(server.region, state.freezes_after(now), now)
   if server.down_since is not none { return :already_rebuilding }
-  slot = Span { start: situation.now, end: situation.now + server.rebuild_time() }
+  slot = Span { start: now, end: now + server.rebuild_time() }
   if situation.freezes.any(freeze => freeze.overlaps(slot)) { return :frozen }
   in_service = situation.servers.sum(it => {
     if it.server.down_since is none { it.server.profile.capacity } else { 0 }
@@ -51,8 +48,7 @@ fn start(caller: SignedIn<Text>, request: Request, server: Name) -> Response {
   database.write(request, caller, (state, tx) => {
     access.require_role(state, tx.user_id, :engineer)
     var row = error.found(state.servers.get(server))
-    situation = state.situation(row.region, state.freezes_after(tx.now), tx.now)
-    if refusal_to_start(situation, row) is some(refusal) {
+    if refusal_to_start(state, row, tx.now) is some(refusal) {
       fail error.conflict("{refusal.message}", code: "{refusal}")
     }
 

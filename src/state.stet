@@ -1,4 +1,6 @@
 // The stored data, and the rules that every change to it has to keep.
+part proofs/state
+
 import server/saved_state { Tx }
 import server/store
 import ./fleet { NamedServer, Region, Server }
@@ -78,6 +80,28 @@ pub spec fn State.are_servers_in(self, servers: [NamedServer], region: Str) -> B
     }
 }
 
+// The capacity of a region's stored servers that aren't being rebuilt.
+pub spec fn State.in_service(self, region: Str) -> Int {
+  @servers.entries().sum(((_, server)) => if server.region == region and server.down_since is none {
+    server.profile.capacity
+  } else {
+    0
+  })
+}
+
+pub spec fn capacity_up(servers: [NamedServer]) -> Int {
+  servers.sum(it => if it.server.down_since is none { it.server.profile.capacity } else { 0 })
+}
+
+// Whether a rebuild of this server that began `now` would overlap no stored freeze.
+pub spec fn State.is_unfrozen_for(self, server: Server, now: Moment) -> Bool {
+  every moment: Moment {
+    if now <= moment < now + server.profile.rebuild_minutes * 1m {
+      not @is_frozen(server.region, moment)
+    }
+  }
+}
+
 // Whether `situation` is what's stored about a region, with nothing dropped or made up.
 pub spec fn State.is_situation(self, situation: Situation, region: Str, now: Moment) -> Bool {
   situation.now == now
@@ -134,6 +158,9 @@ fn spans_in(region: Str, freezes: [Freeze]) -> List<Span> {
 pub fn State.situation(self, region: Str, freezes: [Freeze], now: Moment) -> Situation {
   proved require @are_freezes_after(freezes, now)
   claim @is_situation(result, region, now)
+  claim capacity_up(result.servers) == @in_service(region) by {
+    same_in_service(self, result.servers, region)
+  }
 
   settings = @regions.get(region) else panic("the caller has checked that the region exists")
   Situation {
@@ -178,10 +205,15 @@ fn keeps_age(before: State, after: State, name: Str, now: Moment) -> Bool {
 
 // Whether this server's region has the capacity that it needs, and no freeze during the rebuild.
 fn State.is_safe_start(self, server: Server, now: Moment) -> Bool {
+  claim @regions.row(server.region) is some(region)
+    and result
+      == (@in_service(server.region) >= region.required_capacity and @is_unfrozen_for(server, now))
+
   situation = @situation(server.region, @freezes_after(now), now)
   up = situation.servers.filter(it => it.server.down_since is none)
+  rebuild = Span { start: now, end: now + server.rebuild_time() }
   up.sum(it => it.server.profile.capacity) >= situation.required_capacity
-    and situation.freezes.all(freeze => now + server.rebuild_time() <= freeze.start)
+    and not situation.freezes.any(freeze => freeze.overlaps(rebuild))
 }
 
 pub State is saved_state.Stored {
@@ -228,12 +260,15 @@ pub State is saved_state.Stored {
 
     tx.guard_rule("every server's region exists", in_regions)
 
-    safe_starts = servers.all_changes(before.servers, (name, _, row) => {
+    safe_starts = servers.all_changes(before.servers, (_, old_row, row) => {
       server = row else return true
-      server.down_since is none or before.is_down(name) or after.is_safe_start(server, tx.now)
+      if server.down_since is none or server.down_since == old_row?.down_since { return true }
+      server.down_since == tx.now and after.is_safe_start(server, tx.now)
     })
 
-    tx.guard_rule("a rebuild starts only outside freezes, with capacity to spare", safe_starts)
+    kept_starts =
+      tx.keeps_rule("a rebuild starts only outside freezes, with capacity to spare", safe_starts)
+    proved require kept_starts
 
     // Quotas, which bound the time that a plan takes.
     tx.guard_rule(

@@ -150,3 +150,21 @@ test "a rebuild starts only outside freezes, with capacity to spare" {
     state.servers.put("web", server)
   })
 }
+
+test "a rebuild's start can't be put at another time, or moved into a freeze" {
+  at = each(now - 1ms, now + 90m)
+  name = each("web", "down")
+  expect not is_allowed("engineer", state => state.servers.put(name, Server {
+    ..rebuilding(),
+    down_since: at,
+  }))
+}
+
+test "two rebuilds that start in one change can't share the same spare capacity" {
+  required_capacity = each(1, 2)
+  expect (required_capacity == 1) == is_allowed("engineer", state => {
+    state.regions.put("east", Region { required_capacity })
+    add_servers(edit state, "east", 2)
+    for name in ["web", "east-0"] { state.servers.put(name, rebuilding()) }
+  })
+}
