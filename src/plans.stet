@@ -7,7 +7,7 @@ import ./access
 import ./fleet { Name }
 import ./plan { lists_each_name, Placement, Reason, Situation }
 import ./planner
-import ./state { database }
+import ./state { database, State }
 
 // Planning the largest fleet takes seconds, which is more than a request usually gets.
 pub const planning = http.Options { slow: :finish }
@@ -28,13 +28,18 @@ data Entry is Json {
   reason: Reason? = none,
 }
 
+// Whether the entry says just what the plan does about this server.
+spec fn Entry.shows(self, placed: Placement) -> Bool {
+  @server == placed.name
+    and @expires_at == placed.server.built_at + placed.server.profile.max_age_hours * 1h
+    and match placed.outcome {
+      :scheduled(slot) => @start_by == slot.start and @finish_by == slot.end and @reason is none
+      :unplaced(reason) => @start_by is none and @finish_by is none and @reason == reason
+    }
+}
+
 fn entry_for(placed: Placement) -> Entry {
-  claim result.server == placed.name
-  claim match placed.outcome {
-    :scheduled(slot) =>
-      result.start_by == slot.start and result.finish_by == slot.end and result.reason is none
-    :unplaced(reason) => result.start_by is none and result.reason == reason
-  }
+  claim result.shows(placed)
 
   entry = Entry { server: placed.name, expires_at: placed.server.expires_at() }
   match placed.outcome {
@@ -52,11 +57,33 @@ data RegionPlan is Json {
   unplaced: List<Entry>,
 }
 
+// Whether this has the times and reasons of `plan`, which was made for `situation`.
+spec fn RegionPlan.shows(self, situation: Situation, plan: [Placement]) -> Bool {
+  @total_capacity == situation.servers.sum(it => it.server.profile.capacity)
+    and @required_capacity == situation.required_capacity
+    // Each server is sent once, in one list or the other.
+    and every name: Text {
+      @scheduled.count(it => it.server == name) + @unplaced.count(it => it.server == name)
+        == situation.servers.count(it => it.name == name)
+    }
+    and every entry in @scheduled {
+      entry.reason is none and any placed in plan { entry.shows(placed) }
+    }
+    and every entry in @unplaced {
+      entry.reason is not none and any placed in plan { entry.shows(placed) }
+    }
+}
+
 fn plan_region(region: Str, situation: Situation) -> RegionPlan {
-  // Each server is sent once, in one list or the other.
-  claim every name: Text {
-    result.scheduled.count(it => it.server == name) + result.unplaced.count(it => it.server == name)
-      == situation.servers.count(it => it.name == name)
+  claim result.region == region and result.shows(situation, planner.make_plan(situation))
+  claim every i in 1..result.scheduled.size {
+    result.scheduled[i - 1].start_by is some(earlier)
+      and result.scheduled[i].start_by is some(later)
+      and earlier <= later
+  }
+
+  claim every i in 1..result.unplaced.size {
+    result.unplaced[i - 1].expires_at <= result.unplaced[i].expires_at
   }
 
   plan = planner.make_plan(situation)
@@ -66,6 +93,14 @@ fn plan_region(region: Str, situation: Situation) -> RegionPlan {
     invariant every name: Text {
       scheduled.count(it => it.server == name) + unplaced.count(it => it.server == name)
         == plan[..done].count(it => it.name == name)
+    }
+
+    invariant every entry in scheduled {
+      entry.reason is none and any it in plan { entry.shows(it) }
+    }
+
+    invariant every entry in unplaced {
+      entry.reason is not none and any it in plan { entry.shows(it) }
     }
 
     match placed.outcome {
@@ -92,24 +127,61 @@ fn show_plan(caller: SignedIn<Text>, request: Request, scope: Scope) -> PlanRepl
   now = Clock.now()
   database.read(request, state => {
     access.require_any_role(state, caller.id)
-    var names = state.regions.all().keys()
-    if scope.region is some(name) {
-      _ = error.found(state.regions.get(name))
-      names = [name]
-    }
-
-    freezes = state.freezes_after(now)
-    regions = names.map(name => plan_region(name, state.situation(name, freezes, now)))
-    PlanReply { as_of: now, regions }
+    plan_fleet(state, scope, now)
   })
+}
+
+fn plan_fleet(state: State, scope: Scope, now: Moment) -> PlanReply {
+  claim fails == (scope.region is some(name) and state.regions.row(name) is none)
+  claim if succeeds {
+    result.as_of == now and result.regions.all_distinct(it => it.region)
+  }
+
+  claim if succeeds {
+    every name: Text {
+      result.regions.any(it => it.region == name)
+        == (state.regions.row(name) is not none and (scope.region is none or scope.region == name))
+    }
+  }
+
+  claim if succeeds {
+    every sent in result.regions {
+      any situation: Situation {
+        state.is_situation(situation, sent.region, now)
+          and sent.shows(situation, planner.make_plan(situation))
+      }
+    }
+  }
+
+  var names = state.regions.all().keys()
+  if scope.region is some(name) {
+    _ = error.found(state.regions.get(name))
+    names = [name]
+  }
+
+  freezes = state.freezes_after(now)
+  regions = names.map(name => plan_region(name, state.situation(name, freezes, now)))
+  PlanReply { as_of: now, regions }
 }
 
 fn show_server(caller: SignedIn<Text>, request: Request, server: Name) -> Entry {
   now = Clock.now()
   database.read(request, state => {
     access.require_any_role(state, caller.id)
-    region = error.found(state.servers.get(server)).region
-    plan = planner.make_plan(state.situation(region, state.freezes_after(now), now))
-    entry_for(plan.first_where(it => it.name == server) else panic("a plan has every server"))
+    plan_server(state, server, now)
   })
+}
+
+fn plan_server(state: State, name: Str, now: Moment) -> Entry {
+  claim fails == (state.servers.row(name) is none)
+  claim if succeeds {
+    result.server == name and state.servers.row(name) is some(server) and any situation: Situation {
+      state.is_situation(situation, server.region, now)
+        and any placed in planner.make_plan(situation) { result.shows(placed) }
+    }
+  }
+
+  region = error.found(state.servers.get(name)).region
+  plan = planner.make_plan(state.situation(region, state.freezes_after(now), now))
+  entry_for(plan.first_where(it => it.name == name) else panic("a plan has every server"))
 }
