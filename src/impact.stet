@@ -1,6 +1,5 @@
 // What one more freeze would do to a region, found by planning it with and without that freeze.
 import json { Json }
-import ./fleet { Server }
 import ./plan { Outcome, Placement, Situation }
 import ./planner
 import ./span { Span }
@@ -28,7 +27,7 @@ pub fn assess(region: Str, situation: Situation, freeze: Span) -> Impact {
     was = without.get(placed.name) else panic("a plan has every server")
     if impact.add_next_rebuild(placed, was, freeze, situation.now) is some(finish) {
       blocked = calendar.stretch_around(freeze, placed.server.rebuild_time())
-      impact.add_later_rebuilds(placed.name, placed.server, finish, blocked)
+      impact.add_later_rebuilds(placed, finish, blocked, situation.now)
     }
   }
 
@@ -72,9 +71,18 @@ fn Impact.add_next_rebuild(
 
 // A plan has only each server's next rebuild, which ends at `finish`. That isn't the whole story if
 // the server would expire again before it could be rebuilt on the far side of `blocked`.
-fn Impact.add_later_rebuilds(edit self, name: Str, server: Server, finish: Moment, blocked: Span) {
+fn Impact.add_later_rebuilds(
+  edit self,
+  placed: Placement,
+  finish: Moment,
+  blocked: Span,
+  now: Moment,
+) {
+  Placement { name, server, .. } = placed
+  has_time_before = blocked.start - server.back_at(now) >= server.rebuild_time()
+  last_finish = if has_time_before { max(finish, blocked.start) } else { finish }
   must_last_until = blocked.end + server.rebuild_time()
-  last_expiration = max(finish, blocked.start) + server.max_age()
+  last_expiration = last_finish + server.max_age()
   if must_last_until <= finish + server.max_age() { return }
   if must_last_until <= last_expiration {
     @rebuilt_again.push(name)

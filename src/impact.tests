@@ -1,3 +1,4 @@
+import ./fleet { NamedServer }
 import ./samples { hour, hours, region, server, started }
 
 test "a freeze pulls some servers earlier, and leaves overdue those that no longer fit" {
@@ -37,4 +38,117 @@ test "freezes with no room for a rebuild between them count as one" {
   expect assess("east", region(1, servers, close), hours(100, 104)).overdue.size == 1
   apart = [hours(90, 98), hours(106, 114)]
   expect assess("east", region(1, servers, apart), hours(100, 104)).overdue.is_empty()
+}
+
+test "a rebuild under way that leaves no time for another before the freeze is outlasted" {
+  situation = region(1, [started(server("a", 5, takes: 3, max_age: 10), -2)])
+  expect assess("east", situation, hours(3, 9)) == Impact {
+    region: "east",
+    overdue: [Overdue { server: "a", expires_at: hour(11), reason: "outlasted" }],
+  }
+
+  expect assess("east", situation, hours(4, 9)) == Impact { region: "east", rebuilt_again: ["a"] }
+}
+
+type Hour = Int where -2 <= it <= 24
+type Few = Int where 1 <= it <= 4
+type Several = Int where 1 <= it <= 16
+type HoursAgo = Int where 0 <= it <= 5
+data Drawn { age: HoursAgo, max_age: Several, takes: Few, capacity: Few, started: HoursAgo? }
+data DrawnFreeze { start: Hour, length: Several }
+type DrawnFreezes = List<DrawnFreeze> where it.size <= 4
+
+fn Drawn.named(self, name: Str) -> NamedServer {
+  named = server(name, @max_age - @age, @takes, @capacity, @max_age)
+  if @started is some(ago) { started(named, -ago) } else { named }
+}
+
+// The hour at which it can next be taken down.
+fn Drawn.up_at(self) -> Int {
+  ago = @started else return 0
+  if ago < @takes { @takes - ago } else { @takes }
+}
+
+fn DrawnFreeze.end(self) -> Int { @start + @length }
+
+fn DrawnFreeze.span(self) -> Span { hours(@start, @end()) }
+
+// Goes by README.md's words, and tries every hour for the rebuilds on each side of the freeze.
+fn add_later_by_hour(
+  edit expected: Impact,
+  name: Str,
+  drawn: Drawn,
+  finish: Int,
+  declared: [DrawnFreeze],
+  proposed: DrawnFreeze,
+) {
+  var last_before = finish, first_after = 99
+  for start in 0..50 {
+    end = start + drawn.takes
+    if declared.any(it => it.start < end and start < it.end()) { continue }
+    if drawn.up_at() <= start and end <= proposed.start { last_before = max(last_before, end) }
+    if proposed.end() <= start { first_after = min(first_after, end) }
+  }
+
+  if last_before + drawn.max_age < first_after {
+    expires_at = hour(last_before + drawn.max_age)
+    expected.overdue.push(Overdue { server: name, expires_at, reason: "outlasted" })
+  } else if finish + drawn.max_age < first_after {
+    expected.rebuilt_again.push(name)
+  }
+}
+
+fn outcome_of(name: Str, plan: [Placement]) -> Outcome {
+  plan.first_where(it => it.name == name)?.outcome else panic("a plan has every server")
+}
+
+test "a preview is the difference between two plans, and a search for the rebuilds after them" (
+  spare: Few,
+  drawn: [Drawn],
+  declared: DrawnFreezes,
+  proposed: DrawnFreeze,
+) {
+  if proposed.end() <= 0 { return }  // The route refuses a freeze that's over.
+  named = List.filled_by(drawn.size, i => (drawn[i], drawn[i].named("s{i}")))
+  (servers, spans) = (named.map(it => it.1), declared.map(it => it.span()))
+  before = planner.make_plan(region(spare, servers, spans))
+  after = planner.make_plan(region(spare, servers, [proposed.span()] + spans))
+
+  var expected = Impact { region: "east" }
+  for (it, NamedServer { name, .. }) in named.sorted_by(
+    pair => (pair.1.server.expires_at(), pair.1.name[..])
+  ) {
+    match (outcome_of(name, before), outcome_of(name, after)) {
+      (_, :unplaced(:rebuilding)) => {
+        if proposed.start < it.up_at() { expected.still_rebuilding.push(name) }
+        add_later_by_hour(edit expected, name, it, it.up_at(), declared, proposed)
+      }
+      (was, :unplaced(reason)) => {
+        overdue = Overdue {
+          server: name,
+          expires_at: hour(it.max_age - it.age),
+          reason: "{reason}",
+        }
+
+        if was is :scheduled(_) {
+          expected.overdue.push(overdue)
+        } else {
+          expected.already_unplaced.push(overdue)
+        }
+      }
+      (was, :scheduled(slot)) => {
+        if was is :scheduled(old_slot) and slot.start < old_slot.start {
+          expected.pulled_earlier.push(Moved {
+            server: name,
+            old_start_by: old_slot.start,
+            new_start_by: slot.start,
+          })
+        }
+
+        add_later_by_hour(edit expected, name, it, (slot.end - hour(0)) / 1h, declared, proposed)
+      }
+    }
+  }
+
+  expect assess("east", region(spare, servers, spans), proposed.span()) == expected
 }
