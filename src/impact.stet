@@ -1,5 +1,6 @@
 // What one more freeze would do to a region, found by planning it with and without that freeze.
 import json { Json }
+import ./calendar { Calendar }
 import ./plan { Outcome, Placement, Situation }
 import ./planner
 import ./span { Span }
@@ -26,7 +27,12 @@ pub fn assess(region: Str, situation: Situation, freeze: Span) -> Impact {
   for placed in planner.make_plan(frozen).sorted_by(it => (it.server.expires_at(), it.name[..])) {
     was = without.get(placed.name) else panic("a plan has every server")
     if impact.add_next_rebuild(placed, was, freeze, situation.now) is some(finish) {
-      blocked = calendar.stretch_around(freeze, placed.server.rebuild_time())
+      length = placed.server.rebuild_time()
+      blocked = Span {
+        start: calendar.last_end(freeze.start, length),
+        end: calendar.first_start(freeze.end, length),
+      }
+
       impact.add_later_rebuilds(placed, finish, blocked, situation.now)
     }
   }
@@ -89,27 +95,4 @@ fn Impact.add_later_rebuilds(
   } else {
     @overdue.push(Overdue { server: name, expires_at: last_expiration, reason: "outlasted" })
   }
-}
-
-// The freezes that have been declared, in order of their starts and of their ends.
-type Calendar { by_start: List<Span>, by_end: List<Span> }
-
-fn Calendar.new(freezes: [Span]) -> Calendar {
-  Calendar { by_start: freezes.sorted_by(it => it.start), by_end: freezes.sorted_by(it => it.end) }
-}
-
-// Widens `freeze` to take in its neighbors, as far as the nearest gaps that a rebuild fits in.
-fn Calendar.stretch_around(self, freeze: Span, rebuild_time: Duration) -> Span {
-  var stretch = freeze
-  for other in @by_start {
-    if other.start - stretch.end >= rebuild_time { break }
-    stretch.end = max(stretch.end, other.end)
-  }
-
-  for other in reverse @by_end {
-    if stretch.start - other.end >= rebuild_time { break }
-    stretch.start = min(stretch.start, other.start)
-  }
-
-  stretch
 }
