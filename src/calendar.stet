@@ -12,26 +12,30 @@ pub type Calendar { by_start: List<Span>, by_end: List<Span> }
     every j in i..@by_end.size { @by_end[i].end <= @by_end[j].end }
   }
 
-pub spec fn Calendar.is_frozen(self, moment: Moment) -> Bool {
-  any freeze in @by_start { freeze.start <= moment < freeze.end }
+pub spec fn Calendar.freezes(self) -> [Span] { @by_start }
+
+spec fn is_frozen(freezes: [Span], moment: Moment) -> Bool {
+  any freeze in freezes { freeze.start <= moment < freeze.end }
 }
 
-pub spec fn Calendar.is_clear_from(self, start: Moment, length: Duration) -> Bool {
+pub spec fn is_clear_from(freezes: [Span], start: Moment, length: Duration) -> Bool {
   every moment: Moment {
-    if 0s <= moment - start < length { not @is_frozen(moment) }
+    if 0s <= moment - start < length { not is_frozen(freezes, moment) }
   }
 }
 
-pub spec fn Calendar.is_clear_until(self, end: Moment, length: Duration) -> Bool {
+pub spec fn is_clear_until(freezes: [Span], end: Moment, length: Duration) -> Bool {
   every moment: Moment {
-    if 0s < end - moment <= length { not @is_frozen(moment) }
+    if 0s < end - moment <= length { not is_frozen(freezes, moment) }
   }
+}
+
+pub spec fn Calendar.is_of(self, freezes: [Span]) -> Bool {
+  every moment: Moment { is_frozen(@by_start, moment) == is_frozen(freezes, moment) }
 }
 
 pub fn Calendar.new(freezes: [Span]) -> Calendar {
-  claim every moment: Moment {
-    result.is_frozen(moment) == freezes.any(it => it.covers(moment))
-  }
+  claim result.is_of(freezes)
 
   lasting = freezes.filter(it => it.start < it.end)
   Calendar { by_start: lasting.sorted_by(it => it.start), by_end: lasting.sorted_by(it => it.end) }
@@ -40,21 +44,21 @@ pub fn Calendar.new(freezes: [Span]) -> Calendar {
 // The earliest start, from `earliest` on, of a rebuild that overlaps no freeze.
 pub fn Calendar.first_start(self, earliest: Moment, length: Duration) -> Moment {
   require length > 0s
-  claim earliest <= result and @is_clear_from(result, length)
+  claim earliest <= result and is_clear_from(@freezes(), result, length)
   claim every other: Moment {
-    if earliest <= other and @is_clear_from(other, length) { result <= other }
+    if earliest <= other and is_clear_from(@freezes(), other, length) { result <= other }
   }
 
   var start = earliest
   for done, freeze in @by_start {
     invariant earliest <= start and every it in @by_start[..done] { it.end <= start }
     invariant every other: Moment {
-      if earliest <= other and @is_clear_from(other, length) { start <= other }
+      if earliest <= other and is_clear_from(@freezes(), other, length) { start <= other }
     }
 
     if freeze.start - start >= length { break }
     prove every other: Moment {
-      if start <= other < freeze.end { @is_frozen(max(other, freeze.start)) }
+      if start <= other < freeze.end { is_frozen(@freezes(), max(other, freeze.start)) }
     }
 
     start = max(start, freeze.end)
@@ -66,21 +70,21 @@ pub fn Calendar.first_start(self, earliest: Moment, length: Duration) -> Moment 
 // The latest end, up to `latest`, of a rebuild that overlaps no freeze.
 pub fn Calendar.last_end(self, latest: Moment, length: Duration) -> Moment {
   require length > 0s
-  claim result <= latest and @is_clear_until(result, length)
+  claim result <= latest and is_clear_until(@freezes(), result, length)
   claim every other: Moment {
-    if other <= latest and @is_clear_until(other, length) { other <= result }
+    if other <= latest and is_clear_until(@freezes(), other, length) { other <= result }
   }
 
   var end = latest
   for at, freeze in reverse @by_end {
     invariant end <= latest and every it in @by_end[at..] { end <= it.start }
     invariant every other: Moment {
-      if other <= latest and @is_clear_until(other, length) { other <= end }
+      if other <= latest and is_clear_until(@freezes(), other, length) { other <= end }
     }
 
     if end - freeze.end >= length { break }
     prove every other: Moment {
-      if freeze.start < other <= end { @is_frozen(min(other, freeze.end) - 1us) }
+      if freeze.start < other <= end { is_frozen(@freezes(), min(other, freeze.end) - 1us) }
     }
 
     end = min(end, freeze.start)

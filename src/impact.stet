@@ -1,9 +1,9 @@
 // What one more freeze would do to a region, found by planning it with and without that freeze.
 import json { Json }
-import ./calendar { Calendar }
+import ./calendar { Calendar, is_clear_from, is_clear_until }
 import ./plan { Outcome, Placement, Situation }
-import ./planner
 import ./span { Span }
+import ./trial { Trial }
 
 // The reason is one of a plan's, or "outlasted".
 pub data Overdue is Json { server: Text, expires_at: Moment, reason: Text }
@@ -20,20 +20,18 @@ pub data Impact is Json {
 }
 
 pub fn assess(region: Str, situation: Situation, freeze: Span) -> Impact {
-  without = Map.of(planner.make_plan(situation), it => (it.name, it.outcome))
-  frozen = Situation { ..situation, freezes: situation.freezes + [freeze] }
+  trial = Trial(situation, freeze)
+  before = Map.of(trial.before, it => (it.name, it.outcome))
   calendar = Calendar(situation.freezes)
   var impact = Impact { region }
-  for placed in planner.make_plan(frozen).sorted_by(it => (it.server.expires_at(), it.name[..])) {
-    was = without.get(placed.name) else panic("a plan has every server")
-    if impact.add_next_rebuild(placed, was, freeze, situation.now) is some(finish) {
-      length = placed.server.rebuild_time()
-      blocked = Span {
-        start: calendar.last_end(freeze.start, length),
-        end: calendar.first_start(freeze.end, length),
-      }
-
-      impact.add_later_rebuilds(placed, finish, blocked, situation.now)
+  for placed in trial.after.sorted_by(it => (it.server.expires_at(), it.name[..])) {
+    was = before.get(placed.name) else panic("a plan has every server")
+    finish = impact.add_next_rebuild(placed, was, freeze, situation.now) else continue
+    match outlook(trial, calendar, placed, finish) {
+      :lasts => {}
+      :rebuilt_again => impact.rebuilt_again.push(placed.name)
+      :outlasted(expires_at) =>
+        impact.overdue.push(Overdue { server: placed.name, expires_at, reason: "outlasted" })
     }
   }
 
@@ -75,24 +73,47 @@ fn Impact.add_next_rebuild(
   }
 }
 
-// A plan has only each server's next rebuild, which ends at `finish`. That isn't the whole story if
-// the server would expire again before it could be rebuilt on the far side of `blocked`.
-fn Impact.add_later_rebuilds(
-  edit self,
-  placed: Placement,
-  finish: Moment,
-  blocked: Span,
-  now: Moment,
-) {
-  Placement { name, server, .. } = placed
-  has_time_before = blocked.start - server.back_at(now) >= server.rebuild_time()
-  last_finish = if has_time_before { max(finish, blocked.start) } else { finish }
-  must_last_until = blocked.end + server.rebuild_time()
-  last_expiration = last_finish + server.max_age()
-  if must_last_until <= finish + server.max_age() { return }
-  if must_last_until <= last_expiration {
-    @rebuilt_again.push(name)
-  } else {
-    @overdue.push(Overdue { server: name, expires_at: last_expiration, reason: "outlasted" })
+// What becomes of a server once its next rebuild is done, which is as far as a plan goes.
+type Outlook = lasts | rebuilt_again | outlasted(expires_at: Moment)
+
+fn outlook(trial: Trial, calendar: Calendar, placed: Placement, finish: Moment) -> Outlook {
+  proved require calendar.is_of(trial.situation.freezes) and trial.next_finish(placed) == finish
+  claim (result is :outlasted(_)) == trial.is_outlasted(placed)
+  claim (result is :rebuilt_again) == trial.needs_another(placed)
+  claim if result is :outlasted(expires_at) { trial.is_last_expiration(placed, expires_at) }
+
+  server = placed.server
+  length = server.rebuild_time()
+  first_start = calendar.first_start(trial.freeze.end, length)
+  prove is_clear_from(trial.situation.freezes, first_start, length)
+  prove every start: Moment {
+    if trial.freeze.end <= start and is_clear_from(trial.situation.freezes, start, length) {
+      is_clear_from(calendar.freezes(), start, length) and first_start <= start
+    }
   }
+
+  prove every built_at: Moment {
+    trial.could_last(server, built_at) == (first_start - built_at + length <= server.max_age())
+  }
+
+  prove trial.could_finish(placed, finish)
+  if first_start - finish + length <= server.max_age() { return :lasts }
+
+  last_end = calendar.last_end(trial.freeze.start, length)
+  has_time_before = last_end - server.back_at(trial.situation.now) >= length
+  last_finish = if has_time_before { max(finish, last_end) } else { finish }
+  prove is_clear_until(trial.situation.freezes, last_end, length)
+  prove every end: Moment {
+    if end <= trial.freeze.start and is_clear_until(trial.situation.freezes, end, length) {
+      is_clear_until(calendar.freezes(), end, length) and end <= last_end
+    }
+  }
+
+  prove trial.could_finish(placed, last_finish)
+  prove every end: Moment {
+    if trial.could_finish(placed, end) { end <= last_finish }
+  }
+
+  if first_start - last_finish + length <= server.max_age() { return :rebuilt_again }
+  :outlasted(last_finish + server.max_age())
 }

@@ -1,4 +1,5 @@
 import ./fleet { NamedServer }
+import ./planner
 import ./samples { hour, hours, region, server, started }
 
 test "a freeze pulls some servers earlier, and leaves overdue those that no longer fit" {

@@ -1,0 +1,125 @@
+// A region that's planned with and without a proposed freeze, and what it's true to say of each
+// server then. impact.stet is proved against the definitions here.
+import ./calendar { is_clear_from, is_clear_until }
+import ./fleet { Server }
+import ./plan { Placement, Situation }
+import ./planner
+import ./span { Span }
+
+// The situation doesn't have the proposed freeze.
+pub data Trial {
+  situation: Situation,
+  freeze: Span,
+  before: List<Placement>,
+  after: List<Placement>,
+}
+
+pub fn Trial.new(situation: Situation, freeze: Span) -> Trial {
+  claim result.situation == situation and result.freeze == freeze
+  claim result.before == planner.make_plan(situation)
+  claim result.after == planner.make_plan(with_freeze(situation, freeze))
+  claim if situation.servers.all_distinct(it => it.name) { result.has_same_servers() }
+
+  // Whatever else a preview says, the times that it goes by keep clear of the proposed freeze.
+  claim every placed in result.after {
+    if placed.outcome is :scheduled(slot) { not slot.overlaps(freeze) }
+  }
+
+  Trial {
+    situation,
+    freeze,
+    before: planner.make_plan(situation),
+    after: planner.make_plan(with_freeze(situation, freeze)),
+  }
+}
+
+fn with_freeze(situation: Situation, freeze: Span) -> Situation {
+  claim result.now == situation.now
+    and result.servers == situation.servers
+    and result.required_capacity == situation.required_capacity
+  claim every moment: Moment {
+    result.is_frozen(moment) == (situation.is_frozen(moment) or freeze.covers(moment))
+  }
+
+  Situation { ..situation, freezes: situation.freezes + [freeze] }
+}
+
+pub spec fn Trial.has_same_servers(self) -> Bool {
+  @situation.is_complete(@before)
+    and @situation.is_complete(@after)
+    and @before.all_distinct(it => it.name)
+    and @after.all_distinct(it => it.name)
+}
+
+pub spec fn Trial.had_slot(self, name: Str) -> Bool {
+  any was in @before { was.name == name and was.outcome is :scheduled(_) }
+}
+
+// Whether the freeze moves this server's start-by time from `old_start` back to `new_start`.
+pub spec fn Trial.is_pulled(self, placed: Placement, old_start: Moment, new_start: Moment) -> Bool {
+  placed.outcome is :scheduled(slot)
+    and slot.start == new_start
+    and new_start < old_start
+    and any was in @before {
+      was.name == placed.name
+        and was.outcome is :scheduled(old_slot)
+        and old_slot.start == old_start
+    }
+}
+
+pub spec fn Trial.is_down_in_freeze(self, server: Server) -> Bool {
+  max(@situation.now, @freeze.start) < min(server.back_at(@situation.now), @freeze.end)
+}
+
+// When a server's next rebuild ends, if it has a slot or has started.
+pub spec fn Trial.next_finish(self, placed: Placement) -> Moment? {
+  match placed.outcome {
+    :scheduled(slot) => slot.end
+    :unplaced(:rebuilding) => placed.server.back_at(@situation.now)
+    :unplaced(_) => none
+  }
+}
+
+// Whether its next rebuild ends at `end`, or a further one could, before the freeze. Only freezes
+// count against a further rebuild, and spare capacity doesn't.
+pub spec fn Trial.could_finish(self, placed: Placement, end: Moment) -> Bool {
+  length = placed.server.profile.rebuild_minutes * 1m
+  @next_finish(placed) == end
+    or (end <= @freeze.start
+      and end - placed.server.back_at(@situation.now) >= length
+      and is_clear_until(@situation.freezes, end, length))
+}
+
+// Whether a server that was new at `built_at` could be rebuilt after the freeze, before it expires.
+pub spec fn Trial.could_last(self, server: Server, built_at: Moment) -> Bool {
+  length = server.profile.rebuild_minutes * 1m
+  any start: Moment {
+    @freeze.end <= start
+      and is_clear_from(@situation.freezes, start, length)
+      and start - built_at + length <= server.profile.max_age_hours * 1h
+  }
+}
+
+// Whether it would expire in the freeze or just after, however late it was rebuilt before it.
+pub spec fn Trial.is_outlasted(self, placed: Placement) -> Bool {
+  @next_finish(placed) is not none and every end: Moment {
+    if @could_finish(placed, end) { not @could_last(placed.server, end) }
+  }
+}
+
+pub spec fn Trial.is_last_expiration(self, placed: Placement, expires_at: Moment) -> Bool {
+  any end: Moment {
+    @could_finish(placed, end)
+      and expires_at == end + placed.server.profile.max_age_hours * 1h
+      and every other: Moment {
+        if @could_finish(placed, other) { other <= end }
+      }
+  }
+}
+
+// Whether its next rebuild won't see it through the freeze, but a further one would.
+pub spec fn Trial.needs_another(self, placed: Placement) -> Bool {
+  @next_finish(placed) is some(finish)
+    and not @could_last(placed.server, finish)
+    and not @is_outlasted(placed)
+}
