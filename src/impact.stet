@@ -1,4 +1,6 @@
 // What one more freeze would do to a region, found by planning it with and without that freeze.
+part proofs/impact
+
 import json { Json }
 import ./calendar { Calendar, is_clear_from, is_clear_until }
 import ./plan { Outcome, Placement, Situation }
@@ -19,58 +21,158 @@ pub data Impact is Json {
   rebuilt_again: List<Text> = [],
 }
 
+// Whether the entry gives the reason why the plan has no slot for a server that needs one.
+spec fn Overdue.shows(self, placed: Placement) -> Bool {
+  placed.outcome is :unplaced(reason)
+    and @reason == reason.name
+    and @expires_at == placed.server.built_at + placed.server.profile.max_age_hours * 1h
+}
+
+spec fn Overdue.is_true(self, trial: Trial, placed: Placement) -> Bool {
+  @server == placed.name
+    and if trial.loses_slot(placed) {
+      @shows(placed)
+    } else {
+      trial.is_outlasted(placed)
+        and @reason == "outlasted"
+        and trial.is_last_expiration(placed, @expires_at)
+    }
+}
+
+// Whether all that it says is true, and about one of these servers.
+spec fn Impact.is_true(self, trial: Trial, servers: [Placement]) -> Bool {
+  every entry in @overdue {
+    any placed in servers { entry.is_true(trial, placed) }
+  }
+    and every entry in @already_unplaced {
+      any placed in servers {
+        entry.server == placed.name and trial.never_has_slot(placed) and entry.shows(placed)
+      }
+    }
+    and every entry in @pulled_earlier {
+      any placed in servers {
+        entry.server == placed.name
+          and trial.is_pulled(placed, entry.old_start_by, entry.new_start_by)
+      }
+    }
+    and every name in @still_rebuilding {
+      any placed in servers {
+        name == placed.name and trial.is_down_in_freeze(placed.server)
+      }
+    }
+    and every name in @rebuilt_again {
+      any placed in servers { name == placed.name and trial.needs_another(placed) }
+    }
+}
+
+// Whether each of these servers is in every list that it belongs in.
+spec fn Impact.is_complete(self, trial: Trial, servers: [Placement]) -> Bool {
+  every placed in servers {
+    name = placed.name
+    (if trial.loses_slot(placed) or trial.is_outlasted(placed) {
+      @overdue.any(it => it.server == name)
+    })
+      and (if trial.never_has_slot(placed) { @already_unplaced.any(it => it.server == name) })
+      and (if trial.starts_sooner(placed) { @pulled_earlier.any(it => it.server == name) })
+      and (if trial.is_down_in_freeze(placed.server) { @still_rebuilding.has(name) })
+      and (if trial.needs_another(placed) { @rebuilt_again.has(name) })
+  }
+}
+
+// No server is overdue twice, so the size of that list is a count of servers.
+pub spec fn Impact.shows(self, trial: Trial) -> Bool {
+  @is_true(trial, trial.after)
+    and @is_complete(trial, trial.after)
+    and @overdue.all_distinct(it => it.server)
+}
+
 pub fn assess(region: Str, situation: Situation, freeze: Span) -> Impact {
+  proved require situation.servers.all_distinct(it => it.name)
+  claim result.region == region and result.shows(Trial(situation, freeze))
+
   trial = Trial(situation, freeze)
   before = Map.of(trial.before, it => (it.name, it.outcome))
   calendar = Calendar(situation.freezes)
+  by_urgency = trial.after.sorted_by(it => (it.server.expires_at(), it.name[..]))
+  prove by_urgency.all_distinct(it => it.name)
   var impact = Impact { region }
-  for placed in trial.after.sorted_by(it => (it.server.expires_at(), it.name[..])) {
+  for done, placed in by_urgency {
+    invariant impact.region == region
+    invariant impact.is_true(trial, by_urgency[..done])
+    invariant impact.is_complete(trial, by_urgency[..done])
+    invariant impact.overdue.all_distinct(it => it.server)
+
     was = before.get(placed.name) else panic("a plan has every server")
-    finish = impact.add_next_rebuild(placed, was, freeze, situation.now) else continue
-    match outlook(trial, calendar, placed, finish) {
-      :lasts => {}
-      :rebuilt_again => impact.rebuilt_again.push(placed.name)
-      :outlasted(expires_at) =>
-        impact.overdue.push(Overdue { server: placed.name, expires_at, reason: "outlasted" })
-    }
+    own = impact_on(trial, calendar, placed, was)
+    spec so_far = impact
+    impact.extend(own)
+    proof joined_is_right(trial, by_urgency, done, so_far, own, impact)
   }
 
+  proof order_is_ignored(trial, by_urgency, impact)
   impact
 }
 
-// Notes what the freeze does to a server's next rebuild, and returns when that ends, if it has a
-// time.
-fn Impact.add_next_rebuild(
-  edit self,
-  placed: Placement,
-  was: Outcome,
-  freeze: Span,
-  now: Moment,
-) -> Moment? {
+fn Impact.extend(edit self, other: Impact) {
+  claim @is_joined(old self, other)
+
+  @overdue.extend(other.overdue)
+  @already_unplaced.extend(other.already_unplaced)
+  @pulled_earlier.extend(other.pulled_earlier)
+  @still_rebuilding.extend(other.still_rebuilding)
+  @rebuilt_again.extend(other.rebuilt_again)
+}
+
+// What the freeze does to one server, whose outcome without it is `was`.
+fn impact_on(trial: Trial, calendar: Calendar, placed: Placement, was: Outcome) -> Impact {
+  proved require calendar.is_of(trial.situation.freezes)
+  proved require trial.before.any(it => it.name == placed.name)
+  proved require every it in trial.before {
+    if it.name == placed.name { it.outcome == was }
+  }
+
+  proved require (placed.outcome is :unplaced(:rebuilding))
+    == (placed.server.down_since is not none)
+  claim result.is_true(trial, [placed]) and result.is_complete(trial, [placed])
+  claim result.overdue.size <= 1
+
   Placement { name, server, outcome } = placed
-  match outcome {
+  var impact = Impact { region: server.region }
+  finish = match outcome {
     :scheduled(slot) => {
       if was is :scheduled(old_slot) and slot.start < old_slot.start {
-        @pulled_earlier.push(Moved {
-          server: name,
-          old_start_by: old_slot.start,
-          new_start_by: slot.start,
-        })
+        impact.pulled_earlier = [
+          Moved { server: name, old_start_by: old_slot.start, new_start_by: slot.start },
+        ]
       }
 
       slot.end
     }
     :unplaced(:rebuilding) => {
-      rest = Span { start: now, end: server.back_at(now) }
-      if rest.overlaps(freeze) { @still_rebuilding.push(name) }
+      rest = Span { start: trial.situation.now, end: server.back_at(trial.situation.now) }
+      if rest.overlaps(trial.freeze) { impact.still_rebuilding = [name] }
       rest.end
     }
     :unplaced(reason) => {
-      overdue = Overdue { server: name, expires_at: server.expires_at(), reason: reason.name }
-      if was is :scheduled(_) { @overdue.push(overdue) } else { @already_unplaced.push(overdue) }
-      none
+      entry = Overdue { server: name, expires_at: server.expires_at(), reason: reason.name }
+      if was is :scheduled(_) {
+        impact.overdue = [entry]
+      } else {
+        impact.already_unplaced = [entry]
+      }
+
+      return impact
     }
   }
+
+  match outlook(trial, calendar, placed, finish) {
+    :lasts => {}
+    :rebuilt_again => impact.rebuilt_again = [name]
+    :outlasted(expires_at) =>
+      impact.overdue = [Overdue { server: name, expires_at, reason: "outlasted" }]
+  }
+
+  impact
 }
 
 // What becomes of a server once its next rebuild is done, which is as far as a plan goes.

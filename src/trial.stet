@@ -19,6 +19,9 @@ pub fn Trial.new(situation: Situation, freeze: Span) -> Trial {
   claim result.before == planner.make_plan(situation)
   claim result.after == planner.make_plan(with_freeze(situation, freeze))
   claim if situation.servers.all_distinct(it => it.name) { result.has_same_servers() }
+  claim every placed in result.after {
+    (placed.outcome is :unplaced(:rebuilding)) == (placed.server.down_since is not none)
+  }
 
   // Whatever else a preview says, the times that it goes by keep clear of the proposed freeze.
   claim every placed in result.after {
@@ -51,8 +54,26 @@ pub spec fn Trial.has_same_servers(self) -> Bool {
     and @after.all_distinct(it => it.name)
 }
 
-pub spec fn Trial.had_slot(self, name: Str) -> Bool {
+spec fn Trial.had_slot(self, name: Str) -> Bool {
   any was in @before { was.name == name and was.outcome is :scheduled(_) }
+}
+
+spec fn lacks_slot(placed: Placement) -> Bool {
+  placed.outcome is :unplaced(_) and placed.server.down_since is none
+}
+
+pub spec fn Trial.loses_slot(self, placed: Placement) -> Bool {
+  lacks_slot(placed) and @had_slot(placed.name)
+}
+
+pub spec fn Trial.never_has_slot(self, placed: Placement) -> Bool {
+  lacks_slot(placed) and not @had_slot(placed.name)
+}
+
+pub spec fn Trial.starts_sooner(self, placed: Placement) -> Bool {
+  placed.outcome is :scheduled(slot) and any was in @before {
+    was.name == placed.name and was.outcome is :scheduled(old_slot) and slot.start < old_slot.start
+  }
 }
 
 // Whether the freeze moves this server's start-by time from `old_start` back to `new_start`.

@@ -1,0 +1,41 @@
+part of impact
+
+spec fn Impact.is_joined(self, first: Impact, second: Impact) -> Bool {
+  @region == first.region
+    and @overdue == first.overdue + second.overdue
+    and @already_unplaced == first.already_unplaced + second.already_unplaced
+    and @pulled_earlier == first.pulled_earlier + second.pulled_earlier
+    and @still_rebuilding == first.still_rebuilding + second.still_rebuilding
+    and @rebuilt_again == first.rebuilt_again + second.rebuilt_again
+}
+
+// An impact that's right about the servers so far stays right when the next one's is appended.
+proof fn joined_is_right(
+  trial: Trial,
+  servers: [Placement],
+  done: Int,
+  so_far: Impact,
+  own: Impact,
+  joined: Impact,
+) {
+  require 0 <= done < servers.size, servers.all_distinct(it => it.name)
+  require so_far.is_true(trial, servers[..done]), so_far.is_complete(trial, servers[..done])
+  require own.is_true(trial, [servers[done]]), own.is_complete(trial, [servers[done]])
+  require so_far.overdue.all_distinct(it => it.server), own.overdue.size <= 1
+  require joined.is_joined(so_far, own)
+  claim joined.is_true(trial, servers[..done + 1])
+  claim joined.is_complete(trial, servers[..done + 1])
+  claim joined.overdue.all_distinct(it => it.server)
+
+  prove every entry in so_far.overdue { entry.server != servers[done].name }
+  prove every entry in own.overdue { entry.server == servers[done].name }
+}
+
+proof fn order_is_ignored(trial: Trial, servers: [Placement], impact: Impact) {
+  require is_permutation(servers, trial.after)
+  require impact.is_true(trial, servers), impact.is_complete(trial, servers)
+  claim impact.is_true(trial, trial.after)
+  claim impact.is_complete(trial, trial.after)
+
+  permutation_has_same_items(servers, trial.after)
+}
