@@ -7,9 +7,11 @@ import ./access
 import ./fleet { Name }
 import ./impact { Impact }
 import ./paging { Listing, Wanted }
+import ./plan { Situation }
 import ./plans
 import ./span { Span }
 import ./state { database, Freeze, State }
+import ./trial { Trial }
 
 pub fn add_routes(edit router: http.Router<Text>) {
   router.read("GET /freezes", list)
@@ -28,6 +30,22 @@ data Proposal is Json { title: Title, starts_at: Moment, ends_at: Moment, region
 
 // Fails with 400 unless the proposal could be declared now.
 fn Proposal.to_freeze(self, state: State, now: Moment) -> Freeze {
+  claim succeeds
+    == (max(@starts_at, now) < @ends_at
+      and (@regions is none
+        or (@regions is some(names)
+          and every name in names { state.regions.row(name) is not none })))
+  claim if succeeds {
+    result.span.start == @starts_at and result.span.end == @ends_at
+  }
+
+  claim if succeeds {
+    every region: Text {
+      result.applies_to(region)
+        == (@regions is none or (@regions is some(names) and names.any(it => it == region)))
+    }
+  }
+
   error.check(@starts_at < @ends_at, "ends_at has to be after starts_at.", code: "empty_freeze")
   error.check(now < @ends_at, "That freeze is already over.", code: "freeze_over")
   if @regions is some(names) {
@@ -68,13 +86,31 @@ fn preview(caller: SignedIn<Text>, request: Request, proposal: Proposal) -> Prev
   now = Clock.now()
   database.read(request, state => {
     access.require_any_role(state, caller.id)
-    freeze = proposal.to_freeze(state, now)
-    declared = state.freezes_after(now)
-    names = state.regions.all().keys().filter(name => freeze.applies_to(name))
-    regions =
-      names.map(name => impact.assess(name, state.situation(name, declared, now), freeze.span))
-    Preview { as_of: now, overdue_count: regions.sum(it => it.overdue.size), regions }
+    try_freeze(state, proposal.to_freeze(state, now), now)
   })
+}
+
+fn try_freeze(state: State, freeze: Freeze, now: Moment) -> Preview {
+  claim result.as_of == now and result.overdue_count == result.regions.sum(it => it.overdue.size)
+
+  // It has each region that the freeze applies to, once.
+  claim result.regions.all_distinct(it => it.region)
+  claim every name: Text {
+    result.regions.any(it => it.region == name)
+      == (state.regions.row(name) is not none and freeze.applies_to(name))
+  }
+
+  claim every sent in result.regions {
+    any situation: Situation {
+      state.is_situation(situation, sent.region, now) and sent.shows(Trial(situation, freeze.span))
+    }
+  }
+
+  declared = state.freezes_after(now)
+  names = state.regions.all().keys().filter(name => freeze.applies_to(name))
+  regions =
+    names.map(name => impact.assess(name, state.situation(name, declared, now), freeze.span))
+  Preview { as_of: now, overdue_count: regions.sum(it => it.overdue.size), regions }
 }
 
 fn declare(caller: SignedIn<Text>, request: Request, proposal: Proposal) -> Response {
