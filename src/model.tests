@@ -1,0 +1,240 @@
+// Runs drawn requests on the real server and on a plain model of what it stores. The planner is
+// proved, so the model calls it. What's tested is all that lies between it and a client.
+import json { Json }
+import time
+import server/scenarios { Reply, TestClient, kill, move_clock, start }
+import ./fleet { NamedServer, Profile, Server }
+import ./impact
+import ./plan { Placement, Situation }
+import ./planner
+import ./scenes { admin, hire, march, with_server }
+import ./span { Span }
+
+with scenarios
+
+type Place = east | west
+type Host = a | b | c | d  // With so few, steps often meet.
+type Few = Int where 1 <= it <= 3
+type Hours = Int where 1 <= it <= 12
+type Required = Int where 0 <= it <= 5
+
+data Drawn { capacity: Few, max_age: Hours, takes: Few }
+
+type Action =
+  | register(Host, Place, Drawn, age: Few)
+  | change(Host, Drawn)
+  | retire(Host)
+  | require_capacity(Place, Required)
+  | begin(Host)
+  | complete(Host)
+  | abandon(Host)
+  | declare(starts_in: Hours, length: Hours, only: Place?)
+  | lift_oldest
+  | pass(Few)
+  | crash
+
+type Actions = List<Action> where it.size <= 24
+
+data ModelFreeze { id: Text, span: Span, only: Place? }
+
+data Model {
+  required: List<Int> = [0, 0],  // by Place
+  servers: Map<Text, Server> = Map(),
+  retired: Map<Text, Moment> = Map(),
+  freezes: List<ModelFreeze> = [],
+}
+
+fn Drawn.profile(self) -> Profile {
+  Profile { capacity: @capacity, max_age_hours: @max_age, rebuild_minutes: @takes * 60 }
+}
+
+fn time_at(reply: Reply, path: Str) -> Moment { json.decode<Moment>(reply.json_at(path)) }
+
+fn this_hour() -> Moment { Moment.from_seconds(Clock.now().seconds() / 3_600 * 3_600) }
+
+fn Model.situation(self, place: Place, now: Moment) -> Situation {
+  all = @servers.map((name, server) => NamedServer { name, server }).sorted_by(it => it.name[..])
+  Situation {
+    now,
+    required_capacity: @required[Int(place)],
+    servers: all.filter(it => it.server.region == place.name),
+    freezes: @freezes.filter(it => it.only is none or it.only == place).map(it => it.span),
+  }
+}
+
+fn Model.may_start(self, server: Server, now: Moment) -> Bool {
+  place = Place.from_name(server.region) else panic("the model has only these regions")
+  Situation { servers, freezes, required_capacity, .. } = @situation(place, now)
+  up = servers.filter(it => it.server.down_since is none).sum(it => it.server.profile.capacity)
+  server.down_since is none
+    and up - server.profile.capacity >= required_capacity
+    and freezes.all(it => it.end <= now or now + server.profile.rebuild_minutes * 1m <= it.start)
+}
+
+fn Model.register(edit self, client: TestClient, name: Str, take server: Server) {
+  body = json.object()
+    .put("name", name)
+    .put("region", server.region)
+    .put("capacity", server.profile.capacity)
+    .put("max_age_hours", server.profile.max_age_hours)
+    .put("rebuild_minutes", server.profile.rebuild_minutes)
+    .put("built_at", time.format(server.built_at))
+  is_younger = @retired.get(name) is some(known) and known < server.built_at
+  is_refused = @servers.has(name) or is_younger
+  expect client.post("/servers", body.finish()).status() == if is_refused { 409 } else { 201 }
+  if not is_refused { @servers[name] = server }
+}
+
+fn Model.report(edit self, client: TestClient, name: Str, step: Str) {
+  asked_at = Clock.now()
+  reply = client.post("/servers/{name}/rebuild/{step}", "")
+  var server = @servers.get(name) else {
+    expect reply.status() == 404
+    return
+  }
+
+  is_allowed = if step == "start" {
+    @may_start(server, asked_at)
+  } else {
+    server.down_since is not none
+  }
+
+  expect reply.status() == if is_allowed { 200 } else { 409 }
+  if not is_allowed { return }
+  server.down_since = none
+  if step == "start" {
+    expect reply.is_time_near("down_since", 0s)
+    server.down_since = time_at(reply, "down_since")
+  } else if step == "complete" {
+    expect reply.is_time_near("built_at", 0s)
+    server.built_at = time_at(reply, "built_at")
+  }
+
+  @servers[name] = server
+}
+
+fn Model.preview_and_declare(edit self, client: TestClient, span: Span, only: Place?) {
+  var body = json.object()
+    .put("title", "Premiere")
+    .put("starts_at", time.format(span.start))
+    .put("ends_at", time.format(span.end))
+  if only is some(place) { body = body.put("regions", List<Text>.filled(1, place.name)) }
+  proposal = body.finish()
+
+  shown = client.post("/freezes/preview", proposal)
+  places = Place.all.filter(it => only is none or only == it)
+  impacts = places.map(it => impact.assess(it.name, @situation(it, time_at(shown, "as_of")), span))
+  expect shown.json_at("regions") == json.encode(impacts)
+  expect shown.int_at("overdue_count") == impacts.sum(it => it.overdue.size)
+
+  @freezes.push(ModelFreeze { id: client.post("/freezes", proposal).text_at("id"), span, only })
+}
+
+fn Model.act(edit self, client: TestClient, action: Action) {
+  match action {
+    :register(host, place, drawn, age) => {
+      server = Server {
+        region: place.name,
+        profile: drawn.profile(),
+        built_at: this_hour() - age * 1h,
+      }
+
+      @register(client, host.name, server)
+    }
+    :change(host, drawn) => {
+      status = client.patch("/servers/{host}", json.encode(drawn.profile())).status()
+      expect status == if @servers.has(host.name) { 200 } else { 404 }
+      if edit @servers.get(host.name) is some(server) { server.profile = drawn.profile() }
+    }
+    :retire(host) => {
+      expect client.delete("/servers/{host}").status()
+        == if @servers.has(host.name) { 204 } else { 404 }
+      if @servers.swap_remove(host.name) is some(server) { @retired[host.name] = server.built_at }
+    }
+    :require_capacity(place, required) => {
+      expect client.put("/regions/{place}", "\{\"required_capacity\":{required}}").status() == 200
+      @required[Int(place)] = required
+    }
+    :begin(host) => @report(client, host.name, "start")
+    :complete(host) => @report(client, host.name, "complete")
+    :abandon(host) => @report(client, host.name, "abandon")
+    :declare(starts_in, length, only) => {
+      begins = this_hour() + (starts_in - 1) * 1h
+      @preview_and_declare(client, Span { start: begins, end: begins + length * 1h }, only)
+    }
+    :lift_oldest => if not @freezes.is_empty() {
+      expect client.delete("/freezes/{@freezes.remove(0).id}").status() == 204
+    }
+    :pass(hours) => move_clock(hours * 1h)
+    :crash => {
+      kill()
+      start([])
+    }
+  }
+}
+
+// These spell out the reply's fields again, so that a change to them is noticed.
+data SentEntry is Json {
+  server: Text,
+  expires_at: Moment,
+  start_by: Moment? = none,
+  finish_by: Moment? = none,
+  reason: Text? = none,
+}
+
+data SentRegion is Json {
+  region: Text,
+  total_capacity: Int,
+  required_capacity: Int,
+  scheduled: List<SentEntry>,
+  unplaced: List<SentEntry>,
+}
+
+data SentPlan is Json { as_of: Moment, regions: List<SentRegion> }
+
+fn entry_for(placed: Placement) -> SentEntry {
+  expires_at = placed.server.built_at + placed.server.profile.max_age_hours * 1h
+  entry = SentEntry { server: placed.name, expires_at }
+  match placed.outcome {
+    :scheduled(slot) => SentEntry { ..entry, start_by: slot.start, finish_by: slot.end }
+    :unplaced(reason) => SentEntry { ..entry, reason: "{reason}" }
+  }
+}
+
+fn Model.expect_plan(self, client: TestClient) {
+  sent = json.decode_strict<SentPlan>(client.get("/plan").body)
+  expect 0s <= Clock.now() - sent.as_of < 1s
+  expect sent.regions.map(it => it.region).join(" ") == "east west"
+  for place in Place.all {
+    (region, situation) = (sent.regions[Int(place)], @situation(place, sent.as_of))
+    entries = planner.make_plan(situation).map(it => entry_for(it))
+    expect region == SentRegion {
+      region: place.name,
+      total_capacity: situation.servers.sum(it => it.server.profile.capacity),
+      required_capacity: situation.required_capacity,
+      scheduled: entries
+        .filter(it => it.reason is none)
+        .sorted_by(it => it.start_by else sent.as_of),
+      unplaced: entries.filter(it => it.reason is not none).sorted_by(it => it.expires_at),
+    }
+
+    for entry in entries {
+      expect json.decode_strict<SentEntry>(client.get("/servers/{entry.server}/plan").body) == entry
+    }
+  }
+}
+
+test "the server agrees with a plain model" (first: [Drawn; 3], actions: Actions) {
+  set_time_limit(5m)
+  with_server(() => {
+    root = admin()
+    _ = root.put("/roles/root", `{"roles":["engineer","release_manager"]}`)
+    for place in Place.all { _ = root.put("/regions/{place}", `{"required_capacity":0}`) }
+    var model = Model {}
+    for i, drawn in first { model.act(root, :register(Host.all[i], :east, drawn, 1)) }
+    for action in actions {
+      model.act(root, action)
+      model.expect_plan(root)
+    }
+  })
+}
