@@ -3,6 +3,7 @@ import tasks
 import server/access_test { Customer }
 import server/request_search
 import server/scenarios { Reply, TestClient, anonymous, kill, start }
+import server/two_worlds
 import ./scenes { add_server, admin, engineer_in_east, freeze_json, hire, sign_up, with_server }
 
 with scenarios
@@ -35,6 +36,23 @@ test "access begins and ends with the roles that the admin grants" {
 
     expect root.put("/roles/ann", `{"roles":[]}`).status() == 200
     expect ann.get("/regions").status() == 403
+  })
+}
+
+test "someone who has no role can't tell that a region, a server or a freeze exists" {
+  set_time_limit(5m)
+  two_worlds.run(with_server, worlds => {
+    (root, bo) = (admin(), sign_up("bo"))
+    _ = root.put("/roles/root", `{"roles":["engineer","release_manager"]}`)
+    _ = worlds.secretly(owner: root, outsiders: [bo], () => {
+      _ = root.put("/regions/west", `{"required_capacity":0}`)
+      _ = add_server(root, "web", region: "west")
+      root.post("/freezes", freeze_json("05T00:00", "06T00:00"))
+    })
+
+    _ = bo.delete("/regions/west")
+    _ = bo.post("/freezes/preview", freeze_json("05T00:00", "06T00:00", ["west"]))
+    worlds.also_get(["/plan?region=west", "/servers/web", "/servers/web/plan"])
   })
 }
 
