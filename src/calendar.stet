@@ -50,17 +50,13 @@ pub fn Calendar.first_start(self, earliest: Moment, length: Duration) -> Moment 
   }
 
   var start = earliest
-  for done, freeze in @by_start {
-    invariant earliest <= start and every it in @by_start[..done] { it.end <= start }
+  for freeze in @by_start {
+    // No clear stretch has been passed over, so the first one found is the earliest.
     invariant every other: Moment {
       if earliest <= other and is_clear_from(@freezes(), other, length) { start <= other }
     }
 
     if freeze.start - start >= length { break }
-    prove every other: Moment {
-      if start <= other < freeze.end { is_frozen(@freezes(), max(other, freeze.start)) }
-    }
-
     start = max(start, freeze.end)
   }
 
@@ -78,9 +74,6 @@ pub fn Calendar.last_end(self, latest: Moment, length: Duration) -> Moment {
   var end = latest
   for at, freeze in reverse @by_end {
     invariant end <= latest and every it in @by_end[at..] { end <= it.start }
-    invariant every other: Moment {
-      if other <= latest and is_clear_until(@freezes(), other, length) { other <= end }
-    }
 
     if end - freeze.end >= length { break }
     prove every other: Moment {

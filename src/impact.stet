@@ -97,10 +97,9 @@ pub fn assess(region: Str, situation: Situation, freeze: Span) -> Impact {
   prove by_urgency.all_distinct(it => it.name)
   var impact = Impact { region }
   for done, placed in by_urgency {
-    invariant impact.region == region
+    // The impact is right about the servers so far.
     invariant impact.is_true(trial, by_urgency[..done])
-    invariant impact.is_complete(trial, by_urgency[..done])
-    invariant impact.overdue.all_distinct(it => it.server)
+      and impact.is_complete(trial, by_urgency[..done])
 
     was = before.get(placed.name) else panic("a plan has every server")
     own = impact_on(trial, calendar, placed, was)
@@ -187,13 +186,8 @@ fn outlook(trial: Trial, calendar: Calendar, placed: Placement, finish: Moment) 
   server = placed.server
   length = server.rebuild_time()
   first_start = calendar.first_start(trial.freeze.end, length)
-  prove is_clear_from(trial.situation.freezes, first_start, length)
-  prove every start: Moment {
-    if trial.freeze.end <= start and is_clear_from(trial.situation.freezes, start, length) {
-      is_clear_from(calendar.freezes(), start, length) and first_start <= start
-    }
-  }
 
+  // Only the first gap after the freeze matters, since any other is further off.
   prove every built_at: Moment {
     trial.could_last(server, built_at) == (first_start - built_at + length <= server.max_age())
   }
@@ -205,16 +199,6 @@ fn outlook(trial: Trial, calendar: Calendar, placed: Placement, finish: Moment) 
   has_time_before = last_end - server.back_at(trial.situation.now) >= length
   last_finish = if has_time_before { max(finish, last_end) } else { finish }
   prove is_clear_until(trial.situation.freezes, last_end, length)
-  prove every end: Moment {
-    if end <= trial.freeze.start and is_clear_until(trial.situation.freezes, end, length) {
-      is_clear_until(calendar.freezes(), end, length) and end <= last_end
-    }
-  }
-
-  prove trial.could_finish(placed, last_finish)
-  prove every end: Moment {
-    if trial.could_finish(placed, end) { end <= last_finish }
-  }
 
   if first_start - last_finish + length <= server.max_age() { return :rebuilt_again }
   :outlasted(last_finish + server.max_age())

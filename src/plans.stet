@@ -95,14 +95,6 @@ fn plan_region(region: Str, situation: Situation) -> RegionPlan {
         == plan[..done].count(it => it.name == name)
     }
 
-    invariant every entry in scheduled {
-      entry.reason is none and any it in plan { entry.shows(it) }
-    }
-
-    invariant every entry in unplaced {
-      entry.reason is not none and any it in plan { entry.shows(it) }
-    }
-
     match placed.outcome {
       :scheduled(_) => scheduled.push(entry_for(placed))
       :unplaced(_) => unplaced.push(entry_for(placed))

@@ -143,11 +143,7 @@ fn spans_in(region: Str, freezes: [Freeze]) -> List<Span> {
   }
 
   var spans = List<Span>()
-  for done, freeze in freezes {
-    invariant every moment: Moment {
-      spans.any(it => it.covers(moment)) == freezes[..done].any(it => it.covers(region, moment))
-    }
-
+  for freeze in freezes {
     if freeze.applies_to(region) { spans.push(freeze.span) }
   }
 

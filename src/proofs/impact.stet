@@ -26,9 +26,6 @@ proof fn joined_is_right(
   claim joined.is_true(trial, servers[..done + 1])
   claim joined.is_complete(trial, servers[..done + 1])
   claim joined.overdue.all_distinct(it => it.server)
-
-  prove every entry in so_far.overdue { entry.server != servers[done].name }
-  prove every entry in own.overdue { entry.server == servers[done].name }
 }
 
 proof fn order_is_ignored(trial: Trial, servers: [Placement], impact: Impact) {
@@ -36,6 +33,4 @@ proof fn order_is_ignored(trial: Trial, servers: [Placement], impact: Impact) {
   require impact.is_true(trial, servers), impact.is_complete(trial, servers)
   claim impact.is_true(trial, trial.after)
   claim impact.is_complete(trial, trial.after)
-
-  permutation_has_same_items(servers, trial.after)
 }

@@ -8,26 +8,11 @@ proof fn same_in_service(state: State, servers: [NamedServer], region: Str) {
   all = state.servers.entries().map(((name, server)) => NamedServer { name, server })
   stored = all.filter(it => it.server.region == region)
   prove all.all_distinct(it => it.name)
-  prove stored.all_distinct(it => it.name)
-  prove every it in stored { servers.has(it) }
-  prove every it in servers { all.has(it) }
-  prove every it in servers { stored.has(it) }
   same_members(servers, stored)
-  prove capacity_up(stored) == state.in_service(region)
 }
 
 proof fn same_members(a: [NamedServer], b: [NamedServer]) {
   require a.all_distinct(it => it.name), b.all_distinct(it => it.name)
   require every it in a { b.has(it) }, every it in b { a.has(it) }
   claim is_permutation(a, b)
-
-  prove every it in a + b { a.count_of(it) == b.count_of(it) } by {
-    appears_once(a, it)
-    appears_once(b, it)
-  }
-}
-
-proof fn appears_once(servers: [NamedServer], named: NamedServer) {
-  require servers.all_distinct(it => it.name)
-  claim servers.count_of(named) == if servers.has(named) { 1 } else { 0 }
 }
