@@ -254,7 +254,8 @@ pub State is saved_state.Stored {
         regions.has(name) or after.server_count(name) == 0
       })
 
-    tx.guard_rule("every server's region exists", in_regions)
+    kept_regions = tx.keeps_rule("every server's region exists", in_regions)
+    proved require kept_regions
 
     safe_starts = servers.all_changes(before.servers, (_, old_row, row) => {
       server = row else return true
