@@ -169,7 +169,7 @@ pub fn State.situation(self, region: Str, freezes: [Freeze], now: Moment) -> Sit
 
 // Puts a server whose rebuild has started back in service, at the age of zero.
 pub fn State.complete_rebuild(edit self, name: Str, now: Moment) {
-  require @is_down(name)
+  proved require @servers.row(name)?.down_since is not none
   claim (old @servers).row(name) is some(was)
     and @servers.row(name) == Server { ..was, down_since: none, built_at: now }
   claim @servers.differs_only_at(old @servers, name)
