@@ -10,6 +10,9 @@
   time from now. It still counts as down until someone completes or abandons it.
 - **May a freeze be declared that leaves servers overdue?** Yes, since a premiere doesn't move. The
   preview is there to show the cost first.
+- **Is a server that the declared freezes already outlast "left overdue" by one more?** It's listed
+  as `outlasted` if the proposed freeze is in or next to that run of freezes, with no gap for a
+  rebuild between, even if it changes nothing. No plan would warn of that server yet.
 
 ## Rules that must always hold
 1. Planned rebuilds never take a region below its required capacity.

@@ -54,7 +54,7 @@ page's `next`. A write that repeats an `Idempotency-Key` header gets the first r
 | `POST /freezes/preview` | any role | takes a freeze, and saves nothing |
 | `GET /healthz` | anyone | |
 
-| An unplaced server's `reason` | Means |
+| An unplaced server's `reason` is the first that applies | Means |
 |-|-|
 | `rebuilding` | Its rebuild has started, so it needs no slot |
 | `expired` | It has reached its maximum age |
@@ -71,29 +71,52 @@ page's `next`. A write that repeats an `Idempotency-Key` header gets the first r
 | `still_rebuilding` | are down now, and are expected to be when the freeze is on |
 | `rebuilt_again` | need a further rebuild before the freeze. A plan has only each server's next one, so **the preview doesn't know whether these will all fit**. Ask again nearer the time |
 
+Past each server's next rebuild, a preview looks at freezes and not at spare capacity. So servers in
+none of these lists may yet crowd each other out just after the freeze.
+
 The planner tries three orders, and not every arrangement. So where rebuilds differ in size and room
 is tight, a server may be `crowded` though another arrangement would fit it.
 
 ## What's proved, and what's tested
 
-Proved of the planner, for any servers and freezes that it's given (src/plan.stet has the wording):
-- No planned rebuild overlaps a freeze or takes the region below its required capacity. Rebuilds
-  already under way count as down until they're expected to end.
+**Plans** are proved from the stored rows to the record that's sent (src/plan.stet has the wording):
+- A plan has each region that was asked for, and each of its stored servers exactly once.
+- No planned rebuild overlaps a stored freeze or takes its region below the required capacity.
+  Rebuilds already under way count as down until they're expected to end.
 - Each slot is a whole rebuild, which starts no earlier than now and ends by the expiration.
-- Each server is in a region's plan exactly once, and an unplaced server's reason is true.
+- An unplaced server's reason is the first that applies.
 - Without moving the others, no rebuild could start later and no unplaced server could fit.
+- The times and reasons in a reply, for a region or for one server, are that plan's.
 
-Proved of every route, and also checked on every change:
-- A server gets younger only as its rebuild ends, and then its age is zero. The function that ends a
-  rebuild is proved to keep the age if it was abandoned. That the abandon route says so is tested.
+**Previews** are proved over the same stretch (src/trial.stet and src/impact.stet have the wording):
+- A preview has each region that the freeze covers, and compares its plans with and without it.
+- Each of the five lists has every server that belongs in it and no others, with the right times and
+  reasons. `overdue_count` counts each overdue server once.
+- An `outlasted` server would expire before it could be rebuilt after the freeze, however late it
+  was rebuilt before. One that's `rebuilt_again` needs a further rebuild, and the freezes leave a
+  gap for one that would see it through. It isn't proved that there's capacity for that, or that
+  it can follow the next rebuild without moving that one earlier.
+
+**Of every route,** these are proved, and also checked on every change:
+- A server gets younger only as its rebuild is completed, and then its age is zero. The compiler
+  checks that only the handler of `/rebuild/complete` can complete one, so abandoning can't.
+- A rebuild starts only if it overlaps no freeze and leaves the required capacity up. The route's
+  own check is proved to refuse only for a true reason.
+- Every server's region exists.
 - Only engineers change regions and servers, and only release managers change freezes.
 
-The check before a rebuild starts is proved to pass exactly when the server is up, no freeze would
-be overlapped and enough capacity would stay up. Every change that starts one is checked again as
-it's saved. Quotas, that a server's region exists, and that only the admin grants roles are checked
-on every change too.
+The proofs are about calls that return, and take the store's word for its tables and indexes. Those
+of plans and previews stop short of the handlers, which check the caller's role, read the clock and
+pass the request on.
 
-Only tested: finding a region's servers and freezes for the planner, the replies' JSON, previews, the
-choice among the three orders, that following a plan with room for everyone leaves nobody overdue,
-who may read, racing engineers, and surviving crashes. test/largest.stet fills the built server to
-its quotas, where planning the whole fleet takes a few seconds.
+Only checked as each change is saved: the quotas, and that only the admin grants roles.
+
+Only tested:
+- That each path runs its handler, that writes save what was sent, and the replies' JSON.
+  src/model.tests compares the server with a plain model, on drawn requests and crashes.
+- The choice among the three orders, the order of ties and of a preview's lists, and that following
+  a plan with room for everyone leaves nobody overdue.
+- Who may read, and that no reply tells someone without a role about the fleet.
+- Racing engineers, and surviving crashes during a write.
+- The quotas' size. test/largest.stet fills the built server to them, where planning the whole fleet
+  takes a few seconds.
