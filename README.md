@@ -118,5 +118,5 @@ Only tested:
   a plan with room for everyone leaves nobody overdue.
 - Who may read, and that no reply tells someone without a role about the fleet.
 - Racing engineers, and surviving crashes during a write.
-- The quotas' size. test/largest.stet fills the built server to them, where planning the whole fleet
-  takes a few seconds.
+- That it works at its quotas. test/largest.stet fills the built server to them, where planning the
+  whole fleet takes a few seconds.
