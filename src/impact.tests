@@ -51,6 +51,17 @@ test "a rebuild under way that leaves no time for another before the freeze is o
   expect assess("east", situation, hours(4, 9)) == Impact { region: "east", rebuilt_again: ["a"] }
 }
 
+test "a planned rebuild that leaves no time for another before the freeze is outlasted" {
+  // It's rebuilt from hour 1 to 4, and a second rebuild couldn't end until 7.
+  situation = region(1, [server("a", 4, takes: 3, max_age: 10)])
+  expect assess("east", situation, hours(each(5, 6), 12)) == Impact {
+    region: "east",
+    overdue: [Overdue { server: "a", expires_at: hour(14), reason: "outlasted" }],
+  }
+
+  expect assess("east", situation, hours(7, 12)) == Impact { region: "east", rebuilt_again: ["a"] }
+}
+
 type Hour = Int where -2 <= it <= 24
 type Few = Int where 1 <= it <= 4
 type Several = Int where 1 <= it <= 16
