@@ -164,3 +164,19 @@ test "a preview is the difference between two plans, and a search for the rebuil
 
   expect assess("east", region(spare, servers, spans), proposed.span()) == expected
 }
+
+// A warning is no use if it comes only once the plan has been followed, and nothing can be done.
+test "starting a rebuild at its start-by time doesn't change who a freeze leaves overdue" (
+  drawn: Drawn,
+  declared: DrawnFreezes,
+  proposed: DrawnFreeze,
+) {
+  (named, spans) = (drawn.named("a"), declared.map(it => it.span()))
+  plan = planner.make_plan(region(drawn.capacity, [named], [proposed.span()] + spans))
+  :scheduled(slot) = outcome_of("a", plan) else return
+  situation = region(drawn.capacity, [named], spans)
+  var later = Situation { ..situation, now: slot.start }
+  later.servers[0].server.down_since = slot.start
+  expect assess("east", situation, proposed.span()).overdue
+    == assess("east", later, proposed.span()).overdue
+}

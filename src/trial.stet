@@ -101,13 +101,14 @@ pub spec fn Trial.next_finish(self, placed: Placement) -> Moment? {
   }
 }
 
-// Whether its next rebuild ends at `end`, or a further one could, before the freeze. Only freezes
-// count against a further rebuild, and spare capacity doesn't.
+// Whether its next rebuild ends at `end`, or a whole further one could, between that and the
+// freeze. Only freezes count against a further rebuild, and spare capacity doesn't.
 pub spec fn Trial.could_finish(self, placed: Placement, end: Moment) -> Bool {
   length = placed.server.profile.rebuild_minutes * 1m
   @next_finish(placed) == end
     or (end <= @freeze.start
-      and end - placed.server.back_at(@situation.now) >= length
+      and @next_finish(placed) is some(finish)
+      and end - finish >= length
       and is_clear_until(@situation.freezes, end, length))
 }
 
