@@ -42,7 +42,7 @@
   added back, and a freeze that names none also covers regions added later.
 - A freeze may have begun already, but can't be over. One that's over is no longer listed.
 - A preview doesn't count on a further rebuild before the freeze unless there's time for a whole one
-  after any that's under way.
+  after the next, as that's planned or under way.
 - A new account has no role, and sees nothing. The admin needs a role to see or change the fleet too.
 - Names have 1 to 253 of `a-z 0-9 . _ -`, and begin with a letter or a digit. A server's name is
   unique across regions.

@@ -65,7 +65,7 @@ page's `next`. A write that repeats an `Idempotency-Key` header gets the first r
 
 | A preview's list, for each region | Has the servers that |
 |-|-|
-| `overdue` | would lose their slot, or are `outlasted`: even if rebuilt just before the freeze, they'd expire before they could be rebuilt after it |
+| `overdue` | would lose their slot, or are `outlasted`: even if rebuilt as planned, and again just before the freeze if there's time, they'd expire before they could be rebuilt after it |
 | `already_unplaced` | have no slot with the freeze or without it |
 | `pulled_earlier` | would have to start sooner |
 | `still_rebuilding` | are down now, and are expected to be when the freeze is on |
@@ -92,10 +92,10 @@ is tight, a server may be `crowded` though another arrangement would fit it.
 - A preview has each region that the freeze covers, and compares its plans with and without it.
 - Each of the five lists has every server that belongs in it and no others, with the right times and
   reasons. `overdue_count` counts each overdue server once.
-- An `outlasted` server would expire before it could be rebuilt after the freeze, however late it
-  was rebuilt before. One that's `rebuilt_again` needs a further rebuild, and the freezes leave a
-  gap for one that would see it through. It isn't proved that there's capacity for that, or that
-  it can follow the next rebuild without moving that one earlier.
+- If its next rebuild goes as planned, an `outlasted` server would expire before it could be rebuilt
+  after the freeze, whatever further rebuilds it had before. One that's `rebuilt_again` needs a
+  further rebuild, and the freezes leave a gap after its next for one that would see it through.
+  It isn't proved that there's capacity for that.
 
 **Of every route,** these are proved, and also checked on every change:
 - A server gets younger only as its rebuild is completed, and then its age is zero. The compiler

@@ -196,8 +196,7 @@ fn outlook(trial: Trial, calendar: Calendar, placed: Placement, finish: Moment) 
   if first_start - finish + length <= server.max_age() { return :lasts }
 
   last_end = calendar.last_end(trial.freeze.start, length)
-  has_time_before = last_end - server.back_at(trial.situation.now) >= length
-  last_finish = if has_time_before { max(finish, last_end) } else { finish }
+  last_finish = if last_end - finish >= length { last_end } else { finish }
   prove is_clear_until(trial.situation.freezes, last_end, length)
 
   if first_start - last_finish + length <= server.max_age() { return :rebuilt_again }

@@ -98,7 +98,7 @@ fn add_later_by_hour(
   for start in 0..50 {
     end = start + drawn.takes
     if declared.any(it => it.start < end and start < it.end()) { continue }
-    if drawn.up_at() <= start and end <= proposed.start { last_before = max(last_before, end) }
+    if finish <= start and end <= proposed.start { last_before = max(last_before, end) }
     if proposed.end() <= start { first_after = min(first_after, end) }
   }
 
