@@ -62,6 +62,18 @@ test "a planned rebuild that leaves no time for another before the freeze is out
   expect assess("east", situation, hours(7, 12)) == Impact { region: "east", rebuilt_again: ["a"] }
 }
 
+test "servers that can't all be rebuilt in time after a freeze are overdue" {
+  // However new they are as it starts, they have two hours after it, and take an hour each in turn.
+  servers = ["a", "b", "c"].map(name => server(name, 9, max_age: 10))
+  start = each(5, 100)
+  impact = assess("east", region(1, servers), hours(start, start + 8))
+  expect impact.overdue
+    == [Overdue { server: "c", expires_at: hour(start + 10), reason: "crowded_after" }]
+  expect not impact.rebuilt_again.has("c")
+  expect assess("east", region(1, servers), hours(start, start + 7)).overdue.is_empty()
+  expect assess("east", region(2, servers), hours(start, start + 8)).overdue.is_empty()
+}
+
 type Hour = Int where -2 <= it <= 24
 type Few = Int where 1 <= it <= 4
 type Several = Int where 1 <= it <= 16
