@@ -192,3 +192,42 @@ test "starting a rebuild at its start-by time doesn't change who a freeze leaves
   expect assess("east", situation, proposed.span()).overdue
     == assess("east", later, proposed.span()).overdue
 }
+
+// No server is newer than the freeze as that ends, so the work that falls due after it can be added
+// up without making a plan.
+test "the servers that a preview doesn't warn of have capacity enough after the freeze" (
+  spare: Few,
+  drawn: [Drawn],
+  declared: DrawnFreezes,
+  proposed: DrawnFreeze,
+) {
+  if proposed.end() <= 0 { return }
+  named = List.filled_by(drawn.size, i => (drawn[i], drawn[i].named("s{i}")))
+  situation = region(spare, named.map(it => it.1), declared.map(it => it.span()))
+  impact = assess("east", situation, proposed.span())
+  warned = (impact.overdue + impact.already_unplaced).map(it => it.server)
+
+  // One that's down now may be more than its region can spare, or not be back until the freeze is
+  // over. Either way, the freeze doesn't delay its following rebuild.
+  rest = named
+    .filter(it => not warned.has(it.1.name))
+    .map(it => it.0)
+    .filter(it => it.capacity <= spare and it.up_at() <= proposed.end())
+  var room = 0
+  for n in proposed.end()..60 {
+    if not declared.any(it => it.start <= n < it.end()) { room += spare }
+    due = rest.filter(it => max(proposed.start, it.up_at()) + it.max_age <= n + 1)
+    expect due.sum(it => it.capacity * it.takes) <= room
+  }
+}
+
+test "of servers that are alike, a far-off freeze leaves overdue just as many as don't fit" (
+  spare: Few,
+  count: Several,
+  takes: Few,
+  hours_left: Several,
+) {
+  servers = List.filled_by(count, i => server("s{i}", 100, takes, max_age: 100))
+  impact = assess("east", region(spare, servers), hours(500, 600 - hours_left))
+  expect impact.overdue.size == max(count - spare * (hours_left / takes), 0)
+}
