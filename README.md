@@ -65,17 +65,20 @@ page's `next`. A write that repeats an `Idempotency-Key` header gets the first r
 
 | A preview's list, for each region | Has the servers that |
 |-|-|
-| `overdue` | would lose their slot, or are `outlasted`: even if rebuilt as planned, and again just before the freeze if there's time, they'd expire before they could be rebuilt after it |
+| `overdue` | would lose their slot, or are `outlasted` or `crowded_after` |
 | `already_unplaced` | have no slot with the freeze or without it |
 | `pulled_earlier` | would have to start sooner |
 | `still_rebuilding` | are down now, and are expected to be when the freeze is on |
 | `rebuilt_again` | need a further rebuild before the freeze. A plan has only each server's next one, so **the preview doesn't know whether these will all fit**. Ask again nearer the time |
 
-Past each server's next rebuild, a preview looks at freezes and not at spare capacity. So servers in
-none of these lists may yet crowd each other out just after the freeze.
+Past each server's next rebuild, a preview takes the best case: every server is rebuilt as planned,
+and again just before the freeze if there's time. One is `outlasted` if it would still expire before
+it could be rebuilt after the freeze. One is `crowded_after` if the spare capacity after the freeze
+would go to others, though which servers miss out may change nearer the time. The best case ignores
+capacity before the freeze, so where maximum ages differ, more may be overdue than it says.
 
 The planner tries three orders, and not every arrangement. So where rebuilds differ in size and room
-is tight, a server may be `crowded` though another arrangement would fit it.
+is tight, a server may be `crowded` or `crowded_after` though another arrangement would fit it.
 
 ## What's proved, and what's tested
 
@@ -96,6 +99,7 @@ is tight, a server may be `crowded` though another arrangement would fit it.
   after the freeze, whatever further rebuilds it had before. One that's `rebuilt_again` needs a
   further rebuild, and the freezes leave a gap after its next for one that would see it through.
   It isn't proved that there's capacity for that.
+- The `crowded_after` servers are those that the same planner crowds out in the best case.
 
 **Of every route,** these are proved, and also checked on every change:
 - A server gets younger only as its rebuild is completed, and then its age is zero. The compiler
@@ -116,6 +120,8 @@ Only tested:
   src/model.tests compares the server with a plain model, on drawn requests and crashes.
 - The choice among the three orders, the order of ties and of a preview's lists, and that following
   a plan with room for everyone leaves nobody overdue.
+- That the work which falls due after a freeze adds up to no more than the spare capacity, leaving
+  out the servers that its preview lists as overdue or unplaced.
 - Who may read, and that no reply tells someone without a role about the fleet.
 - Racing engineers, and surviving crashes during a write.
 - That it works at its quotas. test/largest.stet fills the built server to them, where planning the

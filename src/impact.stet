@@ -2,12 +2,12 @@
 part proofs/impact
 
 import json { Json }
-import ./calendar { Calendar, is_clear_from, is_clear_until }
+import ./calendar { Calendar }
 import ./plan { Outcome, Placement, Situation }
 import ./span { Span }
 import ./trial { Trial }
 
-// The reason is one of a plan's, or "outlasted".
+// The reason is one of a plan's, "outlasted" or "crowded_after".
 pub data Overdue is Json { server: Text, expires_at: Moment, reason: Text }
 pub data Moved is Json { server: Text, old_start_by: Moment, new_start_by: Moment }
 
@@ -32,10 +32,12 @@ spec fn Overdue.is_true(self, trial: Trial, placed: Placement) -> Bool {
   @server == placed.name
     and if trial.loses_slot(placed) {
       @shows(placed)
+    } else if trial.is_outlasted(placed) {
+      @reason == "outlasted" and trial.is_last_expiration(placed, @expires_at)
     } else {
-      trial.is_outlasted(placed)
-        and @reason == "outlasted"
-        and trial.is_last_expiration(placed, @expires_at)
+      trial.is_crowded_after(placed)
+        and @reason == "crowded_after"
+        and trial.crowded_after.get(placed.name) == @expires_at
     }
 }
 
@@ -69,7 +71,7 @@ spec fn Impact.is_true(self, trial: Trial, servers: [Placement]) -> Bool {
 spec fn Impact.is_complete(self, trial: Trial, servers: [Placement]) -> Bool {
   every placed in servers {
     name = placed.name
-    (if trial.loses_slot(placed) or trial.is_outlasted(placed) {
+    (if trial.loses_slot(placed) or trial.is_outlasted(placed) or trial.is_crowded_after(placed) {
       @overdue.any(it => it.server == name)
     })
       and (if trial.never_has_slot(placed) { @already_unplaced.any(it => it.server == name) })
@@ -169,19 +171,30 @@ fn impact_on(trial: Trial, calendar: Calendar, placed: Placement, was: Outcome) 
     :rebuilt_again => impact.rebuilt_again = [name]
     :outlasted(expires_at) =>
       impact.overdue = [Overdue { server: name, expires_at, reason: "outlasted" }]
+    :crowded_after(expires_at) =>
+      impact.overdue = [Overdue { server: name, expires_at, reason: "crowded_after" }]
   }
 
   impact
 }
 
 // What becomes of a server once its next rebuild is done, which is as far as a plan goes.
-type Outlook = lasts | rebuilt_again | outlasted(expires_at: Moment)
+type Outlook =
+  | lasts
+  | rebuilt_again
+  | outlasted(expires_at: Moment)
+  | crowded_after(expires_at: Moment)
 
 fn outlook(trial: Trial, calendar: Calendar, placed: Placement, finish: Moment) -> Outlook {
   proved require calendar.is_of(trial.situation.freezes) and trial.next_finish(placed) == finish
   claim (result is :outlasted(_)) == trial.is_outlasted(placed)
   claim (result is :rebuilt_again) == trial.needs_another(placed)
   claim if result is :outlasted(expires_at) { trial.is_last_expiration(placed, expires_at) }
+  claim (result is :crowded_after(_))
+    == (trial.is_crowded_after(placed) and not trial.is_outlasted(placed))
+  claim if result is :crowded_after(expires_at) {
+    trial.crowded_after.get(placed.name) == expires_at
+  }
 
   server = placed.server
   length = server.rebuild_time()
@@ -193,12 +206,11 @@ fn outlook(trial: Trial, calendar: Calendar, placed: Placement, finish: Moment) 
   }
 
   prove trial.could_finish(placed, finish)
-  if first_start - finish + length <= server.max_age() { return :lasts }
+  last_finish = trial.last_finish(calendar, placed, finish)
+  if first_start - last_finish + length > server.max_age() {
+    return :outlasted(last_finish + server.max_age())
+  }
 
-  last_end = calendar.last_end(trial.freeze.start, length)
-  last_finish = if last_end - finish >= length { last_end } else { finish }
-  prove is_clear_until(trial.situation.freezes, last_end, length)
-
-  if first_start - last_finish + length <= server.max_age() { return :rebuilt_again }
-  :outlasted(last_finish + server.max_age())
+  if trial.crowded_after.get(placed.name) is some(expires_at) { return :crowded_after(expires_at) }
+  if first_start - finish + length <= server.max_age() { :lasts } else { :rebuilt_again }
 }

@@ -97,6 +97,43 @@ fn DrawnFreeze.end(self) -> Int { @start + @length }
 
 fn DrawnFreeze.span(self) -> Span { hours(@start, @end()) }
 
+// The hours at which a rebuild of this server could end, if it's to overlap no declared freeze.
+fn Drawn.clear_ends(self, declared: [DrawnFreeze]) -> List<Int> {
+  List
+    .filled_by(50, start => start + @takes)
+    .filter(end => not declared.any(it => it.start < end and end - @takes < it.end()))
+}
+
+fn Drawn.last_before(self, finish: Int, declared: [DrawnFreeze], proposed: DrawnFreeze) -> Int {
+  @clear_ends(declared).filter(end => finish + @takes <= end <= proposed.start).max() else finish
+}
+
+// Plans the region from the hour that the freeze ends, with each server as new as it could be.
+fn plan_best_case(
+  spare: Int,
+  named: [(Drawn, NamedServer)],
+  plan: [Placement],
+  declared: [DrawnFreeze],
+  proposed: DrawnFreeze,
+) -> List<Placement> {
+  var servers = List<NamedServer>()
+  for placed in plan {
+    (drawn, original) = named.first_where(it => it.1.name == placed.name) else panic("it was drawn")
+    finish = match placed.outcome {
+      :scheduled(slot) => (slot.end - hour(0)) / 1h
+      :unplaced(:rebuilding) => drawn.up_at()
+      :unplaced(_) => continue
+    }
+
+    expires = drawn.last_before(finish, declared, proposed) + drawn.max_age
+    renewed = server(placed.name, expires, drawn.takes, drawn.capacity, drawn.max_age)
+    servers.push(if finish <= proposed.end() { renewed } else { original })
+  }
+
+  spans = declared.map(it => it.span()) + [hours(0, proposed.end())]
+  planner.make_plan(region(spare, servers, spans))
+}
+
 // Goes by README.md's words, and tries every hour for the rebuilds on each side of the freeze.
 fn add_later_by_hour(
   edit expected: Impact,
@@ -105,18 +142,18 @@ fn add_later_by_hour(
   finish: Int,
   declared: [DrawnFreeze],
   proposed: DrawnFreeze,
+  best: [Placement],
 ) {
-  var last_before = finish, first_after = 99
-  for start in 0..50 {
-    end = start + drawn.takes
-    if declared.any(it => it.start < end and start < it.end()) { continue }
-    if finish <= start and end <= proposed.start { last_before = max(last_before, end) }
-    if proposed.end() <= start { first_after = min(first_after, end) }
-  }
-
-  if last_before + drawn.max_age < first_after {
-    expires_at = hour(last_before + drawn.max_age)
+  last_expiration = drawn.last_before(finish, declared, proposed) + drawn.max_age
+  first_after = drawn.clear_ends(declared).first_where(end => proposed.end() + drawn.takes <= end)
+    else panic("every drawn freeze is over by hour 40")
+  if last_expiration < first_after {
+    expires_at = hour(last_expiration)
     expected.overdue.push(Overdue { server: name, expires_at, reason: "outlasted" })
+  } else if outcome_of(name, best) is :unplaced(:crowded) {
+    expires_at =
+      hour(if finish <= proposed.end() { last_expiration } else { drawn.max_age - drawn.age })
+    expected.overdue.push(Overdue { server: name, expires_at, reason: "crowded_after" })
   } else if finish + drawn.max_age < first_after {
     expected.rebuilt_again.push(name)
   }
@@ -137,6 +174,7 @@ test "a preview is the difference between two plans, and a search for the rebuil
   (servers, spans) = (named.map(it => it.1), declared.map(it => it.span()))
   before = planner.make_plan(region(spare, servers, spans))
   after = planner.make_plan(region(spare, servers, [proposed.span()] + spans))
+  best = plan_best_case(spare, named, after, declared, proposed)
 
   var expected = Impact { region: "east" }
   for (it, NamedServer { name, .. }) in named.sorted_by(
@@ -145,7 +183,7 @@ test "a preview is the difference between two plans, and a search for the rebuil
     match (outcome_of(name, before), outcome_of(name, after)) {
       (_, :unplaced(:rebuilding)) => {
         if proposed.start < it.up_at() { expected.still_rebuilding.push(name) }
-        add_later_by_hour(edit expected, name, it, it.up_at(), declared, proposed)
+        add_later_by_hour(edit expected, name, it, it.up_at(), declared, proposed, best)
       }
       (was, :unplaced(reason)) => {
         overdue = Overdue {
@@ -169,7 +207,15 @@ test "a preview is the difference between two plans, and a search for the rebuil
           })
         }
 
-        add_later_by_hour(edit expected, name, it, (slot.end - hour(0)) / 1h, declared, proposed)
+        add_later_by_hour(
+          edit expected,
+          name,
+          it,
+          (slot.end - hour(0)) / 1h,
+          declared,
+          proposed,
+          best,
+        )
       }
     }
   }

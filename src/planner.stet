@@ -90,7 +90,7 @@ fn latest_slot(timeline: Timeline, server: Server) -> Span? {
   timeline.latest_slot(server.expires_at(), server.rebuild_time(), server.profile.capacity)
 }
 
-fn spare_capacity(situation: Situation) -> Int {
+pub fn spare_capacity(situation: Situation) -> Int {
   situation.servers.sum(it => it.server.profile.capacity) - situation.required_capacity
 }
 

@@ -1,7 +1,7 @@
 // A region that's planned with and without a proposed freeze, and what it's true to say of each
 // server then. impact.stet is proved against the definitions here.
-import ./calendar { is_clear_from, is_clear_until }
-import ./fleet { Server }
+import ./calendar { Calendar, is_clear_from, is_clear_until }
+import ./fleet { NamedServer, Server }
 import ./plan { Placement, Situation }
 import ./planner
 import ./span { Span }
@@ -12,6 +12,8 @@ pub data Trial {
   freeze: Span,
   before: List<Placement>,
   after: List<Placement>,
+  // The servers that are crowded out after the freeze even in the best case, and when they expire.
+  crowded_after: Map<Text, Moment> = Map(),
 }
 
 pub fn Trial.new(situation: Situation, freeze: Span) -> Trial {
@@ -28,12 +30,83 @@ pub fn Trial.new(situation: Situation, freeze: Span) -> Trial {
     if placed.outcome is :scheduled(slot) { not slot.overlaps(freeze) }
   }
 
-  Trial {
+  claim any best: Situation {
+    result.is_best_case(best) and are_crowded_in(result.crowded_after, planner.make_plan(best))
+  }
+
+  trial = Trial {
     situation,
     freeze,
     before: planner.make_plan(situation),
     after: planner.make_plan(with_freeze(situation, freeze)),
   }
+
+  Trial { ..trial, crowded_after: crowded_in(planner.make_plan(trial.best_case())) }
+}
+
+// The region in which to plan each server's first rebuild after the freeze.
+fn Trial.best_case(self) -> Situation {
+  claim @is_best_case(result)
+
+  calendar = Calendar(@situation.freezes)
+  var servers = List<NamedServer>()
+  for done, placed in @after {
+    invariant servers.size == @after[..done].count(it => @next_finish(it) is not none)
+    invariant every named in servers {
+      any it in @after { @is_at_best(it, named) }
+    }
+
+    invariant every it in @after[..done] {
+      @next_finish(it) is none or any named in servers { @is_at_best(it, named) }
+    }
+
+    if @at_best(calendar, placed) is some(named) { servers.push(named) }
+  }
+
+  Situation {
+    ..with_freeze(@situation, Span { start: @situation.now, end: @freeze.end }),
+    required_capacity: servers.sum(it => it.server.profile.capacity)
+      - planner.spare_capacity(@situation),
+    servers,
+  }
+}
+
+fn Trial.at_best(self, calendar: Calendar, placed: Placement) -> NamedServer? {
+  proved require calendar.is_of(@situation.freezes)
+  claim if result is some(named) {
+    @is_at_best(placed, named)
+  } else {
+    @next_finish(placed) is none
+  }
+
+  Placement { name, server, outcome } = placed
+  finish = match outcome {
+    :scheduled(slot) => slot.end
+    :unplaced(:rebuilding) => server.back_at(@situation.now)
+    :unplaced(_) => return none
+  }
+
+  if finish > @freeze.end { return NamedServer { name, server } }
+  built_at = @last_finish(calendar, placed, finish)
+  NamedServer { name, server: Server { ..server, built_at, down_since: none } }
+}
+
+// The latest that a server could be new before the freeze, if its next rebuild ends at `finish`.
+pub fn Trial.last_finish(self, calendar: Calendar, placed: Placement, finish: Moment) -> Moment {
+  proved require calendar.is_of(@situation.freezes) and @next_finish(placed) == finish
+  claim @is_last_finish(placed, result)
+
+  length = placed.server.rebuild_time()
+  last_end = calendar.last_end(@freeze.start, length)
+  prove is_clear_until(@situation.freezes, last_end, length)
+  if last_end - finish >= length { last_end } else { finish }
+}
+
+fn crowded_in(plan: [Placement]) -> Map<Text, Moment> {
+  claim are_crowded_in(result, plan)
+
+  crowded = plan.filter(it => it.outcome is :unplaced(:crowded))
+  Map.of(crowded, it => (it.name, it.server.expires_at()))
 }
 
 fn with_freeze(situation: Situation, freeze: Span) -> Situation {
@@ -129,14 +202,65 @@ pub spec fn Trial.is_outlasted(self, placed: Placement) -> Bool {
   }
 }
 
+pub spec fn Trial.is_last_finish(self, placed: Placement, end: Moment) -> Bool {
+  @could_finish(placed, end) and every other: Moment {
+    if @could_finish(placed, other) { other <= end }
+  }
+}
+
 pub spec fn Trial.is_last_expiration(self, placed: Placement, expires_at: Moment) -> Bool {
   any end: Moment {
-    @could_finish(placed, end)
-      and expires_at == end + placed.server.profile.max_age_hours * 1h
-      and every other: Moment {
-        if @could_finish(placed, other) { other <= end }
-      }
+    @is_last_finish(placed, end) and expires_at == end + placed.server.profile.max_age_hours * 1h
   }
+}
+
+// Whether `named` is this server, as new as it could be when the freeze ends.
+spec fn Trial.is_at_best(self, placed: Placement, named: NamedServer) -> Bool {
+  built_at = named.server.built_at
+  named.name == placed.name
+    and @next_finish(placed) is some(finish)
+    and if finish > @freeze.end {
+      named.server == placed.server
+    } else {
+      @is_last_finish(placed, built_at)
+        and named.server == Server { ..placed.server, built_at, down_since: none }
+    }
+}
+
+// Whether `best` has the region's spare capacity and freezes, allows nothing until the proposed
+// freeze is over, and has each server at its best. Those with no slot are left out, since they're
+// listed anyway.
+spec fn Trial.is_best_case(self, best: Situation) -> Bool {
+  best.now == @situation.now
+    and best.servers.sum(it => it.server.profile.capacity) - best.required_capacity
+      == @situation.servers.sum(it => it.server.profile.capacity) - @situation.required_capacity
+    and every moment: Moment {
+      best.is_frozen(moment) == (@situation.is_frozen(moment) or best.now <= moment < @freeze.end)
+    }
+    and every named in best.servers {
+      any placed in @after { @is_at_best(placed, named) }
+    }
+    and every placed in @after {
+      @next_finish(placed) is none or any named in best.servers { @is_at_best(placed, named) }
+    }
+    and best.servers.size == @after.count(it => @next_finish(it) is not none)
+}
+
+spec fn are_crowded_in(expirations: Map<Text, Moment>, plan: [Placement]) -> Bool {
+  every placed in plan {
+    if placed.outcome is :unplaced(:crowded) { expirations.has(placed.name) }
+  }
+    and every name, expires_at in expirations {
+      any placed in plan {
+        placed.name == name
+          and placed.outcome is :unplaced(:crowded)
+          and expires_at == placed.server.built_at + placed.server.profile.max_age_hours * 1h
+      }
+    }
+}
+
+pub spec fn Trial.is_crowded_after(self, placed: Placement) -> Bool {
+  @next_finish(placed) is not none and @crowded_after.has(placed.name)
 }
 
 // Whether its next rebuild won't see it through the freeze, but a further one would.
@@ -144,4 +268,5 @@ pub spec fn Trial.needs_another(self, placed: Placement) -> Bool {
   @next_finish(placed) is some(finish)
     and not @could_last(placed.server, finish)
     and not @is_outlasted(placed)
+    and not @is_crowded_after(placed)
 }
