@@ -57,3 +57,12 @@ test "a preview saves nothing, and agrees with the plan once the freeze is decla
     expect ann.get("/servers/a/plan").text_at("start_by") == march("01T09:30")
   })
 }
+
+test "a freeze can last until the end of 9999 in UTC, and no longer" {
+  with_server(() => {
+    rita = hire("rita", "release_manager")
+    endless = `{"title":"Hold","starts_at":"2027-03-05T00:00:00Z","ends_at":"9999-12-31T23:59:59Z"}`
+    expect rita.post("/freezes", endless).status() == 201
+    expect rita.post("/freezes", endless.replace("59Z", "59-08:00")).status() == 400
+  })
+}
