@@ -1,10 +1,13 @@
 // These tests run the real server on a simulated network, disk and clock.
 import tasks
+import time
 import server/access_test { Customer }
 import server/request_search
 import server/scenarios { Reply, TestClient, anonymous, kill, start }
 import server/two_worlds
-import ./scenes { add_server, admin, engineer_in_east, freeze_json, hire, sign_up, with_server }
+import ./scenes {
+  add_server, admin, engineer_in_east, freeze_json, hire, march, server_json, sign_up, with_server,
+}
 
 with scenarios
 
@@ -53,6 +56,30 @@ test "someone who has no role can't tell that a region, a server or a freeze exi
     _ = bo.delete("/regions/west")
     _ = bo.post("/freezes/preview", freeze_json("05T00:00", "06T00:00", ["west"]))
     worlds.also_get(["/plan?region=west", "/servers/web", "/servers/web/plan"])
+  })
+}
+
+test "a time is accepted just if it can be sent back as RFC 3339" {
+  (field, local) = each(
+    ("built_at", "0000-01-01T00:00:00"),
+    ("starts_at", "0000-01-01T00:00:00"),
+    ("ends_at", "9999-12-31T23:59:59.999999"),
+  )
+  given = "{local}{each("Z", "+00:01", "-00:01")}"
+  with_server(() => {
+    (ann, rita) = (engineer_in_east(0), hire("rita", "release_manager"))
+    premiere = freeze_json("05T00:00", "06T00:00")
+    reply = match field {
+      "built_at" => ann.post("/servers", server_json("a").replace(march("01T00:00"), given))
+      "starts_at" => rita.post("/freezes", premiere.replace(march("05T00:00"), given))
+      else => rita.post("/freezes", premiere.replace(march("06T00:00"), given))
+    }
+
+    if time.parse(given) is some(moment) {
+      expect time.parse(reply.text_at(field)) == moment
+    } else {
+      expect reply.status() == 400
+    }
   })
 }
 

@@ -32,7 +32,23 @@ pub fn engineer_in_east(required_capacity: Int) -> TestClient {
   ann
 }
 
-// Registers a server of capacity 10, which takes an hour to rebuild.
+// A server of capacity 10, which takes an hour to rebuild.
+pub fn server_json(
+  name: Str,
+  max_age_hours: Int = 240,
+  built: Str = "01T00:00",
+  region: Str = "east",
+) -> Text {
+  json.object()
+    .put("name", name)
+    .put("region", region)
+    .put("capacity", 10)
+    .put("max_age_hours", max_age_hours)
+    .put("rebuild_minutes", 60)
+    .put("built_at", march(built))
+    .finish()
+}
+
 pub fn add_server(
   engineer: TestClient,
   name: Str,
@@ -40,14 +56,7 @@ pub fn add_server(
   built: Str = "01T00:00",
   region: Str = "east",
 ) -> Reply {
-  body = json.object()
-    .put("name", name)
-    .put("region", region)
-    .put("capacity", 10)
-    .put("max_age_hours", max_age_hours)
-    .put("rebuild_minutes", 60)
-    .put("built_at", march(built))
-  engineer.post("/servers", body.finish())
+  engineer.post("/servers", server_json(name, max_age_hours, built, region))
 }
 
 pub fn freeze_json(start: Str, end: Str, regions: List<Text>? = none) -> Text {
