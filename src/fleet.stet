@@ -12,6 +12,13 @@ fn is_name(text: Str) -> Bool {
     and text.bytes.all(byte => byte is 'a'..='z' | '0'..='9' | '.' | '_' | '-')
 }
 
+// A time from a client. Replies are in UTC, where an offset could take it outside RFC 3339's years.
+pub type GivenTime = Moment
+  where start_of_year_0 <= it < start_of_year_10000, "must be in the years 0 to 9999, in UTC"
+
+const start_of_year_0 = Moment.from_seconds(-62_167_219_200)
+const start_of_year_10000 = Moment.from_seconds(253_402_300_800)
+
 // Capacity is in whatever unit a region's servers share, such as streams or Gbit/s.
 pub type RequiredCapacity = Int where 0 <= it <= 10_000_000_000_000
 

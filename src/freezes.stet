@@ -4,7 +4,7 @@ import json { Json }
 import server/http { Created, Reply, Request, Response, SignedIn }
 import server/verbs { Verbs }
 import ./access
-import ./fleet { Name }
+import ./fleet { GivenTime, Name }
 import ./impact { Impact }
 import ./paging { Listing, Wanted }
 import ./plan { Situation }
@@ -26,7 +26,7 @@ type Title = Text where 1 <= it.char_count() <= 200
 type Regions = List<Name>
   where 1 <= it.size <= 1_000, "must name 1 to 1,000 regions, or be left out"
 
-data Proposal is Json { title: Title, starts_at: Moment, ends_at: Moment, regions: Regions? }
+data Proposal is Json { title: Title, starts_at: GivenTime, ends_at: GivenTime, regions: Regions? }
 
 // Fails with 400 unless the proposal could be declared now.
 fn Proposal.to_freeze(self, state: State, now: Moment) -> Freeze {

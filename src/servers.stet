@@ -4,7 +4,7 @@ import json { Json }
 import server/http { Created, Reply, Request, Response, SignedIn }
 import server/verbs { Verbs }
 import ./access
-import ./fleet { Capacity, MaxAgeHours, Name, Profile, RebuildMinutes, Server }
+import ./fleet { Capacity, GivenTime, MaxAgeHours, Name, Profile, RebuildMinutes, Server }
 import ./paging { Listing, Wanted }
 import ./state { database }
 
@@ -61,7 +61,7 @@ data NewServer is Json {
   capacity: Capacity,
   max_age_hours: MaxAgeHours,
   rebuild_minutes: RebuildMinutes,
-  built_at: Moment,
+  built_at: GivenTime,
 }
 
 fn register(caller: SignedIn<Text>, request: Request, new: NewServer) -> Response {
