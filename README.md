@@ -89,7 +89,8 @@ is tight, a server may be `crowded` or `crowded_after` though another arrangemen
 - Each slot is a whole rebuild, which starts no earlier than now and ends by the expiration.
 - An unplaced server's reason is the first that applies.
 - Without moving the others, no rebuild could start later and no unplaced server could fit.
-- The times and reasons in a reply, for a region or for one server, are that plan's.
+- The times and reasons in a reply, for a region or for one server, are that plan's. Every route
+  gives the planner the servers in the same order, which is what breaks ties.
 
 **Previews** are proved over the same stretch (src/trial.stet and src/impact.stet have the wording):
 - A preview has each region that the freeze covers, and compares its plans with and without it.

@@ -80,6 +80,12 @@ pub spec fn State.are_servers_in(self, servers: [NamedServer], region: Str) -> B
     }
 }
 
+// The planner breaks ties by this order. If two routes used different ones, each would have a safe
+// plan, yet they could give two servers the same slot.
+spec fn are_by_name(servers: [NamedServer]) -> Bool {
+  every i in 1..servers.size { servers[i - 1].name < servers[i].name }
+}
+
 // The capacity of a region's stored servers that aren't being rebuilt.
 pub spec fn State.in_service(self, region: Str) -> Int {
   @servers.entries().sum(((_, server)) => if server.region == region and server.down_since is none {
@@ -107,6 +113,7 @@ pub spec fn State.is_situation(self, situation: Situation, region: Str, now: Mom
   situation.now == now
     and @regions.row(region)?.required_capacity == situation.required_capacity
     and @are_servers_in(situation.servers, region)
+    and are_by_name(situation.servers)
     and every moment: Moment {
       if now <= moment { situation.is_frozen(moment) == @is_frozen(region, moment) }
     }
@@ -131,7 +138,7 @@ pub fn State.freezes_after(self, now: Moment) -> List<Freeze> {
 }
 
 fn State.servers_in(self, region: Str) -> List<NamedServer> {
-  claim @are_servers_in(result, region)
+  claim @are_servers_in(result, region) and are_by_name(result)
 
   rows = @servers.all_with_key(it => it.region, region).to_list()
   rows.map(((name, server)) => NamedServer { name, server })
