@@ -12,7 +12,19 @@
   preview is there to show the cost first.
 - **Is a server that the declared freezes already outlast "left overdue" by one more?** It's listed
   as `outlasted` if the proposed freeze is in or next to that run of freezes, with no gap for a
-  rebuild between, even if it changes nothing. No plan would warn of that server yet.
+  rebuild between, even if it changes nothing. No plan would warn of that server yet. Likewise a
+  region that can't keep up anyway has `crowded_after` servers, however short the freeze.
+- **Should a plan look past each server's next rebuild?** It doesn't, since the spec schedules each
+  once. So it never pulls a rebuild earlier to make room for a second before a freeze, and an
+  `outlasted` server may be saved by starting well before its start-by time. A preview takes the best
+  case for further rebuilds, so its count can rise as the freeze nears. The alternative is to plan
+  every rebuild up to some horizon.
+- **Must a plan find room whenever there is some?** It tries three orders. The alternative is a full
+  search, which only small regions could afford.
+- **May anyone sign up?** Yes, at up to 600 an hour from one address, and accounts are never removed.
+  So the admin has to know whose a name is before giving it a role. The alternative is invitations.
+- **How long is history kept?** Freezes that are over and the names of retired servers are kept for
+  good, outside the quotas. The alternative is to remove them after some time.
 
 ## Rules that must always hold
 1. Planned rebuilds never take a region below its required capacity.
@@ -38,6 +50,7 @@
   any region, but not with a later `built_at`, so a new machine needs a new name.
 - Retiring a server, shrinking it or raising a region's requirement is accepted even if that leaves
   the region short. No rebuild is then planned or started there.
+- A rebuild time can be lengthened during the rebuild, even if it then runs into a freeze.
 - A region can be removed only when it has no servers. A freeze that names it applies again if it's
   added back, and a freeze that names none also covers regions added later.
 - A freeze may have begun already, but can't be over. One that's over is no longer listed.
@@ -48,4 +61,4 @@
   unique across regions.
 - A time that's sent has to be in the years 0 to 9999 in UTC, whatever its offset.
 - The quotas are 1,000 regions, 50,000 servers, 10,000 in a region, and 1,000 freezes yet to end.
-  Past one, a write gets 409.
+  Past one, a write gets 409. A body over 64 KiB gets 413, which also limits a freeze's `regions`.

@@ -108,7 +108,8 @@ is tight, a server may be `crowded` or `crowded_after` though another arrangemen
 - A rebuild starts only if it overlaps no freeze and leaves the required capacity up. The route's
   own check is proved to refuse only for a true reason.
 - Every server's region exists.
-- Only engineers change regions and servers, and only release managers change freezes.
+- Only engineers change regions and servers, and only release managers change freezes. Looking up
+  a person's roles is only tested.
 
 The proofs are about calls that return, and take the store's word for its tables and indexes. Those
 of plans and previews stop short of the handlers, which check the caller's role, read the clock and
