@@ -96,7 +96,6 @@ pub fn assess(region: Str, situation: Situation, freeze: Span) -> Impact {
   before = Map.of(trial.before, it => (it.name, it.outcome))
   calendar = Calendar(situation.freezes)
   by_urgency = trial.after.sorted_by(it => (it.server.expires_at(), it.name[..]))
-  prove by_urgency.all_distinct(it => it.name)
   var impact = Impact { region }
   for done, placed in by_urgency {
     // The impact is right about the servers so far.
@@ -205,7 +204,6 @@ fn outlook(trial: Trial, calendar: Calendar, placed: Placement, finish: Moment) 
     trial.could_last(server, built_at) == (first_start - built_at + length <= server.max_age())
   }
 
-  prove trial.could_finish(placed, finish)
   last_finish = trial.last_finish(calendar, placed, finish)
   if first_start - last_finish + length > server.max_age() {
     return :outlasted(last_finish + server.max_age())

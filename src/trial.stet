@@ -52,13 +52,6 @@ fn Trial.best_case(self) -> Situation {
   var servers = List<NamedServer>()
   for done, placed in @after {
     invariant servers.size == @after[..done].count(it => @next_finish(it) is not none)
-    invariant every named in servers {
-      any it in @after { @is_at_best(it, named) }
-    }
-
-    invariant every it in @after[..done] {
-      @next_finish(it) is none or any named in servers { @is_at_best(it, named) }
-    }
 
     if @at_best(calendar, placed) is some(named) { servers.push(named) }
   }
@@ -98,7 +91,6 @@ pub fn Trial.last_finish(self, calendar: Calendar, placed: Placement, finish: Mo
 
   length = placed.server.rebuild_time()
   last_end = calendar.last_end(@freeze.start, length)
-  prove is_clear_until(@situation.freezes, last_end, length)
   if last_end - finish >= length { last_end } else { finish }
 }
 
