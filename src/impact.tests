@@ -74,6 +74,14 @@ test "servers that can't all be rebuilt in time after a freeze are overdue" {
   expect assess("east", region(2, servers), hours(start, start + 8)).overdue.is_empty()
 }
 
+test "of two servers that tie after a freeze, the first by name has the only slot" {
+  servers = [server("a", 5 * 24, max_age: 720), server("b", 6 * 24, max_age: 720)]
+  impact = assess("east", region(1, servers), hours(10 * 24, 40 * 24 - 1))
+  expect impact.overdue
+    == [Overdue { server: "b", expires_at: hour(40 * 24), reason: "crowded_after" }]
+  expect impact.rebuilt_again == ["a"]
+}
+
 type Hour = Int where -2 <= it <= 24
 type Few = Int where 1 <= it <= 4
 type Several = Int where 1 <= it <= 16
