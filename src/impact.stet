@@ -3,7 +3,7 @@ part proofs/impact
 
 import json { Json }
 import ./calendar { Calendar }
-import ./plan { Outcome, Placement, Situation }
+import ./plan { are_by_name, Outcome, Placement, Situation }
 import ./span { Span }
 import ./trial { Trial }
 
@@ -89,7 +89,7 @@ pub spec fn Impact.shows(self, trial: Trial) -> Bool {
 }
 
 pub fn assess(region: Str, situation: Situation, freeze: Span) -> Impact {
-  proved require situation.servers.all_distinct(it => it.name)
+  proved require situation.servers.all_distinct(it => it.name) and are_by_name(situation.servers)
   claim result.region == region and result.shows(Trial(situation, freeze))
 
   trial = Trial(situation, freeze)

@@ -285,3 +285,18 @@ test "of servers that are alike, a far-off freeze leaves overdue just as many as
   impact = assess("east", region(spare, servers), hours(500, 600 - hours_left))
   expect impact.overdue.size == max(count - spare * (hours_left / takes), 0)
 }
+
+type Wait = Int where 50 <= it <= 100
+
+test "of servers that are alike after a freeze, the last by name are overdue, whatever their ages" (
+  spare: Few,
+  expirations: [Wait],
+  hours_left: Few,
+) {
+  servers = List.filled_by(expirations.size, i => server("s{i}", expirations[i], max_age: 100))
+  impact = assess("east", region(spare, servers), hours(500, 600 - hours_left))
+  if not impact.already_unplaced.is_empty() { return }
+  left_out =
+    servers.map(it => it.name).sorted().last_items(max(servers.size - spare * hours_left, 0))
+  expect impact.overdue.map(it => it.server).sorted() == left_out
+}

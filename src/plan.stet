@@ -12,6 +12,12 @@ pub data Situation {
   freezes: List<Span>,
 }
 
+// The planner breaks ties by this order. If two plans used different ones, each would be safe, yet
+// they could give two servers the same slot, or disagree about which has none.
+pub spec fn are_by_name(servers: [NamedServer]) -> Bool {
+  every i in 1..servers.size { servers[i - 1].name < servers[i].name }
+}
+
 // Why a server has no slot. The first of these that applies is given.
 pub type Reason =
   | rebuilding         // Its rebuild has started, so it needs none.

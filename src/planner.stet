@@ -1,6 +1,6 @@
 // Schedules one region's rebuilds, backward from each server's expiration.
 import ./fleet { NamedServer, Server }
-import ./plan { Placement, planned_down, Reason, Situation }
+import ./plan { are_by_name, Placement, planned_down, Reason, Situation }
 import ./span { Span }
 import ./timeline { Timeline }
 
@@ -13,6 +13,7 @@ type Order =
   | largest          // The hardest to fit get the pick of the gaps.
 
 pub fn make_plan(situation: Situation) -> List<Placement> {
+  proved require are_by_name(situation.servers)
   claim situation.is_complete(result)
   claim situation.is_safe(result)
   claim situation.is_tight(result)

@@ -5,7 +5,7 @@ import server/http { Request, SignedIn }
 import server/verbs { Verbs }
 import ./access
 import ./fleet { Name }
-import ./plan { lists_each_name, Placement, Reason, Situation }
+import ./plan { are_by_name, lists_each_name, Placement, Reason, Situation }
 import ./planner
 import ./state { database, State }
 
@@ -75,6 +75,7 @@ spec fn RegionPlan.shows(self, situation: Situation, plan: [Placement]) -> Bool 
 }
 
 fn plan_region(region: Str, situation: Situation) -> RegionPlan {
+  proved require are_by_name(situation.servers)
   claim result.region == region and result.shows(situation, planner.make_plan(situation))
   claim every i in 1..result.scheduled.size {
     result.scheduled[i - 1].start_by is some(earlier)

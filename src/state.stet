@@ -4,7 +4,7 @@ part proofs/state
 import server/saved_state { Tx }
 import server/store
 import ./fleet { NamedServer, Region, Server }
-import ./plan { Situation }
+import ./plan { are_by_name, Situation }
 import ./span { Span }
 
 pub type Role = viewer | engineer | release_manager
@@ -78,12 +78,6 @@ pub spec fn State.are_servers_in(self, servers: [NamedServer], region: Str) -> B
         any named in servers { named.name == name }
       }
     }
-}
-
-// The planner breaks ties by this order. If two routes used different ones, each would have a safe
-// plan, yet they could give two servers the same slot.
-spec fn are_by_name(servers: [NamedServer]) -> Bool {
-  every i in 1..servers.size { servers[i - 1].name < servers[i].name }
 }
 
 // The capacity of a region's stored servers that aren't being rebuilt.

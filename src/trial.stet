@@ -2,7 +2,7 @@
 // server then. impact.stet is proved against the definitions here.
 import ./calendar { Calendar, is_clear_from, is_clear_until }
 import ./fleet { NamedServer, Server }
-import ./plan { Placement, Situation }
+import ./plan { are_by_name, Placement, Situation }
 import ./planner
 import ./span { Span }
 
@@ -17,10 +17,11 @@ pub data Trial {
 }
 
 pub fn Trial.new(situation: Situation, freeze: Span) -> Trial {
+  proved require situation.servers.all_distinct(it => it.name) and are_by_name(situation.servers)
   claim result.situation == situation and result.freeze == freeze
   claim result.before == planner.make_plan(situation)
   claim result.after == planner.make_plan(with_freeze(situation, freeze))
-  claim if situation.servers.all_distinct(it => it.name) { result.has_same_servers() }
+  claim result.has_same_servers()
   claim every placed in result.after {
     (placed.outcome is :unplaced(:rebuilding)) == (placed.server.down_since is not none)
   }
@@ -46,6 +47,7 @@ pub fn Trial.new(situation: Situation, freeze: Span) -> Trial {
 
 // The region in which to plan each server's first rebuild after the freeze.
 fn Trial.best_case(self) -> Situation {
+  proved require @after.all_distinct(it => it.name)
   claim @is_best_case(result)
 
   calendar = Calendar(@situation.freezes)
@@ -224,6 +226,7 @@ spec fn Trial.is_at_best(self, placed: Placement, named: NamedServer) -> Bool {
 // listed anyway.
 spec fn Trial.is_best_case(self, best: Situation) -> Bool {
   best.now == @situation.now
+    and are_by_name(best.servers)
     and best.servers.sum(it => it.server.profile.capacity) - best.required_capacity
       == @situation.servers.sum(it => it.server.profile.capacity) - @situation.required_capacity
     and every moment: Moment {
