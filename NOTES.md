@@ -42,7 +42,7 @@
   safe start is accepted even if it takes a slot that was planned for another server.
 - A rebuild may end exactly as its server expires or a freeze starts, and start as a freeze ends.
 - If not all fit, the order that leaves out the fewest wins, and then the one whose left-out servers
-  expire later. Servers that tie take the latest slots in order of name.
+  expire later. Servers that tie take the latest slots in order of name, in a preview's plans too.
 - A server's new age counts from when its rebuild is reported complete, which a freeze doesn't stop.
   An abandoned rebuild puts the server back in service at its old age.
 - An expired server still counts toward its region's capacity.

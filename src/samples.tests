@@ -24,7 +24,12 @@ pub fn server(
 // Its servers are in order of name, as they are when they're read from the store.
 pub fn region(spare: Int, servers: [NamedServer], freezes: [Span] = []) -> Situation {
   required_capacity = servers.sum(it => it.server.profile.capacity) - spare
-  Situation { now: hour(0), required_capacity, servers: servers.sorted_by(it => it.name[..]), freezes }
+  Situation {
+    now: hour(0),
+    required_capacity,
+    servers: servers.sorted_by(it => it.name[..]),
+    freezes,
+  }
 }
 
 // Writes a plan as "a 3, b frozen", with each server's start-by hour or its reason.

@@ -51,9 +51,27 @@ fn Trial.best_case(self) -> Situation {
   claim @is_best_case(result)
 
   calendar = Calendar(@situation.freezes)
+  by_name = @after.sorted_by(it => it.name[..])
+  prove by_name.all_distinct(it => it.name)
+  prove every i in 0..by_name.size {
+    every j in i + 1..by_name.size { by_name[i].name < by_name[j].name }
+  }
+
   var servers = List<NamedServer>()
-  for done, placed in @after {
-    invariant servers.size == @after[..done].count(it => @next_finish(it) is not none)
+  for done, placed in by_name {
+    invariant servers.size == by_name[..done].count(it => @next_finish(it) is not none)
+    invariant are_by_name(servers)
+    invariant every named in servers {
+      every later in by_name[done..] { named.name < later.name }
+    }
+
+    invariant every named in servers {
+      any it in @after { @is_at_best(it, named) }
+    }
+
+    invariant every it in by_name[..done] {
+      @next_finish(it) is none or any named in servers { @is_at_best(it, named) }
+    }
 
     if @at_best(calendar, placed) is some(named) { servers.push(named) }
   }
