@@ -66,3 +66,26 @@ test "a freeze can last until the end of 9999 in UTC, and no longer" {
     expect rita.post("/freezes", endless.replace("59Z", "59-08:00")).status() == 400
   })
 }
+
+test "a freeze has to start before the year 9000, so that what expires in it can be sent" {
+  with_server(() => {
+    (ann, rita) = (engineer_in_east(0), hire("rita", "release_manager"))
+    _ = add_server(ann, "a", max_age_hours: 720)
+    _ = ann.patch("/servers/a", `{"rebuild_minutes":28800}`)
+    for start in ["9999-12-15T00:00:00Z", "9000-01-01T00:00:00Z", "8999-12-31T23:59:59-00:01"] {
+      for path in ["/freezes/preview", "/freezes"] {
+        expect rita.post(path, endless_json(start)).status() == 400
+      }
+    }
+
+    expect rita.get("/freezes").int_at("items.size") == 0
+    last = endless_json("8999-12-31T23:59:59Z")
+    expect rita.post("/freezes/preview", last).json_at("regions.0.overdue")
+      == `[{"server":"a","expires_at":"9000-01-30T23:59:59.000Z","reason":"outlasted"}]`
+    expect rita.post("/freezes", last).status() == 201
+  })
+}
+
+fn endless_json(start: Str) -> Text {
+  "\{\"title\":\"Hold\",\"starts_at\":\"{start}\",\"ends_at\":\"9999-12-31T23:59:59Z\"}"
+}
