@@ -1,5 +1,7 @@
 import server/scenarios { day, move_clock }
-import ./scenes { add_server, engineer_in_east, freeze_json, hire, march, with_server }
+import ./scenes {
+  add_server, endless_json, engineer_in_east, freeze_json, hire, march, with_server,
+}
 
 with scenarios
 
@@ -84,8 +86,4 @@ test "a freeze has to start before the year 9000, so that what expires in it can
       == `[{"server":"a","expires_at":"9000-01-30T23:59:59.000Z","reason":"outlasted"}]`
     expect rita.post("/freezes", last).status() == 201
   })
-}
-
-fn endless_json(start: Str) -> Text {
-  "\{\"title\":\"Hold\",\"starts_at\":\"{start}\",\"ends_at\":\"9999-12-31T23:59:59Z\"}"
 }

@@ -6,7 +6,8 @@ import server/request_search
 import server/scenarios { Reply, TestClient, anonymous, kill, start }
 import server/two_worlds
 import ./scenes {
-  add_server, admin, engineer_in_east, freeze_json, hire, march, server_json, sign_up, with_server,
+  add_server, admin, endless_json, engineer_in_east, freeze_json, hire, march, server_json, sign_up,
+  with_server,
 }
 
 with scenarios
@@ -79,6 +80,32 @@ test "a time is accepted just if it can be sent back as RFC 3339" {
       expect time.parse(reply.text_at(field)) == moment
     } else {
       expect reply.status() == 400
+    }
+  })
+}
+
+// The furthest time in any reply is the expiration of a server that a freeze only just outlasts.
+test "every time that's worked out from what was accepted is sent as RFC 3339" {
+  (max_age_hours, rebuild_minutes) = each((24, 60), (720, 28_800), (1_000_000, 1_000_000))
+  last_second = time.parse("9999-12-31T23:59:59Z") else panic("that's RFC 3339")
+  with_server(() => {
+    (ann, rita) = (engineer_in_east(0), hire("rita", "release_manager"))
+    var replies = List<Reply>()
+    replies.push(add_server(ann, "a", max_age_hours))
+    replies.push(ann.patch("/servers/a", "\{\"rebuild_minutes\":{rebuild_minutes}}"))
+    for path in ["/freezes/preview", "/freezes"] {
+      for years in [0, 100, 1_000, 7_000] {
+        start = last_second - max_age_hours * 1h + 1m - years * 365 * 24h
+        replies.push(rita.post(path, endless_json(time.format(start))))
+      }
+    }
+
+    replies.push(rita.post("/freezes/preview", endless_json(march("05T00:00"))))
+    for path in ["/plan", "/servers", "/freezes"] { replies.push(rita.get(path)) }
+    for reply in replies {
+      for text in reply.body.split('"') {
+        if text.ends_with("Z") { expect time.parse(text) is not none }
+      }
     }
   })
 }

@@ -65,3 +65,8 @@ pub fn freeze_json(start: Str, end: Str, regions: List<Text>? = none) -> Text {
   if regions is some(names) { body = body.put("regions", names) }
   body.finish()
 }
+
+// A freeze that lasts until the end of 9999.
+pub fn endless_json(start: Str) -> Text {
+  "\{\"title\":\"Hold\",\"starts_at\":\"{start}\",\"ends_at\":\"9999-12-31T23:59:59Z\"}"
+}
