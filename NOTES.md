@@ -34,6 +34,7 @@
 5. Only a completed rebuild resets a server's age.
 6. Nobody starts a rebuild that would overlap a freeze or leave its region short.
 7. Only engineers change servers and regions, and only release managers change freezes.
+8. Every time in every reply is RFC 3339.
 
 ## Other rules
 - A start-by time is the latest start, with no slack. An earlier one may be refused, since a freeze

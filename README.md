@@ -37,7 +37,8 @@ another shell, with GNU date:
 ## Routes
 
 Bodies are JSON, and times are RFC 3339. Lists take `?limit=` and `?from=`, which is the previous
-page's `next`. A write that repeats an `Idempotency-Key` header gets the first reply.
+page's `next`. A write that repeats an `Idempotency-Key` header gets the first reply. A freeze that's
+previewed or declared has to start before the year 9000 in UTC, and may last until the end of 9999.
 
 | Route | Who | Body or result |
 |-|-|-|
@@ -124,6 +125,7 @@ Only tested:
   a plan with room for everyone leaves nobody overdue.
 - That the work which falls due after a freeze adds up to no more than the spare capacity, leaving
   out the servers that its preview lists as overdue or unplaced.
+- That every time in a reply is RFC 3339.
 - Who may read, and that no reply tells someone without a role about the fleet.
 - Racing engineers, and surviving crashes during a write.
 - That it works at its quotas. test/largest.stet fills the built server to them, where planning the

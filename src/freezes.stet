@@ -26,7 +26,12 @@ type Title = Text where 1 <= it.char_count() <= 200
 type Regions = List<Name>
   where 1 <= it.size <= 1_000, "must name 1 to 1,000 regions, or be left out"
 
-data Proposal is Json { title: Title, starts_at: GivenTime, ends_at: GivenTime, regions: Regions? }
+// A preview adds a maximum age, of up to 115 years, to this, and has to send the sum as RFC 3339.
+type Start = GivenTime where it < start_of_year_9000, "must be before the year 9000, in UTC"
+
+const start_of_year_9000 = Moment.from_seconds(221_845_392_000)
+
+data Proposal is Json { title: Title, starts_at: Start, ends_at: GivenTime, regions: Regions? }
 
 // Fails with 400 unless the proposal could be declared now.
 fn Proposal.to_freeze(self, state: State, now: Moment) -> Freeze {
