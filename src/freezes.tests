@@ -1,4 +1,5 @@
 import server/scenarios { day, move_clock }
+import ./samples { in_year }
 import ./scenes {
   add_server, endless_json, engineer_in_east, freeze_json, hire, march, with_server,
 }
@@ -86,4 +87,10 @@ test "a freeze has to start before the year 9000, so that what expires in it can
       == `[{"server":"a","expires_at":"9000-01-30T23:59:59.000Z","reason":"outlasted"}]`
     expect rita.post("/freezes", last).status() == 201
   })
+}
+
+test "a stored freeze that goes outside the years 0 to 9999 is listed as reaching their ends" {
+  span = Span { start: in_year(-1), end: in_year(10_001) }
+  sent = reply_for("id", Freeze { title: "Hold", span, regions: none })
+  expect "{sent.starts_at} {sent.ends_at}" == "0000-01-01T00:00:00.000Z 9999-12-31T23:59:59.999999Z"
 }

@@ -1,6 +1,6 @@
 import ./fleet { NamedServer }
 import ./planner
-import ./samples { hour, hours, region, server, started }
+import ./samples { ancient, hour, hours, region, server, started }
 
 test "a freeze pulls some servers earlier, and leaves overdue those that no longer fit" {
   servers = [server("a", 5), server("b", 6), server("c", 30), server("d", -1)]
@@ -80,6 +80,11 @@ test "of two servers that tie after a freeze, the first by name has the only slo
   expect impact.overdue
     == [Overdue { server: "b", expires_at: hour(40 * 24), reason: "crowded_after" }]
   expect impact.rebuilt_again == ["a"]
+}
+
+test "a stored server that expired before the year 0 is previewed as expiring in that year" {
+  impact = assess("east", region(1, [ancient("a")]), hours(1, 2))
+  expect "{impact.already_unplaced[0].expires_at}" == "0000-01-01T00:00:00.000Z"
 }
 
 type Hour = Int where -2 <= it <= 24

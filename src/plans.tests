@@ -1,4 +1,5 @@
 import server/scenarios { day, move_clock }
+import ./samples { ancient, region }
 import ./scenes { add_server, engineer_in_east, freeze_json, hire, march, with_server }
 
 with scenarios
@@ -31,4 +32,9 @@ test "the plan follows the region's capacity, the freezes that apply to it, and 
       """
     expect ann.get("/plan?region=north").status() == 404
   })
+}
+
+test "a stored server that expired before the year 0 is planned as expiring in that year" {
+  sent = plan_region("east", region(1, [ancient("a")]))
+  expect "{sent.unplaced[0].expires_at}" == "0000-01-01T00:00:00.000Z"
 }

@@ -47,3 +47,12 @@ pub fn started(take named: NamedServer, at: Int) -> NamedServer {
   named.server.down_since = hour(at)
   named
 }
+
+// Some time in that year, which may be one that a request can no longer give.
+pub fn in_year(year: Int) -> Moment { Moment.epoch() + (year - 1970) * 8_766h }
+
+pub fn ancient(name: Str) -> NamedServer {
+  var named = server(name, 0)
+  named.server.built_at = in_year(-1)
+  named
+}

@@ -1,4 +1,5 @@
 import server/scenarios
+import ./samples { ancient }
 import ./scenes { engineer_in_east, march, add_server, with_server }
 
 with scenarios
@@ -51,4 +52,9 @@ test "a region can be removed only once it's empty" {
     expect ann.delete("/regions/east").status() == 204
     expect ann.delete("/regions/east").status() == 404
   })
+}
+
+test "a stored server that was built before the year 0 is listed as of that year" {
+  sent = reply_for("a", ancient("a").server)
+  expect "{sent.built_at}" == "0000-01-01T00:00:00.000Z" and sent.expires_at == sent.built_at
 }
