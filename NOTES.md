@@ -60,6 +60,7 @@
 - A new account has no role, and sees nothing. The admin needs a role to see or change the fleet too.
 - Names have 1 to 253 of `a-z 0-9 . _ -`, and begin with a letter or a digit. A server's name is
   unique across regions.
-- A time that's sent has to be in the years 0 to 9999 in UTC, whatever its offset.
+- A time that's sent has to be in the years 0 to 9999 in UTC, whatever its offset. One in older
+  data that's outside them applies as it's stored, but a reply shows the nearest time inside them.
 - The quotas are 1,000 regions, 50,000 servers, 10,000 in a region, and 1,000 freezes yet to end.
   Past one, a write gets 409. A body over 64 KiB gets 413, which also limits a freeze's `regions`.

@@ -4,7 +4,7 @@ import json { Json }
 import server/http { Created, Reply, Request, Response, SignedIn }
 import server/verbs { Verbs }
 import ./access
-import ./fleet { GivenTime, Name }
+import ./fleet { GivenTime, Name, sendable }
 import ./impact { Impact }
 import ./paging { Listing, Wanted }
 import ./plan { Situation }
@@ -72,7 +72,7 @@ data FreezeReply is Json {
 
 fn reply_for(id: Str, freeze: Freeze) -> FreezeReply {
   Freeze { title, span, regions } = freeze
-  FreezeReply { id, title, starts_at: span.start, ends_at: span.end, regions }
+  FreezeReply { id, title, starts_at: sendable(span.start), ends_at: sendable(span.end), regions }
 }
 
 fn list(caller: SignedIn<Text>, request: Request, wanted: Wanted) -> Listing<FreezeReply> {

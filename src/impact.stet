@@ -3,6 +3,7 @@ part proofs/impact
 
 import json { Json }
 import ./calendar { Calendar }
+import ./fleet { sendable }
 import ./plan { are_by_name, Outcome, Placement, Situation }
 import ./span { Span }
 import ./trial { Trial }
@@ -25,7 +26,7 @@ pub data Impact is Json {
 spec fn Overdue.shows(self, placed: Placement) -> Bool {
   placed.outcome is :unplaced(reason)
     and @reason == reason.name
-    and @expires_at == placed.server.built_at + placed.server.profile.max_age_hours * 1h
+    and @expires_at == sendable(placed.server.built_at + placed.server.profile.max_age_hours * 1h)
 }
 
 spec fn Overdue.is_true(self, trial: Trial, placed: Placement) -> Bool {
@@ -154,7 +155,12 @@ fn impact_on(trial: Trial, calendar: Calendar, placed: Placement, was: Outcome) 
       rest.end
     }
     :unplaced(reason) => {
-      entry = Overdue { server: name, expires_at: server.expires_at(), reason: reason.name }
+      entry = Overdue {
+        server: name,
+        expires_at: sendable(server.expires_at()),
+        reason: reason.name,
+      }
+
       if was is :scheduled(_) {
         impact.overdue = [entry]
       } else {

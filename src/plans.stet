@@ -4,7 +4,7 @@ import json { Json }
 import server/http { Request, SignedIn }
 import server/verbs { Verbs }
 import ./access
-import ./fleet { Name }
+import ./fleet { Name, sendable }
 import ./plan { are_by_name, lists_each_name, Placement, Reason, Situation }
 import ./planner
 import ./state { database, State }
@@ -31,7 +31,7 @@ data Entry is Json {
 // Whether the entry says just what the plan does about this server.
 spec fn Entry.shows(self, placed: Placement) -> Bool {
   @server == placed.name
-    and @expires_at == placed.server.built_at + placed.server.profile.max_age_hours * 1h
+    and @expires_at == sendable(placed.server.built_at + placed.server.profile.max_age_hours * 1h)
     and match placed.outcome {
       :scheduled(slot) => @start_by == slot.start and @finish_by == slot.end and @reason is none
       :unplaced(reason) => @start_by is none and @finish_by is none and @reason == reason
@@ -41,7 +41,7 @@ spec fn Entry.shows(self, placed: Placement) -> Bool {
 fn entry_for(placed: Placement) -> Entry {
   claim result.shows(placed)
 
-  entry = Entry { server: placed.name, expires_at: placed.server.expires_at() }
+  entry = Entry { server: placed.name, expires_at: sendable(placed.server.expires_at()) }
   match placed.outcome {
     :scheduled(slot) => Entry { ..entry, start_by: slot.start, finish_by: slot.end }
     :unplaced(reason) => Entry { ..entry, reason }

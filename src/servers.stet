@@ -4,7 +4,7 @@ import json { Json }
 import server/http { Created, Reply, Request, Response, SignedIn }
 import server/verbs { Verbs }
 import ./access
-import ./fleet { Capacity, GivenTime, MaxAgeHours, Name, Profile, RebuildMinutes, Server }
+import ./fleet { Capacity, GivenTime, MaxAgeHours, Name, Profile, RebuildMinutes, sendable, Server }
 import ./paging { Listing, Wanted }
 import ./state { database }
 
@@ -34,8 +34,8 @@ pub fn reply_for(name: Str, server: Server) -> ServerReply {
     capacity: server.profile.capacity,
     max_age_hours: server.profile.max_age_hours,
     rebuild_minutes: server.profile.rebuild_minutes,
-    built_at: server.built_at,
-    expires_at: server.expires_at(),
+    built_at: sendable(server.built_at),
+    expires_at: sendable(server.expires_at()),
     down_since: server.down_since,
   }
 }
