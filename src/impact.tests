@@ -87,6 +87,24 @@ test "a stored server that expired before the year 0 is previewed as expiring in
   expect "{impact.already_unplaced[0].expires_at}" == "0000-01-01T00:00:00.000Z"
 }
 
+fn days(start: Int, end: Int) -> Span { hours(start * 24, end * 24) }
+
+// One server, which expires on day 5.
+fn lone_server(declared: [Span]) -> Situation {
+  region(1, [server("a", 5 * 24, max_age: 720)], declared)
+}
+
+// Servers b00 to b99, which expire on day 29, and take four hours each in turn.
+fn hundred_servers(declared: [Span]) -> Situation {
+  servers = List.filled_by(100, i => server("b{i.zero_pad(2)}", 29 * 24, takes: 4, max_age: 720))
+  region(1, servers, declared)
+}
+
+test "an hour inside a declared freeze isn't blamed for what that freeze costs" {
+  situation = each(lone_server([days(10, 50)]), hundred_servers([days(40, 54)]))
+  expect assess("east", situation, hours(45 * 24, 45 * 24 + 1)).overdue == []
+}
+
 type Hour = Int where -2 <= it <= 24
 type Few = Int where 1 <= it <= 4
 type Several = Int where 1 <= it <= 16
