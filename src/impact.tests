@@ -323,3 +323,20 @@ test "of servers that are alike after a freeze, the last by name are overdue, wh
     servers.map(it => it.name).sorted().last_items(max(servers.size - spare * hours_left, 0))
   expect impact.overdue.map(it => it.server).sorted() == left_out
 }
+
+// It tries each end for which the declared freezes cover all of the proposal that isn't in the
+// past.
+test "a proposal that adds no frozen time leaves nobody overdue" (
+  spare: Few,
+  drawn: [Drawn],
+  declared: DrawnFreezes,
+  start: Hour,
+) {
+  servers = List.filled_by(drawn.size, i => drawn[i].named("s{i}"))
+  situation = region(spare, servers, declared.map(it => it.span()))
+  var end = max(start, 0)
+  while declared.any(it => it.start <= end < it.end()) {
+    end += 1
+    expect assess("east", situation, hours(start, end)).overdue == []
+  }
+}
