@@ -10,10 +10,6 @@
   time from now. It still counts as down until someone completes or abandons it.
 - **May a freeze be declared that leaves servers overdue?** Yes, since a premiere doesn't move. The
   preview is there to show the cost first.
-- **Is a server that the declared freezes already outlast "left overdue" by one more?** It's listed
-  as `outlasted` if the proposed freeze is in or next to that run of freezes, with no gap for a
-  rebuild between, even if it changes nothing. No plan would warn of that server yet. Likewise a
-  region that can't keep up anyway has `crowded_after` servers, however short the freeze.
 - **Should a plan look past each server's next rebuild?** It doesn't, since the spec schedules each
   once. So it never pulls a rebuild earlier to make room for a second before a freeze, and an
   `outlasted` server may be saved by starting well before its start-by time. A preview takes the best
@@ -35,6 +31,9 @@
 6. Nobody starts a rebuild that would overlap a freeze or leave its region short.
 7. Only engineers change servers and regions, and only release managers change freezes.
 8. Every time in every reply is RFC 3339.
+9. A proposal that adds no frozen time to a region leaves nobody in that region's `overdue`.
+10. No warning is lost: every server that would lose its slot, or is `outlasted` or `crowded_after`,
+    is listed exactly once across `overdue` and `already_overdue`.
 
 ## Other rules
 - A start-by time is the latest start, with no slack. An earlier one may be refused, since a freeze
@@ -57,6 +56,8 @@
 - A freeze may have begun already, but can't be over. One that's over is no longer listed.
 - A preview doesn't count on a further rebuild before the freeze unless there's time for a whole one
   after the next, as that's planned or under way.
+- A proposal may join several runs of declared freezes into one. A server is then already outlasted
+  only if one of those outlasts it alone, and never if it has no slot or rebuild under way today.
 - A new account has no role, and sees nothing. The admin needs a role to see or change the fleet too.
 - Names have 1 to 253 of `a-z 0-9 . _ -`, and begin with a letter or a digit. A server's name is
   unique across regions.

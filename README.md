@@ -66,7 +66,8 @@ previewed or declared has to start before the year 9000 in UTC, and may last unt
 
 | A preview's list, for each region | Has the servers that |
 |-|-|
-| `overdue` | would lose their slot, or are `outlasted` or `crowded_after` |
+| `overdue` | would lose their slot, or are `outlasted` or `crowded_after` because of this proposal. `overdue_count` counts only these |
+| `already_overdue` | are `outlasted` or `crowded_after`, but not because of it |
 | `already_unplaced` | have no slot with the freeze or without it |
 | `pulled_earlier` | would have to start sooner |
 | `still_rebuilding` | are down now, and are expected to be when the freeze is on |
@@ -77,6 +78,15 @@ and again just before the freeze if there's time. One is `outlasted` if it would
 it could be rebuilt after the freeze. One is `crowded_after` if the spare capacity after the freeze
 would go to others, though which servers miss out may change nearer the time. The best case ignores
 capacity before the freeze, so where maximum ages differ, more may be overdue than it says.
+
+Such a server goes in `already_overdue`, in place of `overdue`, if either of these holds:
+- On today's plan, a declared freeze in the same run as the proposal outlasts it. A run is a stretch
+  of freezes with no gap between them for that server's rebuild.
+- The same best case, with the same servers at the same ages, still crowds it out when rebuilds may
+  also use the proposed time. Declared freezes still apply.
+
+Where servers differ, those two best cases may crowd out different ones, so **the split between the
+two lists is an estimate**.
 
 The planner tries three orders, and not every arrangement. So where rebuilds differ in size and room
 is tight, a server may be `crowded` or `crowded_after` though another arrangement would fit it.
@@ -95,13 +105,16 @@ is tight, a server may be `crowded` or `crowded_after` though another arrangemen
 
 **Previews** are proved over the same stretch (src/trial.stet and src/impact.stet have the wording):
 - A preview has each region that the freeze covers, and compares its plans with and without it.
-- Each of the five lists has every server that belongs in it and no others, with the right times and
-  reasons. `overdue_count` counts each overdue server once.
+- Each of the six lists has every server that belongs in it and no others, with the right times and
+  reasons. A server that would lose its slot, or is `outlasted` or `crowded_after`, is listed exactly
+  once across `overdue` and `already_overdue`, by the two rules above. `overdue_count` counts each
+  server in `overdue` once.
 - If its next rebuild goes as planned, an `outlasted` server would expire before it could be rebuilt
   after the freeze, whatever further rebuilds it had before. One that's `rebuilt_again` needs a
   further rebuild, and the freezes leave a gap after its next for one that would see it through.
   It isn't proved that there's capacity for that.
-- The `crowded_after` servers are those that the same planner crowds out in the best case.
+- The `crowded_after` servers are those that the same planner crowds out in the best case. Each of
+  a preview's plans gives the planner the servers in order of name.
 
 **Of every route,** these are proved, and also checked on every change:
 - A server gets younger only as its rebuild is completed, and then its age is zero. The compiler
@@ -124,7 +137,8 @@ Only tested:
 - The choice among the three orders, the order of ties and of a preview's lists, and that following
   a plan with room for everyone leaves nobody overdue.
 - That the work which falls due after a freeze adds up to no more than the spare capacity, leaving
-  out the servers that its preview lists as overdue or unplaced.
+  out the servers that its preview lists in `overdue`, `already_overdue` or `already_unplaced`.
+- That a proposal which adds no frozen time to a region leaves nobody in its `overdue`.
 - That every time in a reply is RFC 3339.
 - Who may read, and that no reply tells someone without a role about the fleet.
 - Racing engineers, and surviving crashes during a write.

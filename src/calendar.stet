@@ -1,4 +1,4 @@
-// Where the nearest gaps between a region's freezes are, on each side of one that's proposed.
+// Where the gaps between a region's freezes are, for a rebuild of a given length.
 import ./span { Span }
 
 // The freezes that have been declared, in order of their starts and of their ends.
@@ -84,4 +84,58 @@ pub fn Calendar.last_end(self, latest: Moment, length: Duration) -> Moment {
   }
 
   end
+}
+
+// Whether freezes begin and end `run`, with a gap for a rebuild on each side of it and none inside.
+pub spec fn is_run(freezes: [Span], run: Span, length: Duration) -> Bool {
+  run.start < run.end
+    and is_frozen(freezes, run.start)
+    and is_clear_until(freezes, run.start, length)
+    and is_clear_from(freezes, run.end, length)
+    and every start: Moment {
+      if run.start - start < length and start < run.end {
+        not is_clear_from(freezes, start, length)
+      }
+    }
+}
+
+// Joins the freezes that have no gap between them for a rebuild.
+pub fn Calendar.runs(self, length: Duration) -> List<Span> {
+  require length > 0s
+  claim every run in result { is_run(@freezes(), run, length) }
+  claim every moment: Moment {
+    if is_frozen(@freezes(), moment) {
+      any run in result { run.covers(moment) }
+    }
+  }
+
+  var runs = List<Span>(), run = @by_start.first() else return []
+  for done, freeze in @by_start {
+    invariant every it in runs { is_run(@freezes(), it, length) }
+    invariant run.start < run.end and is_frozen(@freezes(), run.start)
+    invariant is_clear_until(@freezes(), run.start, length)
+    invariant every start: Moment {
+      if run.start - start < length and start < run.end {
+        not is_clear_from(@freezes(), start, length)
+      }
+    }
+
+    invariant every it in @by_start[..done] { it.end <= run.end }
+    invariant every it in @by_start[done..] { run.start <= it.start }
+    invariant every moment: Moment {
+      if is_frozen(@by_start[..done], moment) {
+        run.covers(moment) or any it in runs { it.covers(moment) }
+      }
+    }
+
+    if freeze.start - run.end >= length {
+      runs.push(run)
+      run = freeze
+    } else {
+      run.end = max(run.end, freeze.end)
+    }
+  }
+
+  runs.push(run)
+  runs
 }

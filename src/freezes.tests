@@ -61,6 +61,23 @@ test "a preview saves nothing, and agrees with the plan once the freeze is decla
   })
 }
 
+test "a preview counts only what the proposal adds to the freezes that are declared" {
+  with_server(() => {
+    (ann, rita) = (engineer_in_east(0), hire("rita", "release_manager"))
+    _ = add_server(ann, "a", max_age_hours: 48)
+    premiere = freeze_json("10T00:00", "20T00:00")
+    outlasted = `[{"server":"a","expires_at":"2027-03-12T00:00:00.000Z","reason":"outlasted"}]`
+    first = rita.post("/freezes/preview", premiere)
+    expect first.int_at("overdue_count") == 1 and first.json_at("regions.0.overdue") == outlasted
+    expect first.json_at("regions.0.already_overdue") == "[]"
+
+    _ = rita.post("/freezes", premiere)
+    second = rita.post("/freezes/preview", premiere)
+    expect second.int_at("overdue_count") == 0 and second.json_at("regions.0.overdue") == "[]"
+    expect second.json_at("regions.0.already_overdue") == outlasted
+  })
+}
+
 test "a freeze can last until the end of 9999 in UTC, and no longer" {
   with_server(() => {
     rita = hire("rita", "release_manager")

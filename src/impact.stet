@@ -4,7 +4,7 @@ part proofs/impact
 import json { Json }
 import ./calendar { Calendar }
 import ./fleet { sendable }
-import ./plan { are_by_name, Outcome, Placement, Situation }
+import ./plan { are_by_name, Placement, Situation }
 import ./span { Span }
 import ./trial { Trial }
 
@@ -15,6 +15,7 @@ pub data Moved is Json { server: Text, old_start_by: Moment, new_start_by: Momen
 pub data Impact is Json {
   region: Text,
   overdue: List<Overdue> = [],
+  already_overdue: List<Overdue> = [],   // The proposal isn't to blame for these.
   already_unplaced: List<Overdue> = [],  // They have no slot either way.
   pulled_earlier: List<Moved> = [],
   still_rebuilding: List<Text> = [],  // Their rebuilds have started, and would run into it.
@@ -45,8 +46,15 @@ spec fn Overdue.is_true(self, trial: Trial, placed: Placement) -> Bool {
 // Whether all that it says is true, and about one of these servers.
 spec fn Impact.is_true(self, trial: Trial, servers: [Placement]) -> Bool {
   every entry in @overdue {
-    any placed in servers { entry.is_true(trial, placed) }
+    any placed in servers {
+      entry.is_true(trial, placed) and not trial.is_already_overdue(placed)
+    }
   }
+    and every entry in @already_overdue {
+      any placed in servers {
+        entry.is_true(trial, placed) and trial.is_already_overdue(placed)
+      }
+    }
     and every entry in @already_unplaced {
       any placed in servers {
         entry.server == placed.name and trial.never_has_slot(placed) and entry.shows(placed)
@@ -72,7 +80,9 @@ spec fn Impact.is_true(self, trial: Trial, servers: [Placement]) -> Bool {
 spec fn Impact.is_complete(self, trial: Trial, servers: [Placement]) -> Bool {
   every placed in servers {
     name = placed.name
-    (if trial.loses_slot(placed) or trial.is_outlasted(placed) or trial.is_crowded_after(placed) {
+    (if trial.is_already_overdue(placed) {
+      @already_overdue.any(it => it.server == name)
+    } else if trial.is_overdue(placed) {
       @overdue.any(it => it.server == name)
     })
       and (if trial.never_has_slot(placed) { @already_unplaced.any(it => it.server == name) })
@@ -82,11 +92,15 @@ spec fn Impact.is_complete(self, trial: Trial, servers: [Placement]) -> Bool {
   }
 }
 
-// No server is overdue twice, so the size of that list is a count of servers.
+// No server is in these two lists twice, so the size of `overdue` is a count of servers.
+spec fn Impact.warns_once(self) -> Bool {
+  @overdue.all_distinct(it => it.server)
+    and @already_overdue.all_distinct(it => it.server)
+    and every entry in @overdue { not @already_overdue.any(it => it.server == entry.server) }
+}
+
 pub spec fn Impact.shows(self, trial: Trial) -> Bool {
-  @is_true(trial, trial.after)
-    and @is_complete(trial, trial.after)
-    and @overdue.all_distinct(it => it.server)
+  @is_true(trial, trial.after) and @is_complete(trial, trial.after) and @warns_once()
 }
 
 pub fn assess(region: Str, situation: Situation, freeze: Span) -> Impact {
@@ -94,7 +108,7 @@ pub fn assess(region: Str, situation: Situation, freeze: Span) -> Impact {
   claim result.region == region and result.shows(Trial(situation, freeze))
 
   trial = Trial(situation, freeze)
-  before = Map.of(trial.before, it => (it.name, it.outcome))
+  before = Map.of(trial.before, it => (it.name, it))
   calendar = Calendar(situation.freezes)
   by_urgency = trial.after.sorted_by(it => (it.server.expires_at(), it.name[..]))
   var impact = Impact { region }
@@ -118,30 +132,31 @@ fn Impact.extend(edit self, other: Impact) {
   claim @is_joined(old self, other)
 
   @overdue.extend(other.overdue)
+  @already_overdue.extend(other.already_overdue)
   @already_unplaced.extend(other.already_unplaced)
   @pulled_earlier.extend(other.pulled_earlier)
   @still_rebuilding.extend(other.still_rebuilding)
   @rebuilt_again.extend(other.rebuilt_again)
 }
 
-// What the freeze does to one server, whose outcome without it is `was`.
-fn impact_on(trial: Trial, calendar: Calendar, placed: Placement, was: Outcome) -> Impact {
+// What the freeze does to one server, whose placement without it is `was`.
+fn impact_on(trial: Trial, calendar: Calendar, placed: Placement, was: Placement) -> Impact {
   proved require calendar.is_of(trial.situation.freezes)
   proved require trial.before.any(it => it.name == placed.name)
   proved require every it in trial.before {
-    if it.name == placed.name { it.outcome == was }
+    if it.name == placed.name { it == was }
   }
 
   proved require (placed.outcome is :unplaced(:rebuilding))
     == (placed.server.down_since is not none)
   claim result.is_true(trial, [placed]) and result.is_complete(trial, [placed])
-  claim result.overdue.size <= 1
+  claim result.overdue.size + result.already_overdue.size <= 1
 
   Placement { name, server, outcome } = placed
   var impact = Impact { region: server.region }
   finish = match outcome {
     :scheduled(slot) => {
-      if was is :scheduled(old_slot) and slot.start < old_slot.start {
+      if was.outcome is :scheduled(old_slot) and slot.start < old_slot.start {
         impact.pulled_earlier = [
           Moved { server: name, old_start_by: old_slot.start, new_start_by: slot.start },
         ]
@@ -161,7 +176,7 @@ fn impact_on(trial: Trial, calendar: Calendar, placed: Placement, was: Outcome) 
         reason: reason.name,
       }
 
-      if was is :scheduled(_) {
+      if was.outcome is :scheduled(_) {
         impact.overdue = [entry]
       } else {
         impact.already_unplaced = [entry]
@@ -171,13 +186,17 @@ fn impact_on(trial: Trial, calendar: Calendar, placed: Placement, was: Outcome) 
     }
   }
 
-  match outlook(trial, calendar, placed, finish) {
-    :lasts => {}
-    :rebuilt_again => impact.rebuilt_again = [name]
-    :outlasted(expires_at) =>
-      impact.overdue = [Overdue { server: name, expires_at, reason: "outlasted" }]
-    :crowded_after(expires_at) =>
-      impact.overdue = [Overdue { server: name, expires_at, reason: "crowded_after" }]
+  entry = match outlook(trial, calendar, placed, finish) {
+    :lasts => return impact
+    :rebuilt_again => return Impact { ..impact, rebuilt_again: [name] }
+    :outlasted(expires_at) => Overdue { server: name, expires_at, reason: "outlasted" }
+    :crowded_after(expires_at) => Overdue { server: name, expires_at, reason: "crowded_after" }
+  }
+
+  if trial.crowded_anyway.has(name) or trial.outlasted_today(calendar, was) {
+    impact.already_overdue = [entry]
+  } else {
+    impact.overdue = [entry]
   }
 
   impact

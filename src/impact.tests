@@ -1,4 +1,5 @@
 import ./fleet { NamedServer }
+import ./plan { Outcome }
 import ./planner
 import ./samples { ancient, hour, hours, region, server, started }
 
@@ -105,6 +106,59 @@ test "an hour inside a declared freeze isn't blamed for what that freeze costs" 
   expect assess("east", situation, hours(45 * 24, 45 * 24 + 1)).overdue == []
 }
 
+fn hundred_entries(first: Int, last: Int, reason: Str, day: Int) -> List<Overdue> {
+  List.filled_by(last + 1 - first, i => {
+    Overdue { server: "b{(first + i).zero_pad(2)}", expires_at: hour(day * 24), reason }
+  })
+}
+
+fn lone_entry(reason: Str, day: Int) -> Overdue {
+  Overdue { server: "a", expires_at: hour(day * 24), reason }
+}
+
+test "a server that a declared freeze in the same run outlasts is already overdue" {
+  (proposed, expires) =
+    each((hours(20 * 24, 20 * 24 + 1), 40), (days(9, 10), 39), (days(9, 51), 39))
+  expect assess("east", lone_server([days(10, 50)]), proposed)
+    == Impact { region: "east", already_overdue: [lone_entry("outlasted", expires)] }
+}
+
+test "a proposal is blamed for another run, for a lost slot, and for making a run too long" {
+  (declared, proposed, entry) = each(
+    (days(10, 50), days(100, 140), lone_entry("outlasted", 130)),
+    (days(10, 50), days(0, 10), lone_entry("frozen", 5)),
+    (days(10, 30), days(30, 50), lone_entry("outlasted", 40)),
+  )
+  expect assess("east", lone_server([declared]), proposed)
+    == Impact { region: "east", overdue: [entry] }
+}
+
+test "a proposal that joins two runs is excused only if one of them outlasts the server" {
+  joining = days(30, 40)
+  expect assess("east", lone_server([days(10, 30), days(40, 60)]), joining).overdue.size == 1
+  expect assess("east", lone_server([days(10, 30), days(40, 70)]), joining).overdue.is_empty()
+}
+
+test "the servers that a freeze crowds out are already overdue once it's declared" {
+  last_four = hundred_entries(96, 99, "crowded_after", 70)
+  first = assess("east", hundred_servers([]), days(40, 54))
+  expect first.overdue == last_four and first.already_overdue == []
+  second = assess("east", hundred_servers([days(40, 54)]), hours(45 * 24, 45 * 24 + 1))
+  expect second.overdue == [] and second.already_overdue == last_four
+  expect first.rebuilt_again.size == 66 and second.rebuilt_again.size == 66
+}
+
+test "a proposal that lengthens a freeze is blamed only for the servers that it adds" {
+  (proposed, first, reason, expires) = each(
+    (days(54, 55), 90, "crowded_after", 70),
+    (days(39, 40), 90, "crowded_after", 69),
+    (days(54, 71), 0, "outlasted", 70),
+  )
+  impact = assess("east", hundred_servers([days(40, 54)]), proposed)
+  expect impact.overdue == hundred_entries(first, 95, reason, expires)
+  expect impact.already_overdue == hundred_entries(96, 99, reason, expires)
+}
+
 type Hour = Int where -2 <= it <= 24
 type Few = Int where 1 <= it <= 4
 type Several = Int where 1 <= it <= 16
@@ -131,7 +185,7 @@ fn DrawnFreeze.span(self) -> Span { hours(@start, @end()) }
 // The hours at which a rebuild of this server could end, if it's to overlap no declared freeze.
 fn Drawn.clear_ends(self, declared: [DrawnFreeze]) -> List<Int> {
   List
-    .filled_by(50, start => start + @takes)
+    .filled_by(52, i => i - 2 + @takes)
     .filter(end => not declared.any(it => it.start < end and end - @takes < it.end()))
 }
 
@@ -139,29 +193,55 @@ fn Drawn.last_before(self, finish: Int, declared: [DrawnFreeze], proposed: Drawn
   @clear_ends(declared).filter(end => finish + @takes <= end <= proposed.start).max() else finish
 }
 
-// Plans the region from the hour that the freeze ends, with each server as new as it could be.
+fn Drawn.first_after(self, declared: [DrawnFreeze], freeze: DrawnFreeze) -> Int {
+  @clear_ends(declared).first_where(end => freeze.end() + @takes <= end)
+    else panic("every drawn freeze is over by hour 40")
+}
+
+// The hour at which its next rebuild ends.
+fn Drawn.finish(self, outcome: Outcome) -> Int? {
+  match outcome {
+    :scheduled(slot) => (slot.end - hour(0)) / 1h
+    :unplaced(:rebuilding) => @up_at()
+    :unplaced(_) => none
+  }
+}
+
+fn Drawn.is_outlasted_in_run(
+  self,
+  today: Outcome,
+  declared: [DrawnFreeze],
+  proposed: DrawnFreeze,
+) -> Bool {
+  finish = @finish(today) else return false
+  declared.any(it => {
+    is_apart = @clear_ends(declared).any(end => {
+      min(it.end(), proposed.end()) + @takes <= end <= max(it.start, proposed.start)
+    })
+
+    not is_apart and @last_before(finish, declared, it) + @max_age < @first_after(declared, it)
+  })
+}
+
+// Plans the region from the hour `first_start`, with each server as new as it could be.
 fn plan_best_case(
   spare: Int,
   named: [(Drawn, NamedServer)],
   plan: [Placement],
   declared: [DrawnFreeze],
   proposed: DrawnFreeze,
+  first_start: Int,
 ) -> List<Placement> {
   var servers = List<NamedServer>()
   for placed in plan {
     (drawn, original) = named.first_where(it => it.1.name == placed.name) else panic("it was drawn")
-    finish = match placed.outcome {
-      :scheduled(slot) => (slot.end - hour(0)) / 1h
-      :unplaced(:rebuilding) => drawn.up_at()
-      :unplaced(_) => continue
-    }
-
+    finish = drawn.finish(placed.outcome) else continue
     expires = drawn.last_before(finish, declared, proposed) + drawn.max_age
     renewed = server(placed.name, expires, drawn.takes, drawn.capacity, drawn.max_age)
     servers.push(if finish <= proposed.end() { renewed } else { original })
   }
 
-  spans = declared.map(it => it.span()) + [hours(0, proposed.end())]
+  spans = declared.map(it => it.span()) + [hours(0, first_start)]
   planner.make_plan(region(spare, servers, spans))
 }
 
@@ -174,17 +254,18 @@ fn add_later_by_hour(
   declared: [DrawnFreeze],
   proposed: DrawnFreeze,
   best: [Placement],
+  is_excused: Bool,
 ) {
   last_expiration = drawn.last_before(finish, declared, proposed) + drawn.max_age
-  first_after = drawn.clear_ends(declared).first_where(end => proposed.end() + drawn.takes <= end)
-    else panic("every drawn freeze is over by hour 40")
+  first_after = drawn.first_after(declared, proposed)
+  edit list = if is_excused { expected.already_overdue } else { expected.overdue }
   if last_expiration < first_after {
     expires_at = hour(last_expiration)
-    expected.overdue.push(Overdue { server: name, expires_at, reason: "outlasted" })
+    list.push(Overdue { server: name, expires_at, reason: "outlasted" })
   } else if outcome_of(name, best) is :unplaced(:crowded) {
     expires_at =
       hour(if finish <= proposed.end() { last_expiration } else { drawn.max_age - drawn.age })
-    expected.overdue.push(Overdue { server: name, expires_at, reason: "crowded_after" })
+    list.push(Overdue { server: name, expires_at, reason: "crowded_after" })
   } else if finish + drawn.max_age < first_after {
     expected.rebuilt_again.push(name)
   }
@@ -205,7 +286,8 @@ test "a preview is the difference between two plans, and a search for the rebuil
   (servers, spans) = (named.map(it => it.1), declared.map(it => it.span()))
   before = planner.make_plan(region(spare, servers, spans))
   after = planner.make_plan(region(spare, servers, [proposed.span()] + spans))
-  best = plan_best_case(spare, named, after, declared, proposed)
+  best = plan_best_case(spare, named, after, declared, proposed, proposed.end())
+  eased = plan_best_case(spare, named, after, declared, proposed, proposed.start)
 
   var expected = Impact { region: "east" }
   for (it, NamedServer { name, .. }) in named.sorted_by(
@@ -214,7 +296,6 @@ test "a preview is the difference between two plans, and a search for the rebuil
     match (outcome_of(name, before), outcome_of(name, after)) {
       (_, :unplaced(:rebuilding)) => {
         if proposed.start < it.up_at() { expected.still_rebuilding.push(name) }
-        add_later_by_hour(edit expected, name, it, it.up_at(), declared, proposed, best)
       }
       (was, :unplaced(reason)) => {
         overdue = Overdue {
@@ -237,18 +318,13 @@ test "a preview is the difference between two plans, and a search for the rebuil
             new_start_by: slot.start,
           })
         }
-
-        add_later_by_hour(
-          edit expected,
-          name,
-          it,
-          (slot.end - hour(0)) / 1h,
-          declared,
-          proposed,
-          best,
-        )
       }
     }
+
+    finish = it.finish(outcome_of(name, after)) else continue
+    is_excused = it.is_outlasted_in_run(outcome_of(name, before), declared, proposed)
+      or outcome_of(name, eased) is :unplaced(:crowded)
+    add_later_by_hour(edit expected, name, it, finish, declared, proposed, best, is_excused)
   }
 
   expect assess("east", region(spare, servers, spans), proposed.span()) == expected
@@ -266,8 +342,12 @@ test "starting a rebuild at its start-by time doesn't change who a freeze leaves
   situation = region(drawn.capacity, [named], spans)
   var later = Situation { ..situation, now: slot.start }
   later.servers[0].server.down_since = slot.start
-  expect assess("east", situation, proposed.span()).overdue
-    == assess("east", later, proposed.span()).overdue
+  (first, second) =
+    (assess("east", situation, proposed.span()), assess("east", later, proposed.span()))
+  expect first.overdue + first.already_overdue == second.overdue + second.already_overdue
+
+  // An earlier start than today's plan has may be what lets a declared freeze outlast it.
+  if first.pulled_earlier.is_empty() { expect first.overdue == second.overdue }
 }
 
 // No server is newer than the freeze as that ends, so the work that falls due after it can be added
@@ -282,7 +362,7 @@ test "the servers that a preview doesn't warn of have capacity enough after the 
   named = List.filled_by(drawn.size, i => (drawn[i], drawn[i].named("s{i}")))
   situation = region(spare, named.map(it => it.1), declared.map(it => it.span()))
   impact = assess("east", situation, proposed.span())
-  warned = (impact.overdue + impact.already_unplaced).map(it => it.server)
+  warned = (impact.overdue + impact.already_overdue + impact.already_unplaced).map(it => it.server)
 
   // One that's down now may be more than its region can spare, or not be back until the freeze is
   // over. Either way, the freeze doesn't delay its following rebuild.

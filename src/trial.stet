@@ -1,6 +1,8 @@
 // A region that's planned with and without a proposed freeze, and what it's true to say of each
 // server then. impact.stet is proved against the definitions here.
-import ./calendar { Calendar, is_clear_from, is_clear_until }
+part proofs/trial
+
+import ./calendar { Calendar, is_clear_from, is_clear_until, is_run }
 import ./fleet { NamedServer, Server }
 import ./plan { are_by_name, Placement, Situation }
 import ./planner
@@ -14,6 +16,8 @@ pub data Trial {
   after: List<Placement>,
   // The servers that are crowded out after the freeze even in the best case, and when they expire.
   crowded_after: Map<Text, Moment> = Map(),
+  // Those that the same best case crowds out even if rebuilds may use the proposed time.
+  crowded_anyway: Map<Text, Moment> = Map(),
 }
 
 pub fn Trial.new(situation: Situation, freeze: Span) -> Trial {
@@ -32,7 +36,12 @@ pub fn Trial.new(situation: Situation, freeze: Span) -> Trial {
   }
 
   claim any best: Situation {
-    result.is_best_case(best) and are_crowded_in(result.crowded_after, planner.make_plan(best))
+    result.is_best_case(best)
+      and are_crowded_in(result.crowded_after, planner.make_plan(best))
+      and any eased: Situation {
+        result.is_eased(best, eased)
+          and are_crowded_in(result.crowded_anyway, planner.make_plan(eased))
+      }
   }
 
   trial = Trial {
@@ -42,7 +51,12 @@ pub fn Trial.new(situation: Situation, freeze: Span) -> Trial {
     after: planner.make_plan(with_freeze(situation, freeze)),
   }
 
-  Trial { ..trial, crowded_after: crowded_in(planner.make_plan(trial.best_case())) }
+  best = trial.best_case()
+  Trial {
+    ..trial,
+    crowded_after: crowded_in(planner.make_plan(best)),
+    crowded_anyway: crowded_in(planner.make_plan(trial.ease(best))),
+  }
 }
 
 // The region in which to plan each server's first rebuild after the freeze.
@@ -84,6 +98,14 @@ fn Trial.best_case(self) -> Situation {
   }
 }
 
+// Lets the best case's rebuilds use the proposed time.
+fn Trial.ease(self, best: Situation) -> Situation {
+  claim @is_eased(best, result)
+
+  until_freeze = Span { start: @situation.now, end: @freeze.start }
+  Situation { ..best, freezes: with_freeze(@situation, until_freeze).freezes }
+}
+
 fn Trial.at_best(self, calendar: Calendar, placed: Placement) -> NamedServer? {
   proved require calendar.is_of(@situation.freezes)
   claim if result is some(named) {
@@ -92,16 +114,21 @@ fn Trial.at_best(self, calendar: Calendar, placed: Placement) -> NamedServer? {
     @next_finish(placed) is none
   }
 
-  Placement { name, server, outcome } = placed
-  finish = match outcome {
-    :scheduled(slot) => slot.end
-    :unplaced(:rebuilding) => server.back_at(@situation.now)
-    :unplaced(_) => return none
-  }
-
+  Placement { name, server, .. } = placed
+  finish = try @finish_of(placed)
   if finish > @freeze.end { return NamedServer { name, server } }
   built_at = @last_finish(calendar, placed, finish)
   NamedServer { name, server: Server { ..server, built_at, down_since: none } }
+}
+
+fn Trial.finish_of(self, placed: Placement) -> Moment? {
+  claim result == @next_finish(placed)
+
+  match placed.outcome {
+    :scheduled(slot) => slot.end
+    :unplaced(:rebuilding) => placed.server.back_at(@situation.now)
+    :unplaced(_) => none
+  }
 }
 
 // The latest that a server could be new before the freeze, if its next rebuild ends at `finish`.
@@ -112,6 +139,29 @@ pub fn Trial.last_finish(self, calendar: Calendar, placed: Placement, finish: Mo
   length = placed.server.rebuild_time()
   last_end = calendar.last_end(@freeze.start, length)
   if last_end - finish >= length { last_end } else { finish }
+}
+
+// Whether a declared freeze in the proposal's run outlasts a server as it's planned today, in
+// `was`.
+pub fn Trial.outlasted_today(self, calendar: Calendar, was: Placement) -> Bool {
+  proved require calendar.is_of(@situation.freezes)
+  claim result == @is_outlasted_today(was)
+
+  finish = @finish_of(was) else return false
+  runs = calendar.runs(was.server.rebuild_time())
+  proof runs_stand_for_freezes(self, was, finish, runs)
+  runs.any(run => @joins(run, was.server.rebuild_time()) and outlasts(run, was.server, finish))
+}
+
+// Whether the proposal leaves no gap for a rebuild between itself and a run of declared freezes.
+fn Trial.joins(self, run: Span, length: Duration) -> Bool {
+  run.start - @freeze.end < length and @freeze.start - run.end < length
+}
+
+// Whether a run of freezes outlasts a server whose next rebuild ends at `finish`.
+fn outlasts(run: Span, server: Server, finish: Moment) -> Bool {
+  last_finish = if run.start - finish >= server.rebuild_time() { run.start } else { finish }
+  run.end - last_finish + server.rebuild_time() > server.max_age()
 }
 
 fn crowded_in(plan: [Placement]) -> Map<Text, Moment> {
@@ -259,6 +309,18 @@ spec fn Trial.is_best_case(self, best: Situation) -> Bool {
     and best.servers.size == @after.count(it => @next_finish(it) is not none)
 }
 
+// Whether `eased` is the same best case, except that it allows rebuilds once the proposed freeze
+// starts. The declared freezes still apply.
+spec fn Trial.is_eased(self, best: Situation, eased: Situation) -> Bool {
+  eased.now == best.now
+    and eased.servers == best.servers
+    and eased.required_capacity == best.required_capacity
+    and every moment: Moment {
+      eased.is_frozen(moment)
+        == (@situation.is_frozen(moment) or @situation.now <= moment < @freeze.start)
+    }
+}
+
 spec fn are_crowded_in(expirations: Map<Text, Moment>, plan: [Placement]) -> Bool {
   every placed in plan {
     if placed.outcome is :unplaced(:crowded) { expirations.has(placed.name) }
@@ -282,4 +344,36 @@ pub spec fn Trial.needs_another(self, placed: Placement) -> Bool {
     and not @could_last(placed.server, finish)
     and not @is_outlasted(placed)
     and not @is_crowded_after(placed)
+}
+
+// Whether there's no gap for a rebuild between a declared freeze and the proposed one.
+spec fn Trial.is_in_same_run(self, declared: Span, length: Duration) -> Bool {
+  declared.start < declared.end
+    and not @has_gap(declared.end, @freeze.start, length)
+    and not @has_gap(@freeze.end, declared.start, length)
+}
+
+spec fn Trial.has_gap(self, from: Moment, until: Moment, length: Duration) -> Bool {
+  any start: Moment {
+    from <= start and until - start >= length and is_clear_from(@situation.freezes, start, length)
+  }
+}
+
+pub spec fn Trial.is_outlasted_today(self, was: Placement) -> Bool {
+  any declared in @situation.freezes {
+    @is_in_same_run(declared, was.server.profile.rebuild_minutes * 1m)
+      and Trial { ..self, freeze: declared }.is_outlasted(was)
+  }
+}
+
+pub spec fn Trial.is_overdue(self, placed: Placement) -> Bool {
+  @loses_slot(placed) or @is_outlasted(placed) or @is_crowded_after(placed)
+}
+
+// Whether it's overdue, and the proposal isn't to blame. A lost slot is always the proposal's
+// doing.
+pub spec fn Trial.is_already_overdue(self, placed: Placement) -> Bool {
+  (@is_outlasted(placed) or @is_crowded_after(placed))
+    and (@crowded_anyway.has(placed.name)
+      or any was in @before { was.name == placed.name and @is_outlasted_today(was) })
 }
