@@ -1,5 +1,5 @@
 // Fills the built server to its quotas, with regions so crowded that every order is tried, and asks
-// for the whole plan and a preview. It runs in an empty folder, with PROGRAM, PORT and URL set.
+// for the whole plan and two previews. It runs in an empty folder, with PROGRAM, PORT and URL set.
 import exec
 import json { Json }
 import settings
@@ -95,6 +95,9 @@ fn main() {
   preview = api.post_json<Preview>("/freezes/preview", freeze_json(now + 24h, now + 240h))
   Console.print("previewed after {Clock.now() - now}")
   if preview.overdue_count == 0 { panic("a long freeze left nobody overdue") }
+
+  repeat = api.post_json<Preview>("/freezes/preview", freeze_json(now + 24h, now + 24h + 5m))
+  if repeat.overdue_count != 0 { panic("repeating a declared freeze left someone overdue") }
 
   if exec.stop(server, :term, 10s) is not :exited(0) { panic("the server didn't stop cleanly") }
 }
