@@ -1,26 +1,7 @@
 # Notes
 
 ## Open questions about the spec
-- **Is a server that's being rebuilt "scheduled"?** It's listed as unplaced, with the reason
-  `rebuilding`. It needs no slot, and a freeze declared after it began may overlap it, which a
-  planned rebuild never may.
-- **Should a server that can't make its deadline be given a late slot?** It isn't. It's unplaced,
-  and an engineer may start its rebuild whenever that's safe.
-- **When is a rebuild that has overrun expected to end?** The plan allows it one more full rebuild
-  time from now. It still counts as down until someone completes or abandons it.
-- **May a freeze be declared that leaves servers overdue?** Yes, since a premiere doesn't move. The
-  preview is there to show the cost first.
-- **Should a plan look past each server's next rebuild?** It doesn't, since the spec schedules each
-  once. So it never pulls a rebuild earlier to make room for a second before a freeze, and an
-  `outlasted` server may be saved by starting well before its start-by time. A preview takes the best
-  case for further rebuilds, so its count can rise as the freeze nears. The alternative is to plan
-  every rebuild up to some horizon.
-- **Must a plan find room whenever there is some?** It tries three orders. The alternative is a full
-  search, which only small regions could afford.
-- **May anyone sign up?** Yes, at up to 600 an hour from one address, and accounts are never removed.
-  So the admin has to know whose a name is before giving it a role. The alternative is invitations.
-- **How long is history kept?** Freezes that are over and the names of retired servers are kept for
-  good, outside the quotas. The alternative is to remove them after some time.
+None.
 
 ## Rules that must always hold
 1. Planned rebuilds never take a region below its required capacity.
@@ -50,7 +31,6 @@
   any region, but not with a later `built_at`, so a new machine needs a new name.
 - Retiring a server, shrinking it or raising a region's requirement is accepted even if that leaves
   the region short. No rebuild is then planned or started there.
-- A rebuild time can be lengthened during the rebuild, even if it then runs into a freeze.
 - A region can be removed only when it has no servers. A freeze that names it applies again if it's
   added back, and a freeze that names none also covers regions added later.
 - A freeze may have begun already, but can't be over. One that's over is no longer listed.
@@ -65,3 +45,20 @@
   data that's outside them applies as it's stored, but a reply shows the nearest time inside them.
 - The quotas are 1,000 regions, 50,000 servers, 10,000 in a region, and 1,000 freezes yet to end.
   Past one, a write gets 409. A body over 64 KiB gets 413, which also limits a freeze's `regions`.
+
+### Decided by the owner
+- A server that's being rebuilt is listed as unplaced, with the reason `rebuilding`. It needs no
+  slot, and a freeze declared after it began may overlap it.
+- A server that can't make its deadline gets no late slot. It's unplaced, and an engineer may start
+  its rebuild whenever that's safe.
+- A rebuild that has overrun is allowed one more full rebuild time from now. It counts as down until
+  someone completes or abandons it.
+- An engineer may lengthen a rebuild that has begun, even if it then runs into a freeze.
+- A freeze may be declared that leaves servers overdue. The preview shows the cost first.
+- A plan has only each server's next rebuild. So it never pulls one earlier to make room for a second
+  before a freeze, and an `outlasted` server may be saved by starting well before its start-by time.
+- A preview takes the best case for further rebuilds, so its count can rise as the freeze nears.
+- Three orders are enough, though a plan may then miss room that a full search would find.
+- Anyone may sign up, at up to 600 an hour from one address, and accounts are never removed. So the
+  admin has to know whose a name is before giving it a role.
+- Freezes that are over and the names of retired servers are kept for good, outside the quotas.
