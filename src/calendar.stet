@@ -111,7 +111,7 @@ pub fn Calendar.runs(self, length: Duration) -> List<Span> {
 
   var runs = List<Span>(), run = @by_start.first() else return []
   for done, freeze in @by_start {
-    invariant every it in runs { is_run(@freezes(), it, length) }
+    // `run` is a whole run so far, except that a later freeze may lengthen it.
     invariant run.start < run.end and is_frozen(@freezes(), run.start)
     invariant is_clear_until(@freezes(), run.start, length)
     invariant every start: Moment {
@@ -122,11 +122,6 @@ pub fn Calendar.runs(self, length: Duration) -> List<Span> {
 
     invariant every it in @by_start[..done] { it.end <= run.end }
     invariant every it in @by_start[done..] { run.start <= it.start }
-    invariant every moment: Moment {
-      if is_frozen(@by_start[..done], moment) {
-        run.covers(moment) or any it in runs { it.covers(moment) }
-      }
-    }
 
     if freeze.start - run.end >= length {
       runs.push(run)

@@ -66,7 +66,6 @@ fn Trial.best_case(self) -> Situation {
 
   calendar = Calendar(@situation.freezes)
   by_name = @after.sorted_by(it => it.name[..])
-  prove by_name.all_distinct(it => it.name)
   prove every i in 0..by_name.size {
     every j in i + 1..by_name.size { by_name[i].name < by_name[j].name }
   }
@@ -77,10 +76,6 @@ fn Trial.best_case(self) -> Situation {
     invariant are_by_name(servers)
     invariant every named in servers {
       every later in by_name[done..] { named.name < later.name }
-    }
-
-    invariant every named in servers {
-      any it in @after { @is_at_best(it, named) }
     }
 
     invariant every it in by_name[..done] {

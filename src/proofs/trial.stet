@@ -12,7 +12,6 @@ proof fn run_stands_for(trial: Trial, was: Placement, finish: Moment, run: Span,
   claim Trial { ..trial, freeze: declared }.is_outlasted(was) == outlasts(run, was.server, finish)
 
   freezes = trial.situation.freezes
-  prove declared.end <= run.end
   prove every end: Moment {
     if run.start < end <= declared.start { not is_clear_until(freezes, end, length) }
   } by {
@@ -22,15 +21,9 @@ proof fn run_stands_for(trial: Trial, was: Placement, finish: Moment, run: Span,
   prove if run.start - trial.freeze.end >= length {
     is_clear_from(freezes, run.start - length, length)
   }
-
-  alone = Trial { ..trial, freeze: declared }
-  prove every built_at: Moment {
-    alone.could_last(was.server, built_at) == (run.end - built_at + length <= was.server.max_age())
-  }
-
-  prove alone.is_last_finish(was, if run.start - finish >= length { run.start } else { finish })
 }
 
+// So it's enough to ask about each run, and not about each declared freeze.
 proof fn runs_stand_for_freezes(trial: Trial, was: Placement, finish: Moment, runs: [Span]) {
   spec length = was.server.rebuild_time()
 
@@ -58,9 +51,5 @@ proof fn runs_stand_for_freezes(trial: Trial, was: Placement, finish: Moment, ru
     if declared.start < declared.end and run.covers(declared.start) {
       run_stands_for(trial, was, finish, run, declared)
     }
-  }
-
-  prove every declared in freezes {
-    if declared.start < declared.end { trial.situation.is_frozen(declared.start) }
   }
 }
