@@ -55,8 +55,9 @@ None.
   someone completes or abandons it.
 - An engineer may lengthen a rebuild that has begun, even if it then runs into a freeze.
 - A freeze may be declared that leaves servers overdue. The preview shows the cost first.
-- A plan has only each server's next rebuild. So it never pulls one earlier to make room for a second
-  before a freeze, and an `outlasted` server may be saved by starting well before its start-by time.
+- A plan has only each server's next rebuild. So it never pulls one earlier to make room for a
+  second before a freeze, and an `outlasted` server may be saved by starting well before its
+  start-by time.
 - A preview takes the best case for further rebuilds, so its count can rise as the freeze nears.
 - Three orders are enough, though a plan may then miss room that a full search would find.
 - Anyone may sign up, at up to 600 an hour from one address, and accounts are never removed. So the

@@ -101,7 +101,8 @@ is tight, a server may be `crowded` or `crowded_after` though another arrangemen
 - An unplaced server's reason is the first that applies.
 - Without moving the others, no rebuild could start later and no unplaced server could fit.
 - The times and reasons in a reply, for a region or for one server, are that plan's. Every route
-  gives the planner the servers in the same order, which is what breaks ties.
+  gives the planner the servers in the same order, which is what breaks ties. (An expiration before
+  the year 0, which only older data can have, is sent as the start of that year.)
 
 **Previews** are proved over the same stretch (src/trial.stet and src/impact.stet have the wording):
 - A preview has each region that the freeze covers, and compares its plans with and without it.
