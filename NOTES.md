@@ -1,7 +1,11 @@
 # Notes
 
 ## Open questions about the spec
-None.
+- In a forecast, how long do later plans expect a rebuild that has overrun today to last? It's
+  completed one rebuild time from now, as the ticket says. But if a step comes before that, `/plan`
+  would then allow it one more full rebuild time from that step, so the forecast's plan does too.
+  That can crowd out a server which would fit if the plan knew the real end. It only matters for a
+  rebuild that takes longer than a step.
 
 ## Rules that must always hold
 1. Planned rebuilds never take a region below its required capacity.
@@ -15,6 +19,12 @@ None.
 9. A proposal that adds no frozen time to a region leaves nobody in that region's `overdue`.
 10. No warning is lost: every server that would lose its slot, or is `outlasted` or `crowded_after`,
     is listed exactly once across `overdue` and `already_overdue`.
+11. A forecast hides nothing and invents nothing: a server is in its `overdue`, once, exactly when the
+    listed rebuilds, and any under way, would leave it in service at its maximum age by `until`.
+12. Every rebuild in a forecast starts after that server's previous one has ended, and ends by its
+    expiration. It overlaps no freeze, declared or proposed. Counted with all the others and those
+    under way, it leaves the required capacity up.
+13. A forecast changes nothing that's stored.
 
 ## Other rules
 - A start-by time is the latest start, with no slack. An earlier one may be refused, since a freeze
@@ -38,6 +48,13 @@ None.
   after the next, as that's planned or under way.
 - A proposal may join several runs of declared freezes into one. A server is then already outlasted
   only if one of those outlasts it alone, and never if it has no slot or rebuild under way today.
+- A forecast carries out a rebuild that starts before the next step and before `until`, and not one
+  that starts exactly then. One that ends exactly at a step is complete in that step's plan.
+- In a forecast, a rebuild that's really under way is completed when today's plan expects it to end.
+  It isn't listed, and its server isn't overdue while it's down.
+- A forecast's `reason` is from the first plan that left the server unplaced with that expiration,
+  even if a later plan gave it a slot for a while. It's `expired` if none did.
+- A forecast is whole or refused, and never cut short.
 - A new account has no role, and sees nothing. The admin needs a role to see or change the fleet too.
 - Names have 1 to 253 of `a-z 0-9 . _ -`, and begin with a letter or a digit. A server's name is
   unique across regions.
