@@ -1,0 +1,7 @@
+// What a region's forecast says.
+import json { Json }
+
+// `expires_at` is the expiration that this rebuild meets.
+pub data Rebuild is Json { server: Text, expires_at: Moment, start_by: Moment, finish_by: Moment }
+
+pub data Forecast { rebuilds: List<Rebuild> }

@@ -1,0 +1,49 @@
+// Follows one region's plan up to a date, and plans afresh after each step.
+import ./fleet { NamedServer, Server }
+import ./forecast { Forecast, Rebuild }
+import ./plan { are_by_name, Outcome, Situation }
+import ./planner
+
+// One server's course through a forecast.
+data Track {
+  name: Text,
+  server: Server,   // as it would be stored, if the plans so far had been followed
+  back_at: Moment,  // when its latest rebuild ends, which is now if it has had none
+  rebuilds: List<Rebuild> = [],
+}
+
+fn Track.new(named: NamedServer, now: Moment) -> Track {
+  Track { name: named.name, server: named.server, back_at: named.server.back_at(now) }
+}
+
+// Does what a plan says about this server, from when the plan was made until `end`.
+fn Track.follow(edit self, outcome: Outcome, end: Moment) {
+  if outcome is :scheduled(slot) and slot.start < end {
+    expires_at = @server.expires_at()
+    @rebuilds.push(Rebuild { server: @name, expires_at, start_by: slot.start, finish_by: slot.end })
+    @server.down_since = slot.start
+    @back_at = slot.end
+  }
+
+  if @server.down_since is not none and @back_at <= end {
+    @server.down_since = none
+    @server.built_at = @back_at
+  }
+}
+
+pub fn make_forecast(today: Situation, until: Moment, step: Duration) -> Forecast {
+  proved require are_by_name(today.servers)
+  require today.now < until and step > 0s
+
+  var tracks = today.servers.map(it => Track(it, today.now)), situation = today
+  while situation.now < until {
+    end = min(situation.now + step, until)
+    plan = planner.make_plan(situation).sorted_by(it => it.name[..])
+    for at, placed in plan { tracks[at].follow(placed.outcome, end) }
+    situation.now = end
+    situation.servers = tracks.map(it => NamedServer { name: it.name, server: it.server })
+  }
+
+  rebuilds = tracks.flat_map(it => it.rebuilds)
+  Forecast { rebuilds: rebuilds.sorted_by(it => (it.start_by, it.server[..])) }
+}
