@@ -1,7 +1,7 @@
 // Follows one region's plan up to a date, and plans afresh after each step.
-import ./fleet { NamedServer, Server }
-import ./forecast { Forecast, Rebuild }
-import ./plan { are_by_name, Outcome, Situation }
+import ./fleet { NamedServer, sendable, Server }
+import ./forecast { Forecast, Overdue, Rebuild }
+import ./plan { are_by_name, Outcome, Reason, Situation }
 import ./planner
 
 // One server's course through a forecast.
@@ -10,6 +10,7 @@ data Track {
   server: Server,   // as it would be stored, if the plans so far had been followed
   back_at: Moment,  // when its latest rebuild ends, which is now if it has had none
   rebuilds: List<Rebuild> = [],
+  reason: Reason? = none,  // from the first plan that left it unplaced with this expiration
 }
 
 fn Track.new(named: NamedServer, now: Moment) -> Track {
@@ -25,10 +26,20 @@ fn Track.follow(edit self, outcome: Outcome, end: Moment) {
     @back_at = slot.end
   }
 
+  if outcome is :unplaced(reason) and @reason is none { @reason = reason }
+
   if @server.down_since is not none and @back_at <= end {
     @server.down_since = none
     @server.built_at = @back_at
+    @reason = none
   }
+}
+
+// An expired server never gets a slot, so only its last expiration can have been missed.
+fn Track.overdue_by(self, until: Moment) -> Overdue? {
+  expires_at = @server.expires_at()
+  if @server.down_since is not none or until < expires_at { return none }
+  Overdue { server: @name, expires_at: sendable(expires_at), reason: @reason else :expired }
 }
 
 pub fn make_forecast(today: Situation, until: Moment, step: Duration) -> Forecast {
@@ -45,5 +56,9 @@ pub fn make_forecast(today: Situation, until: Moment, step: Duration) -> Forecas
   }
 
   rebuilds = tracks.flat_map(it => it.rebuilds)
-  Forecast { rebuilds: rebuilds.sorted_by(it => (it.start_by, it.server[..])) }
+  overdue = tracks.filter_map(it => it.overdue_by(until))
+  Forecast {
+    rebuilds: rebuilds.sorted_by(it => (it.start_by, it.server[..])),
+    overdue: overdue.sorted_by(it => (it.expires_at, it.server[..])),
+  }
 }

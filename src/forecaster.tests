@@ -1,4 +1,5 @@
-import ./samples { hour, hours, region, server, started }
+import ./impact
+import ./samples { ancient, hour, hours, region, server, started }
 
 const day = 24
 
@@ -17,6 +18,11 @@ fn Forecast.ends(self) -> Text {
   @rebuilds.map(it => "{it.server} {hour_of(it.finish_by)}").join(", ")
 }
 
+// Writes the overdue servers as "a frozen 3", with the hour at which each expires.
+fn Forecast.missed(self) -> Text {
+  @overdue.map(it => "{it.server} {it.reason} {hour_of(it.expires_at)}").join(", ")
+}
+
 fn monthly(name: Str, expires: Int, takes: Int = 1) -> NamedServer {
   server(name, expires, takes, max_age: 30 * day)
 }
@@ -27,18 +33,21 @@ test "a server is rebuilt each time that it's about to expire" {
   expect season.ends() == "a {5 * day}, a {35 * day}, a {65 * day}"
   expect season.rebuilds.all(it => it.expires_at == it.finish_by)
   expect season.rebuilds.all(it => it.finish_by - it.start_by == 1h)
+  expect season.missed() == ""
 }
 
 test "a rebuild is listed if it starts before the date, even if it ends after" {
   today = region(1, [monthly("a", 5 * day)])
-  expect forecast(today, 5 * day - 1).ends() == ""
-  expect make_forecast(today, hour(5 * day) - 30m, 24h).ends() == "a {5 * day}"
+  expect forecast(today, 5 * day - 1) == Forecast { rebuilds: [], overdue: [] }
+  midway = make_forecast(today, hour(5 * day) - 30m, 24h)
+  expect midway.ends() == "a {5 * day}" and midway.missed() == ""
 }
 
 test "a server may be rebuilt sooner than today's plan says" {
   today = region(1, [server("a", 5 * day, max_age: 240), monthly("b", 15 * day)])
   expect planner.make_plan(today).any(it => it.outcome == :scheduled(hours(15 * day - 1, 15 * day)))
-  expect forecast(today, 16 * day).ends() == "a {5 * day}, b {15 * day - 1}, a {15 * day}"
+  season = forecast(today, 16 * day)
+  expect season.ends() == "a {5 * day}, b {15 * day - 1}, a {15 * day}" and season.missed() == ""
 }
 
 test "rebuilds that start together are in order of name" {
@@ -61,4 +70,71 @@ test "a rebuild that's under way isn't listed, and ends when today's plan expect
   step = each(1, 24)
   expect forecast(region(1, [started(slow, -1)]), 110, step).ends() == "a 102"
   expect forecast(region(1, [started(slow, -9)]), 110, step).ends() == "a 103"
+}
+
+test "a server that a freeze outlasts is overdue from the moment that it expires" {
+  today = region(1, [monthly("a", 5 * day)], [hours(10 * day, 50 * day)])
+  (until, missed) = each((60, "a frozen {40 * day}"), (40, "a frozen {40 * day}"), (39, ""))
+  season = forecast(today, until * day)
+  expect season.ends() == "a {5 * day}, a {10 * day}" and season.missed() == missed
+  expect season.rebuilds[1].expires_at == hour(35 * day)
+}
+
+test "a forecast finds an overdue server that a preview's best case doesn't" {
+  servers = [server("a", 50, max_age: 101), server("b", 60, max_age: 102)]
+  expect impact.assess("east", region(1, servers), hours(200, 300)).overdue.is_empty()
+  season = forecast(region(1, servers, [hours(200, 300)]), 320)
+  expect season.ends() == "a 50, b 60, a 151, b 162, a 199, b 200, b 302"
+  expect season.missed() == "a frozen 300"
+}
+
+test "a freeze adds rebuilds, and crowds out those that fall due at its end" {
+  servers = List.filled_by(100, i => monthly("b{i.zero_pad(2)}", 29 * day, takes: 4))
+  unfrozen = forecast(region(1, servers), 75 * day)
+  expect unfrozen.rebuilds.size == 216 and unfrozen.missed() == ""
+
+  end = 54 * day
+  frozen = forecast(region(1, servers, [hours(40 * day, end)]), 75 * day)
+  expect frozen.rebuilds.size == 262
+  expect frozen.missed()
+    == "b33 crowded {end - 12}, b32 crowded {end - 8}, b31 crowded {end - 4}, b30 crowded {end}"
+}
+
+test "a server that expires between two steps needs shorter ones" {
+  today = region(1, [server("a", 6, max_age: 12)])
+  daily = forecast(today, each(48, 20))
+  expect daily.ends() == "a 6" and daily.missed() == "a expired 18"
+  watched = forecast(today, 48, step: 6)
+  expect watched.ends() == "a 6, a 18, a 30, a 42" and watched.missed() == ""
+}
+
+test "a server that's down isn't overdue, and one that misses its deadline stays expired" {
+  a = started(monthly("a", 1, takes: 2), 0)
+  var c = monthly("c", 2)
+  c.server.built_at += 30m
+  today = region(1, [a, monthly("b", -day), c])
+  season = forecast(today, 31 * day)
+  expect season.ends() == "a 722"
+  expect season.overdue == [
+    Overdue { server: "b", expires_at: hour(-day), reason: :expired },
+    Overdue { server: "c", expires_at: hour(0) + 150m, reason: :crowded },
+  ]
+  expect forecast(today, 1).missed() == "b expired -24"
+}
+
+test "a reason goes with the expiration that it was given for" {
+  today = region(1, [started(server("a", 1, takes: 2, max_age: 1), 0)])
+  expect forecast(today, 24).missed() == "a expired 3"
+  expect forecast(today, 24, step: 2).missed() == "a too_late 3"
+}
+
+test "a later plan allows a rebuild that has overrun its whole time again, as /plan would" {
+  today = region(1, [started(server("a", 50, takes: 4), -9), server("b", 5)])
+  expect forecast(today, 6, step: 4).ends() == "b 5"
+  expect forecast(today, 6, step: 3).missed() == "b crowded 5"
+}
+
+test "a stored server that expired before the year 0 is overdue since that year" {
+  season = forecast(region(1, [ancient("a")]), 1)
+  expect "{season.overdue[0].expires_at}" == "0000-01-01T00:00:00.000Z"
 }
