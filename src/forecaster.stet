@@ -4,6 +4,12 @@ import ./forecast { Forecast, Overdue, Rebuild }
 import ./plan { are_by_name, Outcome, Reason, Situation }
 import ./planner
 
+const max_placements = 1_000_000  // the number of plans times the region's servers
+const max_rebuilds = 200_000
+
+// A forecast is never cut short, so one that's past either limit is refused.
+pub data TooLarge {}
+
 // One server's course through a forecast.
 data Track {
   name: Text,
@@ -46,11 +52,15 @@ pub fn make_forecast(today: Situation, until: Moment, step: Duration) -> Forecas
   proved require are_by_name(today.servers)
   require today.now < until and step > 0s
 
+  plan_count = (until - today.now).micros().ceil_div(step.micros())
+  if plan_count * today.servers.size > max_placements { fail TooLarge {} }
+
   var tracks = today.servers.map(it => Track(it, today.now)), situation = today
   while situation.now < until {
     end = min(situation.now + step, until)
     plan = planner.make_plan(situation).sorted_by(it => it.name[..])
     for at, placed in plan { tracks[at].follow(placed.outcome, end) }
+    if tracks.sum(it => it.rebuilds.size) > max_rebuilds { fail TooLarge {} }
     situation.now = end
     situation.servers = tracks.map(it => NamedServer { name: it.name, server: it.server })
   }

@@ -138,3 +138,17 @@ test "a stored server that expired before the year 0 is overdue since that year"
   season = forecast(region(1, [ancient("a")]), 1)
   expect "{season.overdue[0].expires_at}" == "0000-01-01T00:00:00.000Z"
 }
+
+test "the plans times the servers may come to 1,000,000, and no more" {
+  set_time_limit(120s)
+  today = region(1, List.filled_by(200, i => monthly("s{i}", -1)))
+  expect forecast(today, 5_000, step: 1).overdue.size == 200
+  expect make_forecast(today, hour(5_000) + 1us, 1h) fails TooLarge {}
+}
+
+test "there may be 200,000 rebuilds, and no more" {
+  set_time_limit(120s)
+  hourly = List.filled_by(200, i => server("s{i}", 1, max_age: 1))
+  expect forecast(region(201, hourly), 1_000, step: 1).rebuilds.size == 200_000
+  expect forecast(region(201, hourly + [server("last", 1_000)]), 1_000, step: 1) fails TooLarge {}
+}
