@@ -31,6 +31,18 @@ type Start = GivenTime where it < start_of_year_9000, "must be before the year 9
 
 const start_of_year_9000 = Moment.from_seconds(221_845_392_000)
 
+pub data Period is Json { starts_at: Start, ends_at: GivenTime }
+
+// Fails with 400 unless a freeze could be declared for this period now.
+pub fn Period.to_span(self, now: Moment) -> Span {
+  claim succeeds == (max(@starts_at, now) < @ends_at)
+  claim if succeeds { result.start == @starts_at and result.end == @ends_at }
+
+  error.check(@starts_at < @ends_at, "ends_at has to be after starts_at.", code: "empty_freeze")
+  error.check(now < @ends_at, "That freeze is already over.", code: "freeze_over")
+  Span { start: @starts_at, end: @ends_at }
+}
+
 data Proposal is Json { title: Title, starts_at: Start, ends_at: GivenTime, regions: Regions? }
 
 // Fails with 400 unless the proposal could be declared now.
@@ -51,15 +63,14 @@ fn Proposal.to_freeze(self, state: State, now: Moment) -> Freeze {
     }
   }
 
-  error.check(@starts_at < @ends_at, "ends_at has to be after starts_at.", code: "empty_freeze")
-  error.check(now < @ends_at, "That freeze is already over.", code: "freeze_over")
+  span = Period { starts_at: @starts_at, ends_at: @ends_at }.to_span(now)
   if @regions is some(names) {
     are_known = names.all(name => state.regions.has(name))
     error.check(are_known, "There's no such region.", code: "unknown_region")
   }
 
   regions = @regions.map(names => Set<Text>.of(names.map(name => "{name}")))
-  Freeze { title: @title, span: Span { start: @starts_at, end: @ends_at }, regions }
+  Freeze { title: @title, span, regions }
 }
 
 data FreezeReply is Json {

@@ -142,3 +142,14 @@ pub spec fn Situation.is_explained(self, plan: [Placement]) -> Bool {
     if placed.outcome is :unplaced(reason) { @is_true_reason(placed.server, reason) }
   }
 }
+
+pub fn with_freeze(situation: Situation, freeze: Span) -> Situation {
+  claim result.now == situation.now
+    and result.servers == situation.servers
+    and result.required_capacity == situation.required_capacity
+  claim every moment: Moment {
+    result.is_frozen(moment) == (situation.is_frozen(moment) or freeze.covers(moment))
+  }
+
+  Situation { ..situation, freezes: situation.freezes + [freeze] }
+}

@@ -4,7 +4,7 @@ part proofs/trial
 
 import ./calendar { Calendar, is_clear_from, is_clear_until, is_run }
 import ./fleet { NamedServer, Server }
-import ./plan { are_by_name, Placement, Situation }
+import ./plan { are_by_name, Placement, Situation, with_freeze }
 import ./planner
 import ./span { Span }
 
@@ -164,17 +164,6 @@ fn crowded_in(plan: [Placement]) -> Map<Text, Moment> {
 
   crowded = plan.filter(it => it.outcome is :unplaced(:crowded))
   Map.of(crowded, it => (it.name, it.server.expires_at()))
-}
-
-fn with_freeze(situation: Situation, freeze: Span) -> Situation {
-  claim result.now == situation.now
-    and result.servers == situation.servers
-    and result.required_capacity == situation.required_capacity
-  claim every moment: Moment {
-    result.is_frozen(moment) == (situation.is_frozen(moment) or freeze.covers(moment))
-  }
-
-  Situation { ..situation, freezes: situation.freezes + [freeze] }
 }
 
 pub spec fn Trial.has_same_servers(self) -> Bool {
