@@ -10,6 +10,7 @@ import server/http
 import server/members
 import server/saved_state
 import ./accounts
+import ./forecasts
 import ./freezes
 import ./plans
 import ./rebuilds
@@ -27,6 +28,7 @@ fn add_routes(edit router: http.Router<Text>) {
   rebuilds.add_routes(edit router)
   freezes.add_routes(edit router)
   plans.add_routes(edit router)
+  forecasts.add_routes(edit router)
   router.health("/healthz", () => true)
 }
 

@@ -7,7 +7,7 @@ import server/scenarios { Reply, TestClient, anonymous, kill, start }
 import server/two_worlds
 import ./scenes {
   add_server, admin, endless_json, engineer_in_east, freeze_json, hire, march, server_json, sign_up,
-  with_server,
+  until_json, with_server,
 }
 
 with scenarios
@@ -56,6 +56,7 @@ test "someone who has no role can't tell that a region, a server or a freeze exi
 
     _ = bo.delete("/regions/west")
     _ = bo.post("/freezes/preview", freeze_json("05T00:00", "06T00:00", ["west"]))
+    _ = bo.post("/regions/west/forecast", until_json("20T00:00"))
     worlds.also_get(["/plan?region=west", "/servers/web", "/servers/web/plan"])
   })
 }
@@ -101,6 +102,7 @@ test "every time that's worked out from what was accepted is sent as RFC 3339" {
     }
 
     replies.push(rita.post("/freezes/preview", endless_json(march("05T00:00"))))
+    replies.push(rita.post("/regions/east/forecast", until_json("31T00:00")))
     for path in ["/plan", "/servers", "/freezes"] { replies.push(rita.get(path)) }
     for reply in replies {
       for text in reply.body.split('"') {
@@ -156,14 +158,16 @@ fn set_up_team(name: Str) -> Customer {
     _ = manager.post(path, freeze_json("09T00:00", "12T00:00", [name]))
   }
 
+  _ = viewer.post("/regions/{name}/forecast", until_json("20T00:00"))
+  what_ifs = "/freezes/preview /regions/:region/forecast"
   Customer {
     people: [engineer, manager, viewer, stranger],
     staff: [admin()],
     staff_only: ["/roles/*"],
     refused: [
       (engineer, "POST DELETE /freezes/* except /freezes/preview"),
-      (manager, "POST PUT PATCH DELETE /servers/* /regions/*"),
-      (viewer, "POST PUT PATCH DELETE /* except /freezes/preview /join /login /logout"),
+      (manager, "POST PUT PATCH DELETE /servers/* /regions/* except /regions/:region/forecast"),
+      (viewer, "POST PUT PATCH DELETE /* except {what_ifs} /join /login /logout"),
       (stranger, "/* except /join /login /logout /healthz"),
     ],
   }

@@ -70,3 +70,5 @@ pub fn freeze_json(start: Str, end: Str, regions: List<Text>? = none) -> Text {
 pub fn endless_json(start: Str) -> Text {
   "\{\"title\":\"Hold\",\"starts_at\":\"{start}\",\"ends_at\":\"9999-12-31T23:59:59Z\"}"
 }
+
+pub fn until_json(until: Str) -> Text { json.object().put("until", march(until)).finish() }

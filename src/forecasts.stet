@@ -1,0 +1,60 @@
+// The route that forecasts a region's rebuilds up to a date. It saves nothing.
+import error
+import json { Json }
+import server/http { Request, SignedIn }
+import server/verbs { Verbs }
+import ./access
+import ./fleet { GivenTime, Name }
+import ./forecast { Forecast, Overdue, Rebuild }
+import ./forecaster { TooLarge }
+import ./freezes { Period }
+import ./plan { with_freeze }
+import ./plans
+import ./state { database, State }
+
+pub fn add_routes(edit router: http.Router<Text>) {
+  router.with(plans.planning, group => group.read("POST /regions/:region/forecast", show_forecast))
+}
+
+const furthest_ahead = 366 * 24h
+
+type StepHours = Int where 1 <= it <= 168
+
+data Question is Json { until: GivenTime, step_hours: StepHours = 24, proposal: Period? }
+
+data ForecastReply is Json {
+  as_of: Moment,
+  region: Text,
+  until: Moment,
+  rebuilds: List<Rebuild>,
+  overdue: List<Overdue>,
+}
+
+fn show_forecast(
+  caller: SignedIn<Text>,
+  request: Request,
+  region: Name,
+  question: Question,
+) -> ForecastReply {
+  now = Clock.now()
+  database.read(request, state => {
+    access.require_any_role(state, caller.id)
+    forecast_region(state, region, question, now)
+  })
+}
+
+fn forecast_region(state: State, region: Str, question: Question, now: Moment) -> ForecastReply {
+  Question { until, step_hours, proposal } = question
+  _ = error.found(state.regions.get(region))
+  error.check(now < until, "until has to be after now.", code: "until_passed")
+  error.check(until - now <= furthest_ahead, "until is over 366 days ahead.", code: "until_too_far")
+
+  var today = state.situation(region, state.freezes_after(now), now)
+  if proposal is some(period) { today = with_freeze(today, period.to_span(now)) }
+  forecast = forecaster.make_forecast(today, until, step_hours * 1h) catch TooLarge {} {
+    fail error.bad_request("Ask for an earlier date, or longer steps.", code: "forecast_too_large")
+  }
+
+  Forecast { rebuilds, overdue } = take forecast
+  ForecastReply { as_of: now, region, until, rebuilds, overdue }
+}
