@@ -1,4 +1,5 @@
 import ./impact
+import ./plan { Placement }
 import ./samples { ancient, hour, hours, region, server, started }
 
 const day = 24
@@ -151,4 +152,113 @@ test "there may be 200,000 rebuilds, and no more" {
   hourly = List.filled_by(200, i => server("s{i}", 1, max_age: 1))
   expect forecast(region(201, hourly), 1_000, step: 1).rebuilds.size == 200_000
   expect forecast(region(201, hourly + [server("last", 1_000)]), 1_000, step: 1) fails TooLarge {}
+}
+
+type Hour = Int where -2 <= it <= 24
+type Few = Int where 1 <= it <= 4
+type Hours = Int where 1 <= it <= 16
+type Horizon = Int where 1 <= it <= 60
+data Drawn { expires: Hour, takes: Few, capacity: Few, max_age: Hours, down_for: Few? }
+type Fleet = List<Drawn> where it.size <= 8
+
+fn drawn_region(spare: Int, fleet: Fleet, freezes: [(Horizon, Few)]) -> Situation {
+  var servers = List<NamedServer>()
+  for i, it in fleet {
+    named = server("s{i}", it.expires, it.takes, it.capacity, it.max_age)
+    servers.push(if it.down_for is some(n) { started(named, 1 - n) } else { named })
+  }
+
+  region(spare, servers, freezes.map(((start, length)) => hours(start - 2, start - 2 + length)))
+}
+
+// Acts out the ticket's words an hour at a time, as engineers would.
+fn act_out(today: Situation, until: Int, step: Int) -> Forecast {
+  var situation = today, plan = List<Placement>(), rebuilds = List<Rebuild>()
+  var ends = Map.of(today.servers, it => (it.name, it.server.back_at(today.now)))
+  var first_reasons = Map<(Text, Moment), Reason>()
+  for n in 0..=until {
+    situation.now = hour(n)
+    for edit it in situation.servers {
+      if it.server.down_since is not none and ends[it.name] == hour(n) {
+        it.server = Server { ..it.server, down_since: none, built_at: hour(n) }
+      }
+    }
+
+    if n == until { break }
+    if n % step == 0 { plan = planner.make_plan(situation) }
+    for Placement { name, server: was, outcome } in plan {
+      match outcome {
+        :unplaced(:rebuilding) => {}
+        :unplaced(reason) => _ = first_reasons.get_or_insert((name, was.expires_at()), reason)
+        :scheduled(slot) => if slot.start == hour(n) {
+          (start_by, finish_by) = (hour(n), hour(n) + was.rebuild_time())
+          rebuilds.push(Rebuild { server: name, expires_at: was.expires_at(), start_by, finish_by })
+          ends[name] = finish_by
+          for edit it in situation.servers {
+            if it.name == name { it.server.down_since = start_by }
+          }
+        }
+      }
+    }
+  }
+
+  var overdue = List<Overdue>()
+  for NamedServer { name, server: last } in situation.servers {
+    if last.down_since is none and hour(until) - last.built_at >= last.max_age() {
+      reason = first_reasons.get((name, last.expires_at())) else :expired
+      overdue.push(Overdue { server: name, expires_at: last.expires_at(), reason })
+    }
+  }
+
+  Forecast {
+    rebuilds: rebuilds.sorted_by(it => it.server[..]).sorted_by(it => it.start_by),
+    overdue: overdue.sorted_by(it => it.expires_at),
+  }
+}
+
+test "a forecast is what happens if the plan is followed an hour at a time" (
+  spare: Few,
+  fleet: Fleet,
+  freezes: [(Horizon, Few)],
+  until: Horizon,
+  step: Hours,
+) {
+  today = drawn_region(spare, fleet, freezes)
+  expect forecast(today, until, step) == act_out(today, until, step)
+}
+
+// This replays only the two lists, and knows nothing of plans or steps.
+test "no hour of a forecast is short of capacity, frozen and busy, or has a hidden expiration" (
+  spare: Few,
+  fleet: Fleet,
+  freezes: [(Horizon, Few)],
+  until: Horizon,
+  step: Hours,
+) {
+  today = drawn_region(spare, fleet, freezes)
+  season = forecast(today, until, step)
+  var too_old = Set<Text>()
+  for n in 0..until + 5 {
+    var down = 0
+    for NamedServer { name, server: was } in today.servers {
+      own = season.rebuilds.filter(it => it.server == name)
+      first_built = if was.down_since is none { was.built_at } else { was.back_at(hour(0)) }
+      built_at = own.last_where(it => it.finish_by <= hour(n))?.finish_by else first_built
+      running = own.filter(it => it.start_by <= hour(n) < it.finish_by)
+      expect running.all(it => it.finish_by <= it.expires_at == built_at + was.max_age())
+
+      rebuild_count = running.size + if hour(n) < was.back_at(hour(0)) { 1 } else { 0 }
+      expect rebuild_count <= 1
+      down += rebuild_count * was.profile.capacity
+      if n <= until and rebuild_count == 0 and hour(n) - built_at >= was.max_age() {
+        too_old.add(name)
+      }
+    }
+
+    if season.rebuilds.any(it => it.start_by <= hour(n) < it.finish_by) {
+      expect down <= spare and not today.freezes.any(it => it.covers(hour(n)))
+    }
+  }
+
+  expect season.overdue.map(it => it.server).sorted() == too_old.keys().sorted()
 }

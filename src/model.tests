@@ -4,6 +4,7 @@ import json { Json }
 import time
 import server/scenarios { Reply, TestClient, kill, move_clock, start }
 import ./fleet { NamedServer, Profile, Server }
+import ./forecaster
 import ./impact
 import ./plan { Placement, Situation }
 import ./planner
@@ -30,6 +31,7 @@ type Action =
   | abandon(Host)
   | declare(starts_in: Hours, length: Hours, only: Place?)
   | lift_oldest
+  | forecast(Place, ahead: Hours, step: Few, proposal: (Hours, Hours)?)
   | pass(Few)
   | crash
 
@@ -130,6 +132,33 @@ fn Model.preview_and_declare(edit self, client: TestClient, span: Span, only: Pl
   @freezes.push(ModelFreeze { id: client.post("/freezes", proposal).text_at("id"), span, only })
 }
 
+fn Model.expect_forecast(
+  self,
+  client: TestClient,
+  place: Place,
+  until: Moment,
+  step_hours: Int,
+  proposal: Span?,
+) {
+  var body = json.object().put("until", time.format(until)).put("step_hours", step_hours)
+  if proposal is some(span) {
+    period = json.object().put("starts_at", time.format(span.start))
+    body = body.object("proposal", period.put("ends_at", time.format(span.end)))
+  }
+
+  shown = client.post("/regions/{place}/forecast", body.finish())
+  var today = @situation(place, time_at(shown, "as_of"))
+  if proposal is some(span) { today.freezes.push(span) }
+  expected = forecaster.make_forecast(today, until, step_hours * 1h)
+  expect shown.json_at("rebuilds") == json.encode(expected.rebuilds)
+  expect shown.json_at("overdue") == json.encode(expected.overdue)
+}
+
+fn hours_ahead(starts_in: Hours, length: Hours) -> Span {
+  begins = this_hour() + (starts_in - 1) * 1h
+  Span { start: begins, end: begins + length * 1h }
+}
+
 fn Model.act(edit self, client: TestClient, action: Action) {
   match action {
     :register(host, place, drawn, age) => {
@@ -158,12 +187,14 @@ fn Model.act(edit self, client: TestClient, action: Action) {
     :begin(host) => @report(client, host.name, "start")
     :complete(host) => @report(client, host.name, "complete")
     :abandon(host) => @report(client, host.name, "abandon")
-    :declare(starts_in, length, only) => {
-      begins = this_hour() + (starts_in - 1) * 1h
-      @preview_and_declare(client, Span { start: begins, end: begins + length * 1h }, only)
-    }
+    :declare(starts_in, length, only) =>
+      @preview_and_declare(client, hours_ahead(starts_in, length), only)
     :lift_oldest => if not @freezes.is_empty() {
       expect client.delete("/freezes/{@freezes.remove(0).id}").status() == 204
+    }
+    :forecast(place, ahead, step, proposal) => {
+      span = proposal.map(((starts_in, length)) => hours_ahead(starts_in, length))
+      @expect_forecast(client, place, this_hour() + ahead * 3h, step, span)
     }
     :pass(hours) => move_clock(hours * 1h)
     :crash => {
