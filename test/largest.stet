@@ -1,51 +1,19 @@
 // Fills the built server to its quotas, with regions so crowded that every order is tried, and asks
-// for the whole plan and two previews. It runs in an empty folder, with PROGRAM, PORT and URL set.
+// for the whole plan and two previews.
 import exec
 import json { Json }
-import settings
-import tasks
 import time
-import web
+import ./harness { freeze_json, send, send_each, sign_in, start }
 
 const region_count = 1_000
 const server_count = 50_000
 const servers_per_region = 10_000
 const freeze_count = 1_000
-const senders = 50
 
-data Login is Json { name: Text = "root", password: Text = "a long password" }
-data Session is Json { token: Text }
 data Entry is Json { server: Text }
 data RegionPlan is Json { scheduled: List<Entry>, unplaced: List<Entry> }
 data Plan is Json { regions: List<RegionPlan> }
 data Preview is Json { overdue_count: Int }
-
-// Starts the server, and waits until it says that it's ready.
-fn start() -> exec.Child {
-  program = settings.program("PROGRAM") else panic("PROGRAM isn't set")
-  options = exec.Start {
-    output: :pipe,
-    env: [
-      exec.Variable { name: "ADMIN_NAME", value: Login {}.name },
-      exec.Variable { name: "ADMIN_PASSWORD", value: Login {}.password },
-    ],
-    overrides: exec.any_environment(),
-  }
-
-  :started(server) = exec.start(program, options) else panic("the server didn't start")
-  if Exec.stream(server, :output)?.next() is none { panic("the server didn't start") }
-  server
-}
-
-fn send(api: web.Client, method: Str, path: Url, body: Str) {
-  _ = api.request(path, web.Request { method, body: :bytes("application/json", body) })
-}
-
-fn send_each<E>(count: Int, send_one: fn(Int) fails E) {
-  _ = tasks.map_index(senders, first => {
-    for i in first..count by senders { send_one(i) }
-  })
-}
 
 fn server_json(i: Int, now: Moment) -> Text {
   json.object()
@@ -58,20 +26,9 @@ fn server_json(i: Int, now: Moment) -> Text {
     .finish()
 }
 
-fn freeze_json(start: Moment, end: Moment) -> Text {
-  json.object()
-    .put("title", "Premiere")
-    .put("starts_at", time.format(start))
-    .put("ends_at", time.format(end))
-    .finish()
-}
-
 fn main() {
-  url = settings.url("URL") else panic("URL isn't set")
-  var api = web.Client { site: web.site(url), timeout: 120s }, server = start()
-  token = api.post_json<Session>("/login", json.encode(Login {})).token
-  api.auth = web.bearer_from_secret(copy token, url)
-  send(api, "PUT", "/roles/root", `{"roles":["engineer","release_manager"]}`)
+  var server = start()
+  api = sign_in(timeout: 120s)
 
   // A full region has a capacity of 80,000, so this leaves room for one rebuild at a time.
   now = Clock.now()

@@ -1,0 +1,58 @@
+// Helpers for the scripts that run the built server, in an empty folder with PROGRAM, PORT and URL
+// set.
+import exec
+import json { Json }
+import settings
+import tasks
+import time
+import web
+
+const senders = 50
+
+data Login is Json { name: Text = "root", password: Text = "a long password" }
+data Session is Json { token: Text }
+
+// Starts the server, and waits until it says that it's ready.
+pub fn start() -> exec.Child {
+  program = settings.program("PROGRAM") else panic("PROGRAM isn't set")
+  options = exec.Start {
+    output: :pipe,
+    env: [
+      exec.Variable { name: "ADMIN_NAME", value: Login {}.name },
+      exec.Variable { name: "ADMIN_PASSWORD", value: Login {}.password },
+    ],
+    overrides: exec.any_environment(),
+  }
+
+  :started(server) = exec.start(program, options) else panic("the server didn't start")
+  if Exec.stream(server, :output)?.next() is none { panic("the server didn't start") }
+  server
+}
+
+// Signs in as the admin, with the roles to change everything.
+pub fn sign_in(timeout: Duration) -> web.Client {
+  url = settings.url("URL") else panic("URL isn't set")
+  var api = web.Client { site: web.site(url), timeout }
+  token = api.post_json<Session>("/login", json.encode(Login {})).token
+  api.auth = web.bearer_from_secret(copy token, url)
+  send(api, "PUT", "/roles/root", `{"roles":["engineer","release_manager"]}`)
+  api
+}
+
+pub fn send(api: web.Client, method: Str, path: Url, body: Str) {
+  _ = api.request(path, web.Request { method, body: :bytes("application/json", body) })
+}
+
+pub fn send_each<E>(count: Int, send_one: fn(Int) fails E) {
+  _ = tasks.map_index(senders, first => {
+    for i in first..count by senders { send_one(i) }
+  })
+}
+
+pub fn freeze_json(start: Moment, end: Moment) -> Text {
+  json.object()
+    .put("title", "Premiere")
+    .put("starts_at", time.format(start))
+    .put("ends_at", time.format(end))
+    .finish()
+}
