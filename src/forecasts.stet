@@ -1,7 +1,7 @@
 // The route that forecasts a region's rebuilds up to a date. It saves nothing.
 import error
 import json { Json }
-import server/http { Request, SignedIn }
+import server/http { Request, Response, SignedIn }
 import server/verbs { Verbs }
 import ./access
 import ./fleet { GivenTime, Name }
@@ -9,11 +9,13 @@ import ./forecast { Forecast, Overdue, Rebuild }
 import ./forecaster { TooLarge }
 import ./freezes { Period }
 import ./plan { with_freeze }
-import ./plans
 import ./state { database, State }
 
+// The largest forecast is 100 plans of a full region, which can outlast the usual 30 s.
+const forecasting = http.Options { time_limit: 10m }
+
 pub fn add_routes(edit router: http.Router<Text>) {
-  router.with(plans.planning, group => group.read("POST /regions/:region/forecast", show_forecast))
+  router.with(forecasting, group => group.read("POST /regions/:region/forecast", show_forecast))
 }
 
 const furthest_ahead = 366 * 24h
@@ -35,11 +37,13 @@ fn show_forecast(
   request: Request,
   region: Name,
   question: Question,
-) -> ForecastReply {
+) -> Response {
   now = Clock.now()
   database.read(request, state => {
     access.require_any_role(state, caller.id)
-    forecast_region(state, region, question, now)
+
+    // The largest reply is 80 MB, so it's encoded here, where other requests get their turns.
+    http.json_of(200, forecast_region(state, region, question, now))
   })
 }
 

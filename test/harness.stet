@@ -56,3 +56,42 @@ pub fn freeze_json(start: Moment, end: Moment) -> Text {
     .put("ends_at", time.format(end))
     .finish()
 }
+
+pub data Entry is Json { server: Text }
+pub data Forecast is Json { rebuilds: List<Entry>, overdue: List<Entry> }
+
+pub data Server is Json {
+  name: Text,
+  region: Text,
+  capacity: Int = 1,
+  max_age_hours: Int,
+  rebuild_minutes: Int,
+  built_at: Moment,
+}
+
+// Adds a region that has as many servers as its quota allows.
+pub fn fill_region(
+  api: web.Client,
+  region: Str,
+  required_capacity: Int,
+  server: fn(Int) -> Server,
+) {
+  send(api, "PUT", "/regions/{region}", "\{\"required_capacity\":{required_capacity}}")
+  send_each(10_000, i => send(api, "POST", "/servers", json.encode(server(i))))
+}
+
+// Asks for 100 plans, which is the most that a full region allows.
+pub fn forecast(api: web.Client, region: Str, step_hours: Int) -> Forecast {
+  asked_at = Clock.now()
+  until = time.format(asked_at + 100 * step_hours * 1h)
+  body = json.object().put("until", until).put("step_hours", step_hours).finish()
+  request = web.Request {
+    method: "POST",
+    body: :bytes("application/json", body),
+    max_body: 100 << 20,
+  }
+
+  reply = api.request("/regions/{region}/forecast", request)
+  Console.print("forecast {region} in {Clock.now() - asked_at}")
+  json.decode<Forecast>(reply.body)
+}
