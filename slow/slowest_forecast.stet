@@ -18,7 +18,10 @@ fn main() {
   server = start()
   (api, now) = (sign_in(timeout: 10m), Clock.now())
   fill_region(api, "slow", required_capacity: 1_000, i => slow_server(i, now))
-  send_each(1_000, i => send(api, "POST", "/freezes", freeze_json(now + i * 12m, now + i * 12m + 6m)))
+  send_each(
+    1_000,
+    i => send(api, "POST", "/freezes", freeze_json(now + i * 12m, now + i * 12m + 6m)),
+  )
   slowest = forecast(api, "slow", step_hours: 1)
   if not (slowest.rebuilds.is_empty() and slowest.overdue.is_empty()) {
     panic("nothing falls due so soon")

@@ -1,8 +1,11 @@
 // Follows one region's plan up to a date, and plans afresh after each step.
-import ./fleet { NamedServer, sendable, Server }
-import ./forecast { Forecast, Overdue, Rebuild }
-import ./plan { are_by_name, Outcome, Reason, Situation }
+part proofs/forecaster
+
+import ./fleet { GivenTime, NamedServer, sendable, Server }
+import ./forecast { are_by_expiration, are_by_start, Forecast, Future, Overdue, Rebuild }
+import ./plan { are_by_name, Outcome, Placement, planned_down, Reason, Situation }
 import ./planner
+import ./span { Span }
 
 const max_placements = 1_000_000  // the number of plans times the region's servers
 const max_rebuilds = 200_000
@@ -12,6 +15,8 @@ pub data TooLarge {}
 
 // One server's course through a forecast.
 data Track {
+  first: ProofOnly<NamedServer>,  // as it's stored today
+  since: ProofOnly<Moment>,       // when the forecast begins
   name: Text,
   server: Server,   // as it would be stored, if the plans so far had been followed
   back_at: Moment,  // when its latest rebuild ends, which is now if it has had none
@@ -20,12 +25,29 @@ data Track {
 }
 
 fn Track.new(named: NamedServer, now: Moment) -> Track {
-  Track { name: named.name, server: named.server, back_at: named.server.back_at(now) }
+  Track {
+    first: proof_only(named),
+    since: proof_only(now),
+    name: named.name,
+    server: named.server,
+    back_at: named.server.back_at(now),
+  }
 }
 
-// Does what a plan says about this server, from when the plan was made until `end`.
-fn Track.follow(edit self, outcome: Outcome, end: Moment) {
-  if outcome is :scheduled(slot) and slot.start < end {
+// Does what a plan that was made at the start of `step` says about this server, until its end.
+fn Track.follow(edit self, outcome: Outcome, step: Span) {
+  proved require @is_right(step.start) and @since <= step.start < step.end
+  proved require if outcome is :scheduled(slot) {
+    @server.down_since is none
+      and step.start <= slot.start
+      and slot.end - slot.start == @server.rebuild_time()
+      and slot.end <= @server.expires_at()
+  }
+
+  claim @is_right(step.end)
+  claim has_followed(old self, self, outcome, step.end)
+
+  if outcome is :scheduled(slot) and slot.start < step.end {
     expires_at = @server.expires_at()
     @rebuilds.push(Rebuild { server: @name, expires_at, start_by: slot.start, finish_by: slot.end })
     @server.down_since = slot.start
@@ -34,7 +56,7 @@ fn Track.follow(edit self, outcome: Outcome, end: Moment) {
 
   if outcome is :unplaced(reason) and @reason is none { @reason = reason }
 
-  if @server.down_since is not none and @back_at <= end {
+  if @server.down_since is not none and @back_at <= step.end {
     @server.down_since = none
     @server.built_at = @back_at
     @reason = none
@@ -42,33 +64,114 @@ fn Track.follow(edit self, outcome: Outcome, end: Moment) {
 }
 
 // An expired server never gets a slot, so only its last expiration can have been missed.
-fn Track.overdue_by(self, until: Moment) -> Overdue? {
+fn Track.overdue_by(self, until: GivenTime) -> Overdue? {
+  proved require @since <= until and @is_right(until)
+  claim (result is not none) == @future().is_overdue_by(until)
+  claim if result is some(entry) { entry.shows(@future(), until) }
+
   expires_at = @server.expires_at()
   if @server.down_since is not none or until < expires_at { return none }
   Overdue { server: @name, expires_at: sendable(expires_at), reason: @reason else :expired }
 }
 
-pub fn make_forecast(today: Situation, until: Moment, step: Duration) -> Forecast {
+// Makes the plan that there would be at the start of `step`, and follows it until the end.
+fn follow_plan(edit tracks: List<Track>, today: Situation, step: Span) {
+  proved require today.now <= step.start < step.end and are_by_name(today.servers)
+  proved require are_right(tracks, today, step.start)
+  claim are_right(tracks, today, step.end)
+
+  servers = tracks.map(it => NamedServer { name: it.name, server: it.server })
+  situation = Situation { ..today, now: step.start, servers }
+  plan = plan_by_name(situation)
+  prove is_plan_for(plan, tracks)
+  for at, placed in plan {
+    invariant tracks.size == plan.size
+    invariant every i in at..plan.size { tracks[i] == (old tracks)[i] }
+    invariant every i in 0..at { tracks[i].is_right(step.end) }
+    invariant every i in 0..at {
+      has_followed((old tracks)[i], tracks[i], plan[i].outcome, step.end)
+    }
+
+    tracks[at].follow(placed.outcome, step)
+  }
+
+  prove every moment: Moment { are_safe_at(tracks, today, moment) } by {
+    stays_safe_at(today, situation, plan, old tracks, tracks, step.end, moment)
+  }
+}
+
+fn plan_by_name(situation: Situation) -> List<Placement> {
+  proved require are_by_name(situation.servers)
+  claim result.map(it => NamedServer { name: it.name, server: it.server }) == situation.servers
+  claim situation.is_safe(result)
+
+  var plan = planner.make_plan(situation)
+  spec unsorted = plan
+  plan.sort_by(it => it.name[..])
+  proof lines_up(situation, unsorted, plan)
+  plan
+}
+
+pub fn make_forecast(today: Situation, until: GivenTime, step: Duration) -> Forecast {
   proved require are_by_name(today.servers)
   require today.now < until and step > 0s
+  claim if succeeds { result.is_right(today, until) }
 
   plan_count = (until - today.now).micros().ceil_div(step.micros())
   if plan_count * today.servers.size > max_placements { fail TooLarge {} }
 
-  var tracks = today.servers.map(it => Track(it, today.now)), situation = today
-  while situation.now < until {
-    end = min(situation.now + step, until)
-    plan = planner.make_plan(situation).sorted_by(it => it.name[..])
-    for at, placed in plan { tracks[at].follow(placed.outcome, end) }
+  var tracks = today.servers.map(it => Track(it, today.now)), now = today.now
+  while now < until {
+    invariant today.now <= now <= until and are_right(tracks, today, now)
+
+    end = min(now + step, until)
+    follow_plan(edit tracks, today, Span { start: now, end })
     if tracks.sum(it => it.rebuilds.size) > max_rebuilds { fail TooLarge {} }
-    situation.now = end
-    situation.servers = tracks.map(it => NamedServer { name: it.name, server: it.server })
+    now = end
   }
 
-  rebuilds = tracks.flat_map(it => it.rebuilds)
-  overdue = tracks.filter_map(it => it.overdue_by(until))
-  Forecast {
-    rebuilds: rebuilds.sorted_by(it => (it.start_by, it.server[..])),
-    overdue: overdue.sorted_by(it => (it.expires_at, it.server[..])),
+  proof names_differ(tracks, today, until)
+  forecast = Forecast { rebuilds: list_rebuilds(tracks), overdue: list_overdue(tracks, until) }
+  proof lists_are_safe(forecast, tracks, today, until)
+  proof lists_are_honest(forecast, tracks, today, until)
+  forecast
+}
+
+fn list_rebuilds(tracks: [Track]) -> List<Rebuild> {
+  proved require tracks.all_distinct(it => it.name)
+  proved require every track in tracks { track.has_own_rebuilds() }
+  claim are_rebuilds_of(result, tracks)
+  claim are_by_start(result)
+
+  var rebuilds = List<Rebuild>()
+  for done, track in tracks {
+    invariant are_rebuilds_of(rebuilds, tracks[..done])
+    invariant are_apart(rebuilds)
+
+    rebuilds.extend(track.rebuilds)
   }
+
+  prove every it in rebuilds { it.start_by < it.finish_by }
+  spec unsorted = rebuilds
+  rebuilds.sort_by(it => (it.start_by, it.server[..]))
+  proof permutation_all_pairs(rebuilds, unsorted, (a, b) => is_apart(a, b))
+  prove are_apart(rebuilds)
+  prove every it in rebuilds { it.start_by < it.finish_by }
+  rebuilds
+}
+
+fn list_overdue(tracks: [Track], until: GivenTime) -> List<Overdue> {
+  proved require tracks.all_distinct(it => it.name)
+  proved require every track in tracks { track.since <= until and track.is_right(until) }
+  claim are_overdue_of(result, tracks, until)
+  claim are_by_expiration(result)
+
+  var overdue = List<Overdue>()
+  for done, track in tracks {
+    invariant are_overdue_of(overdue, tracks[..done], until)
+
+    if track.overdue_by(until) is some(entry) { overdue.push(entry) }
+  }
+
+  overdue.sorted_by(it => (it.expires_at, it.server[..]))
 }
