@@ -8,7 +8,7 @@ import ./fleet { GivenTime, Name }
 import ./forecast { Forecast, Overdue, Rebuild }
 import ./forecaster { TooLarge }
 import ./freezes { Period }
-import ./plan { with_freeze }
+import ./plan { Situation, with_freeze }
 import ./state { database, State }
 
 // The largest forecast is 100 plans of a full region, which can outlast the usual 30 s.
@@ -23,6 +23,19 @@ const furthest_ahead = 366 * 24h
 type StepHours = Int where 1 <= it <= 168
 
 data Question is Json { until: GivenTime, step_hours: StepHours = 24, proposal: Period? }
+
+// Whether `today` is what's stored about the region, with any proposal counted as declared.
+spec fn Question.is_about(self, today: Situation, state: State, region: Str, now: Moment) -> Bool {
+  today.now == now
+    and state.regions.row(region)?.required_capacity == today.required_capacity
+    and state.are_servers_in(today.servers, region)
+    and every moment: Moment {
+      is_proposed = @proposal is some(period) and period.starts_at <= moment < period.ends_at
+      if now <= moment {
+        today.is_frozen(moment) == (state.is_frozen(region, moment) or is_proposed)
+      }
+    }
+}
 
 data ForecastReply is Json {
   as_of: Moment,
@@ -48,6 +61,19 @@ fn show_forecast(
 }
 
 fn forecast_region(state: State, region: Str, question: Question, now: Moment) -> ForecastReply {
+  claim if succeeds {
+    result.as_of == now and result.region == region and result.until == question.until
+  }
+
+  claim if succeeds {
+    any today: Situation {
+      question.is_about(today, state, region, now)
+        and Forecast { rebuilds: result.rebuilds, overdue: result.overdue }.is_right(
+          today, question.until,
+        )
+    }
+  }
+
   Question { until, step_hours, proposal } = question
   _ = error.found(state.regions.get(region))
   error.check(now < until, "until has to be after now.", code: "until_passed")
