@@ -83,17 +83,7 @@ fn follow_plan(edit tracks: List<Track>, today: Situation, step: Span) {
   servers = tracks.map(it => NamedServer { name: it.name, server: it.server })
   situation = Situation { ..today, now: step.start, servers }
   plan = plan_by_name(situation)
-  prove is_plan_for(plan, tracks)
-  for at, placed in plan {
-    invariant tracks.size == plan.size
-    invariant every i in at..plan.size { tracks[i] == (old tracks)[i] }
-    invariant every i in 0..at { tracks[i].is_right(step.end) }
-    invariant every i in 0..at {
-      has_followed((old tracks)[i], tracks[i], plan[i].outcome, step.end)
-    }
-
-    tracks[at].follow(placed.outcome, step)
-  }
+  for at, placed in plan { tracks[at].follow(placed.outcome, step) }
 
   prove every moment: Moment { are_safe_at(tracks, today, moment) } by {
     stays_safe_at(today, situation, plan, old tracks, tracks, step.end, moment)
@@ -122,6 +112,7 @@ pub fn make_forecast(today: Situation, until: GivenTime, step: Duration) -> Fore
 
   var tracks = today.servers.map(it => Track(it, today.now)), now = today.now
   while now < until {
+    // The rebuilds so far are safe, and each track is up to date with them.
     invariant today.now <= now <= until and are_right(tracks, today, now)
 
     end = min(now + step, until)
@@ -144,19 +135,13 @@ fn list_rebuilds(tracks: [Track]) -> List<Rebuild> {
   claim are_by_start(result)
 
   var rebuilds = List<Rebuild>()
-  for done, track in tracks {
-    invariant are_rebuilds_of(rebuilds, tracks[..done])
+  for track in tracks {
     invariant are_apart(rebuilds)
 
     rebuilds.extend(track.rebuilds)
   }
 
-  prove every it in rebuilds { it.start_by < it.finish_by }
-  spec unsorted = rebuilds
   rebuilds.sort_by(it => (it.start_by, it.server[..]))
-  proof permutation_all_pairs(rebuilds, unsorted, (a, b) => is_apart(a, b))
-  prove are_apart(rebuilds)
-  prove every it in rebuilds { it.start_by < it.finish_by }
   rebuilds
 }
 

@@ -97,7 +97,6 @@ proof fn stays_safe_at(
 
   if plan.any(it => is_carried_out_at(it.outcome, end, moment)) {
     prove situation.now <= moment and not today.is_frozen(moment)
-    prove situation.available(moment) - planned_down(plan, moment) >= today.required_capacity
     prove every i in 0..plan.size {
       after[i].capacity_up(moment)
         >= before[i].server.profile.capacity
@@ -113,14 +112,8 @@ proof fn stays_safe_at(
       >= situation.available(moment) - planned_down(plan, moment)
   } else {
     prove every i in 0..plan.size {
-      after[i].is_listed_at(moment) == before[i].is_listed_at(moment)
-    }
-
-    prove every i in 0..plan.size {
       after[i].capacity_up(moment) == before[i].capacity_up(moment)
     }
-
-    prove after.sum(it => it.capacity_up(moment)) == before.sum(it => it.capacity_up(moment))
   }
 }
 
@@ -133,9 +126,7 @@ proof fn lines_up(situation: Situation, plan: [Placement], by_name: [Placement])
 
   claim by_name.map(it => NamedServer { name: it.name, server: it.server }) == situation.servers
 
-  permutation_map(by_name, plan, it => NamedServer { name: it.name, server: it.server })
   servers = by_name.map(it => NamedServer { name: it.name, server: it.server })
-  prove is_permutation(servers, situation.servers)
   permutation_sorted(servers, situation.servers, (a, b) => a.name < b.name)
 }
 
@@ -148,10 +139,6 @@ proof fn names_differ(tracks: [Track], today: Situation, now: Moment) {
   require are_by_name(today.servers), are_right(tracks, today, now)
   claim tracks.all_distinct(it => it.name)
   claim every track in tracks { track.has_own_rebuilds() }
-
-  prove every i in 0..tracks.size {
-    every j in i + 1..tracks.size { today.servers[i].name < today.servers[j].name }
-  }
 }
 
 spec fn are_rebuilds_of(rebuilds: [Rebuild], tracks: [Track]) -> Bool {
@@ -213,18 +200,6 @@ proof fn lists_are_safe(forecast: Forecast, tracks: [Track], today: Situation, u
   tracks_are_listed(forecast, tracks, today, until)
   prove every moment: Moment {
     forecast.capacity_up(today, moment) == tracks.sum(it => it.capacity_up(moment))
-  }
-
-  prove every i, track in tracks {
-    every it in track.rebuilds { forecast.future_of(today.servers[i], today).is_in_time(it) }
-  }
-
-  prove every it in forecast.rebuilds {
-    every moment: Moment {
-      if it.covers(moment) {
-        are_safe_at(tracks, today, moment) and any track in tracks { track.is_listed_at(moment) }
-      }
-    }
   }
 }
 
