@@ -2,8 +2,8 @@
 
 An HTTP service that works backward from servers' maximum ages to rebuild dates that respect spare
 capacity and freezes around big premieres. Engineers register servers and report rebuilds, and
-release managers declare freezes. It gives each server's start-by time, and shows which servers a
-proposed freeze would leave overdue.
+release managers declare freezes. It gives each server's start-by time, shows which servers a
+proposed freeze would leave overdue, and forecasts every rebuild up to a date.
 
 ## Running it
 
@@ -29,6 +29,8 @@ another shell, with GNU date:
 
     premiere='{"title":"Finale","starts_at":"'$(at '+5 hours')'","ends_at":"'$(at '+4 days')'"}'
     call POST /freezes/preview "$premiere"    # Two fit before it, and web-3 would be overdue.
+    call POST /regions/east/forecast '{"until":"'$(at '+60 days')'",
+      "proposal":{"starts_at":"'$(at '+10 days')'","ends_at":"'$(at '+40 days')'"}}'
     call POST /servers/web-1/rebuild/start
     call POST /servers/web-2/rebuild/start    # Refused, since the region can spare only one.
     call POST /servers/web-1/rebuild/complete
@@ -38,7 +40,7 @@ another shell, with GNU date:
 
 Bodies are JSON, and times are RFC 3339. Lists take `?limit=` and `?from=`, which is the previous
 page's `next`. A write that repeats an `Idempotency-Key` header gets the first reply. A freeze that's
-previewed or declared has to start before the year 9000 in UTC, and may last until the end of 9999.
+proposed or declared has to start before the year 9000 in UTC, and may last until the end of 9999.
 
 | Route | Who | Body or result |
 |-|-|-|
@@ -53,6 +55,7 @@ previewed or declared has to start before the year 9000 in UTC, and may last unt
 | `GET /plan`, `/plan?region=` | any role | each region's `scheduled` and `unplaced` servers |
 | `GET /servers/:server/plan` | any role | its `start_by` and `finish_by`, or its `reason` |
 | `POST /freezes/preview` | any role | takes a freeze, and saves nothing |
+| `POST /regions/:region/forecast` | any role | `until`, and optionally `step_hours` and a `proposal`. Saves nothing |
 | `GET /healthz` | anyone | |
 
 | An unplaced server's `reason` is the first that applies | Means |
@@ -91,6 +94,49 @@ two lists is an estimate**.
 The planner tries three orders, and not every arrangement. So where rebuilds differ in size and room
 is tight, a server may be `crowded` or `crowded_after` though another arrangement would fit it.
 
+## Forecasts
+
+A plan has only each server's next rebuild, and a preview is a best case. A forecast follows one
+region's plan through the season. **Prefer it to a preview** when a freeze is further off than some
+server's next rebuild, above all where maximum ages differ or the preview has `rebuilt_again`
+servers. A preview is quicker, covers every region, and says what the freeze is to blame for. To
+learn that from forecasts, compare one with the proposal and one without.
+
+| In the body | |
+|-|-|
+| `until` | A time after now, and at most 366 days ahead |
+| `step_hours` | How often engineers look at the plan, from 1 to 168. It's 24 if left out |
+| `proposal` | `starts_at` and `ends_at` of a further freeze, which counts as if it were declared |
+
+It makes the plan now and afresh after each step, and carries out each rebuild that starts before
+the next step and before `until`. So a server may be rebuilt sooner than today's plan says. Here a
+server with a maximum age of 30 days expires on March 6, and the proposal is March 11 to April 20:
+
+    {"as_of": "2027-03-01T09:00:00.000Z", "region": "east", "until": "2027-04-30T00:00:00.000Z",
+     "rebuilds": [
+       {"server": "a", "expires_at": "2027-03-06T00:00:00.000Z",
+        "start_by": "2027-03-05T23:00:00.000Z", "finish_by": "2027-03-06T00:00:00.000Z"},
+       {"server": "a", "expires_at": "2027-04-05T00:00:00.000Z",
+        "start_by": "2027-03-10T23:00:00.000Z", "finish_by": "2027-03-11T00:00:00.000Z"}],
+     "overdue": [{"server": "a", "expires_at": "2027-04-10T00:00:00.000Z", "reason": "frozen"}]}
+
+`rebuilds` is in order of `start_by`, and one may end after `until`. `overdue` has each server that
+would be in service at its maximum age at or before `until`, including those that have already
+expired, in order of `expires_at`. Ties go by name. The `reason` is from the first plan that left the
+server unplaced with that expiration, and is `expired` if none did.
+
+Its limits:
+- **It assumes that all goes on time.** Every rebuild starts at its start-by time and takes exactly
+  its rebuild time, and one that's under way ends when today's plan expects it to.
+- **It leaves out the work of catching up on overdue servers.** One that misses its deadline stays in
+  service, expired, and is never rebuilt.
+- **A server whose maximum age isn't well over a step needs shorter steps.** It's rebuilt at most once
+  in a step, so it may expire before the next plan sees it.
+- If the number of plans times the region's servers is over 1,000,000, or there would be over 200,000
+  rebuilds, it gets 400 with the error `forecast_too_large`. It's never cut short.
+- Near the first of those limits, a crowded region can take most of a minute. A busy server may
+  answer 429, or 504 after 10 minutes.
+
 ## What's proved, and what's tested
 
 **Plans** are proved from the stored rows to the record that's sent (src/plan.stet has the wording):
@@ -117,6 +163,19 @@ is tight, a server may be `crowded` or `crowded_after` though another arrangemen
 - The `crowded_after` servers are those that the same planner crowds out in the best case. Each of
   a preview's plans gives the planner the servers in order of name.
 
+**Forecasts** are proved over the same stretch, with any proposal counted as a declared freeze
+(src/forecast.stet has the wording):
+- A server is in `overdue`, once, exactly when the listed rebuilds, and any under way, would leave it
+  in service at its maximum age by `until`. Its `expires_at` is the one that they leave it with.
+- Every listed rebuild is a whole one of one of the region's servers. It starts before `until`, no
+  earlier than now and after that server's previous one has ended, and ends by its expiration.
+- No listed rebuild overlaps a freeze. Counted with all the others and those under way, it leaves the
+  required capacity up.
+- Both lists are in order.
+- The compiler checks that the route saves nothing.
+
+That the listed rebuilds are the ones that following the plan would give is only tested.
+
 **Of every route,** these are proved, and also checked on every change:
 - A server gets younger only as its rebuild is completed, and then its age is zero. The compiler
   checks that only the handler of `/rebuild/complete` can complete one, so abandoning can't.
@@ -127,8 +186,8 @@ is tight, a server may be `crowded` or `crowded_after` though another arrangemen
   a person's roles is only tested.
 
 The proofs are about calls that return, and take the store's word for its tables and indexes. Those
-of plans and previews stop short of the handlers, which check the caller's role, read the clock and
-pass the request on.
+of plans, previews and forecasts stop short of the handlers, which check the caller's role, read the
+clock and pass the request on.
 
 Only checked as each change is saved: the quotas, and that only the admin grants roles.
 
@@ -140,8 +199,11 @@ Only tested:
 - That the work which falls due after a freeze adds up to no more than the spare capacity, leaving
   out the servers that its preview lists in `overdue`, `already_overdue` or `already_unplaced`.
 - That a proposal which adds no frozen time to a region leaves nobody in its `overdue`.
+- Which rebuilds a forecast lists, its reasons, and when it's refused. src/forecaster.tests compares
+  it with a model that follows the plan an hour at a time.
 - That every time in a reply is RFC 3339.
 - Who may read, and that no reply tells someone without a role about the fleet.
 - Racing engineers, and surviving crashes during a write.
 - That it works at its quotas. test/largest.stet fills the built server to them, where planning the
-  whole fleet takes a few seconds.
+  whole fleet takes a few seconds. test/largest_forecast.stet asks for 200,000 rebuilds, and
+  slow/slowest_forecast.stet, which the gate doesn't run, for the slowest forecast that we know of.
