@@ -1,15 +1,11 @@
 # Notes
 
 ## Open questions about the spec
-- In a forecast, how long do later plans expect a rebuild that has overrun today to last? It's
-  completed one rebuild time from now, as the ticket says. But if a step comes before that, `/plan`
-  would then allow it one more full rebuild time from that step, so the forecast's plan does too.
-  That can crowd out a server which would fit if the plan knew the real end. It only matters for a
-  rebuild that takes longer than a step.
+None.
 
 ## Rules that must always hold
-1. Planned rebuilds never take a region below its required capacity.
-2. No planned rebuild overlaps a freeze.
+1. Planned rebuilds, catch-ups included, never take a region below its required capacity.
+2. No planned rebuild overlaps a freeze, and so no catch-up does.
 3. Every server is either scheduled once or listed as unplaced with a reason.
 4. A start-by time is real: it isn't in the past, and a rebuild begun then ends by the expiration.
 5. Only a completed rebuild resets a server's age.
@@ -25,6 +21,9 @@
     expiration. It overlaps no freeze, declared or proposed. Counted with all the others and those
     under way, it leaves the required capacity up.
 13. A forecast changes nothing that's stored.
+14. A catch-up never changes a scheduled server's times, or any server's reason.
+15. A catch-up is a whole rebuild of a late server, and never starts in the past.
+16. A server's own plan shows the same catch-up as its region's plan would at that moment.
 
 ## Other rules
 - A start-by time is the latest start, with no slack. An earlier one may be refused, since a freeze
@@ -34,6 +33,10 @@
 - A rebuild may end exactly as its server expires or a freeze starts, and start as a freeze ends.
 - If not all fit, the order that leaves out the fewest wins, and then the one whose left-out servers
   expire later. Servers that tie take the latest slots in order of name, in a preview's plans too.
+- A catch-up waits for freezes, and for the capacity that's held by rebuilds under way, scheduled ones
+  and the catch-ups of more urgent servers. It may use an earlier gap that those couldn't.
+- A late server has no catch-up if its region can't spare it, or if the catch-up would end after the
+  year 9999, which no reply can write. It then holds up nobody.
 - A server's new age counts from when its rebuild is reported complete, which a freeze doesn't stop.
   An abandoned rebuild puts the server back in service at its old age.
 - An expired server still counts toward its region's capacity.
@@ -66,10 +69,14 @@
 ### Decided by the owner
 - A server that's being rebuilt is listed as unplaced, with the reason `rebuilding`. It needs no
   slot, and a freeze declared after it began may overlap it.
-- A server that can't make its deadline gets no late slot. It's unplaced, and an engineer may start
-  its rebuild whenever that's safe.
+- A late server, which is one that's `expired` or `too_late`, stays unplaced, and is given the earliest
+  catch-up that it can have. They're dealt with in order of expiration, and then name. Nothing is
+  reserved, and an engineer may start its rebuild whenever that's safe.
+- Previews and forecasts leave catch-ups out.
 - A rebuild that has overrun is allowed one more full rebuild time from now. It counts as down until
   someone completes or abandons it.
+- Each of a forecast's plans allows an overrun rebuild as long as `/plan` would at that moment, even
+  if that crowds out a server which would fit if the plan knew the real end.
 - An engineer may lengthen a rebuild that has begun, even if it then runs into a freeze.
 - A freeze may be declared that leaves servers overdue. The preview shows the cost first.
 - A plan has only each server's next rebuild. So it never pulls one earlier to make room for a
