@@ -124,3 +124,18 @@ pub fn Timeline.latest_slot(self, deadline: Moment, length: Duration, amount: In
 
   none
 }
+
+// Returns the earliest span of this length that ends by `deadline` and has `amount` free
+// throughout.
+pub fn Timeline.earliest_slot(self, deadline: Moment, length: Duration, amount: Int) -> Span? {
+  require length > 0s
+
+  var start = @steps[0].start
+  for at, step in @steps {
+    if step.start - start >= length { break }
+    if step.free < amount { start = (try @steps.get(at + 1)).start }
+  }
+
+  if deadline - start < length { return none }
+  Span { start, end: start + length }
+}
