@@ -19,11 +19,13 @@ pub type GivenTime = Moment
 const start_of_year_0 = Moment.from_seconds(-62_167_219_200)
 const start_of_year_10000 = Moment.from_seconds(253_402_300_800)
 
+pub const last_sendable = start_of_year_10000 - 1us
+
 // The nearest time that RFC 3339 can write. Older data may have times that a client can't give now.
 pub fn sendable(moment: Moment) -> GivenTime {
   claim if start_of_year_0 <= moment < start_of_year_10000 { result == moment }
 
-  max(start_of_year_0, min(moment, start_of_year_10000 - 1us))
+  max(start_of_year_0, min(moment, last_sendable))
 }
 
 // Capacity is in whatever unit a region's servers share, such as streams or Gbit/s.

@@ -33,6 +33,8 @@ pub type Outcome = scheduled(Span) | unplaced(Reason)
 
 pub data Placement { name: Text, server: Server, outcome: Outcome }
 
+pub fn Placement.is_late(self) -> Bool { @outcome is :unplaced(:expired | :too_late) }
+
 pub spec fn Placement.is_planned_at(self, moment: Moment) -> Bool {
   @outcome is :scheduled(slot) and slot.start <= moment < slot.end
 }

@@ -147,6 +147,16 @@ fn after_started_rebuilds(situation: Situation, unfrozen: Timeline) -> Timeline 
   timeline
 }
 
+// The capacity that's still free from now on, once the plan's rebuilds have their share too.
+pub fn left_free(situation: Situation, plan: [Placement]) -> Timeline {
+  var timeline = after_started_rebuilds(situation, between_freezes(situation))
+  for placed in plan {
+    if placed.outcome is :scheduled(slot) { timeline.reserve(slot, placed.server.profile.capacity) }
+  }
+
+  timeline
+}
+
 fn why_unplaced(server: Server, now: Moment, spare: Int, unfrozen: Timeline) -> Reason {
   if server.down_since is not none { return :rebuilding }
   if server.expires_at() <= now { return :expired }
