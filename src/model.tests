@@ -3,12 +3,13 @@
 import json { Json }
 import time
 import server/scenarios { Reply, TestClient, kill, move_clock, start }
+import ./catch_up { make_catch_ups }
 import ./fleet { NamedServer, Profile, Server }
 import ./forecaster
 import ./impact
 import ./plan { Placement, Situation }
 import ./planner
-import ./scenes { admin, hire, march, with_server }
+import ./scenes { admin, hire, march, time_at, with_server }
 import ./span { Span }
 
 with scenarios
@@ -49,8 +50,6 @@ data Model {
 fn Drawn.profile(self) -> Profile {
   Profile { capacity: @capacity, max_age_hours: @max_age, rebuild_minutes: @takes * 60 }
 }
-
-fn time_at(reply: Reply, path: Str) -> Moment { json.decode<Moment>(reply.json_at(path)) }
 
 fn this_hour() -> Moment { Moment.from_seconds(Clock.now().seconds() / 3_600 * 3_600) }
 
@@ -211,6 +210,8 @@ data SentEntry is Json {
   start_by: Moment? = none,
   finish_by: Moment? = none,
   reason: Text? = none,
+  catch_up_start: Moment? = none,
+  catch_up_finish: Moment? = none,
 }
 
 data SentRegion is Json {
@@ -232,13 +233,39 @@ fn entry_for(placed: Placement) -> SentEntry {
   }
 }
 
+fn entries_in(situation: Situation) -> List<SentEntry> {
+  plan = planner.make_plan(situation)
+  catch_ups = make_catch_ups(situation, plan)
+  plan.map(placed => {
+    slot = catch_ups.first_where(it => it.name == placed.name)?.slot
+    SentEntry { ..entry_for(placed), catch_up_start: slot?.start, catch_up_finish: slot?.end }
+  })
+}
+
+// `entry` is from the region's plan, which was made a few milliseconds ago. Only a catch-up may
+// have moved since, and it has to be the one that the region had at some moment during this
+// request.
+fn expect_own_plan(client: TestClient, situation: Situation, entry: SentEntry) {
+  asked_at = Clock.now()
+  own = json.decode_strict<SentEntry>(client.get("/servers/{entry.server}/plan").body)
+  answered_at = Clock.now()
+  SentEntry { catch_up_start, catch_up_finish, .. } = own
+  expect own == SentEntry { ..entry, catch_up_start, catch_up_finish }
+
+  // The reply has no `as_of`, but a catch-up that moves with the clock starts whole hours after it.
+  implied = asked_at + ((catch_up_start else asked_at) - asked_at) % 1h
+  expect [asked_at, implied, answered_at].any(now => {
+    asked_at <= now <= answered_at and entries_in(Situation { ..situation, now }).has(own)
+  })
+}
+
 fn Model.expect_plan(self, client: TestClient) {
   sent = json.decode_strict<SentPlan>(client.get("/plan").body)
   expect 0s <= Clock.now() - sent.as_of < 1s
   expect sent.regions.map(it => it.region).join(" ") == "east west"
   for place in Place.all {
     (region, situation) = (sent.regions[Int(place)], @situation(place, sent.as_of))
-    entries = planner.make_plan(situation).map(it => entry_for(it))
+    entries = entries_in(situation)
     expect region == SentRegion {
       region: place.name,
       total_capacity: situation.servers.sum(it => it.server.profile.capacity),
@@ -249,9 +276,7 @@ fn Model.expect_plan(self, client: TestClient) {
       unplaced: entries.filter(it => it.reason is not none).sorted_by(it => it.expires_at),
     }
 
-    for entry in entries {
-      expect json.decode_strict<SentEntry>(client.get("/servers/{entry.server}/plan").body) == entry
-    }
+    for entry in entries { expect_own_plan(client, situation, entry) }
   }
 }
 

@@ -4,9 +4,11 @@ import json { Json }
 import server/http { Request, SignedIn }
 import server/verbs { Verbs }
 import ./access
+import ./catch_up { make_catch_ups }
 import ./fleet { Name, sendable }
 import ./plan { are_by_name, lists_each_name, Placement, Reason, Situation }
 import ./planner
+import ./span { Span }
 import ./state { database, State }
 
 // Planning the largest fleet takes seconds, which is more than a request usually gets.
@@ -19,13 +21,16 @@ pub fn add_routes(edit router: http.Router<Text>) {
   })
 }
 
-// A scheduled server has `start_by` and `finish_by`, and an unplaced one has `reason`.
+// A scheduled server has `start_by` and `finish_by`, and an unplaced one has `reason`. A late one
+// also has the times of its catch-up, if it can be given one.
 data Entry is Json {
   server: Text,
   expires_at: Moment,
   start_by: Moment? = none,
   finish_by: Moment? = none,
   reason: Reason? = none,
+  catch_up_start: Moment? = none,
+  catch_up_finish: Moment? = none,
 }
 
 // Whether the entry says just what the plan does about this server.
@@ -38,13 +43,18 @@ spec fn Entry.shows(self, placed: Placement) -> Bool {
     }
 }
 
-fn entry_for(placed: Placement) -> Entry {
+fn entry_for(placed: Placement, catch_up: Span?) -> Entry {
   claim result.shows(placed)
 
   entry = Entry { server: placed.name, expires_at: sendable(placed.server.expires_at()) }
   match placed.outcome {
     :scheduled(slot) => Entry { ..entry, start_by: slot.start, finish_by: slot.end }
-    :unplaced(reason) => Entry { ..entry, reason }
+    :unplaced(reason) => Entry {
+      ..entry,
+      reason,
+      catch_up_start: catch_up?.start,
+      catch_up_finish: catch_up?.end,
+    }
   }
 }
 
@@ -89,6 +99,7 @@ fn plan_region(region: Str, situation: Situation) -> RegionPlan {
 
   plan = planner.make_plan(situation)
   proof lists_each_name(situation, plan)
+  catch_ups = Map.of(make_catch_ups(situation, plan), it => (it.name, it))
   var scheduled = List<Entry>(), unplaced = List<Entry>()
   for done, placed in plan {
     invariant every name: Text {
@@ -97,8 +108,8 @@ fn plan_region(region: Str, situation: Situation) -> RegionPlan {
     }
 
     match placed.outcome {
-      :scheduled(_) => scheduled.push(entry_for(placed))
-      :unplaced(_) => unplaced.push(entry_for(placed))
+      :scheduled(_) => scheduled.push(entry_for(placed, none))
+      :unplaced(_) => unplaced.push(entry_for(placed, catch_ups.get(placed.name)?.slot))
     }
   }
 
@@ -175,6 +186,12 @@ fn plan_server(state: State, name: Str, now: Moment) -> Entry {
   }
 
   region = error.found(state.servers.get(name)).region
-  plan = planner.make_plan(state.situation(region, state.freezes_after(now), now))
-  entry_for(plan.first_where(it => it.name == name) else panic("a plan has every server"))
+  today = state.situation(region, state.freezes_after(now), now)
+  plan = planner.make_plan(today)
+  own = plan.first_where(it => it.name == name) else panic("a plan has every server")
+  if not own.is_late() { return entry_for(own, none) }
+
+  catch_ups = make_catch_ups(today, plan)
+  catch_up = catch_ups.first_where(it => it.name == name) else panic("every late server is listed")
+  entry_for(own, catch_up.slot)
 }

@@ -1,6 +1,9 @@
-import server/scenarios { day, move_clock }
+import time
+import server/scenarios { Reply, TestClient, day, move_clock, stored_rows }
 import ./samples { ancient, region }
-import ./scenes { add_server, engineer_in_east, freeze_json, hire, march, with_server }
+import ./scenes {
+  add_server, endless_json, engineer_in_east, freeze_json, hire, march, time_at, with_server,
+}
 
 with scenarios
 
@@ -28,7 +31,7 @@ test "the plan follows the region's capacity, the freezes that apply to it, and 
 
     move_clock(day * 10)
     expect ann.get("/plan?region=west").json_at("regions") == """
-      [\{"region":"west","total_capacity":10,"required_capacity":0,"scheduled":[],"unplaced":[\{"server":"w","expires_at":"{march("11T00:00")}","reason":"expired"}]}]
+      [\{"region":"west","total_capacity":10,"required_capacity":0,"scheduled":[],"unplaced":[\{"server":"w","expires_at":"{march("11T00:00")}","reason":"expired","catch_up_start":"{march("12T00:00")}","catch_up_finish":"{march("12T01:00")}"}]}]
       """
     expect ann.get("/plan?region=north").status() == 404
   })
@@ -37,4 +40,153 @@ test "the plan follows the region's capacity, the freezes that apply to it, and 
 test "a stored server that expired before the year 0 is planned as expiring in that year" {
   sent = plan_region("east", region(1, [ancient("a")]))
   expect "{sent.unplaced[0].expires_at}" == "0000-01-01T00:00:00.000Z"
+}
+
+// Its maximum age is 720 hours. Returns when it expires.
+fn add_expiring(
+  engineer: TestClient,
+  name: Str,
+  expires_in: Duration,
+  minutes: Int = 60,
+  region: Str = "east",
+) -> Moment {
+  body = json.object()
+    .put("name", name)
+    .put("region", region)
+    .put("capacity", 1)
+    .put("max_age_hours", 720)
+    .put("rebuild_minutes", minutes)
+    .put("built_at", time.format(Clock.now() + expires_in - 720h))
+  time_at(engineer.post("/servers", body.finish()), "expires_at")
+}
+
+fn freeze_until(start: Duration, end: Duration) -> Text {
+  json.object()
+    .put("title", "Premiere")
+    .put("starts_at", time.format(Clock.now() + start))
+    .put("ends_at", time.format(Clock.now() + end))
+    .finish()
+}
+
+fn expect_catch_up_now(client: TestClient, place: Int, name: Str, reason: Str, length: Duration) {
+  (plan, path) = (client.get("/plan"), "regions.0.unplaced.{place}")
+  expect plan.text_at("{path}.server") == name and plan.text_at("{path}.reason") == reason
+  expect time_at(plan, "{path}.catch_up_start") == time_at(plan, "as_of")
+  expect time_at(plan, "{path}.catch_up_finish") == time_at(plan, "as_of") + length
+
+  own = client.get("/servers/{name}/plan")
+  expect own.text_at("reason") == reason and own.is_time_near("catch_up_start", 0s)
+  expect time_at(own, "catch_up_finish") == time_at(own, "catch_up_start") + length
+}
+
+// Returns the server's own plan, once it has checked that neither route gives it a catch-up.
+fn without_catch_up(client: TestClient, name: Str) -> Reply {
+  own = client.get("/servers/{name}/plan")
+  expect own.status() == 200 and not own.contains("catch_up")
+  expect client.get("/plan").body.contains(own.body)
+  own
+}
+
+test "an expired server has a catch-up until its rebuild starts, and again if that's abandoned" {
+  with_server(() => {
+    ann = engineer_in_east(0)
+    _ = add_expiring(ann, "a", -day)
+    stored = stored_rows()
+    expect_catch_up_now(ann, 0, "a", "expired", 60m)
+    expect stored_rows() == stored
+
+    _ = ann.post("/servers/a/rebuild/start", "")
+    expect without_catch_up(ann, "a").text_at("reason") == "rebuilding"
+    _ = ann.post("/servers/a/rebuild/abandon", "")
+    expect_catch_up_now(ann, 0, "a", "expired", 60m)
+    for step in ["start", "complete"] { _ = ann.post("/servers/a/rebuild/{step}", "") }
+    expect without_catch_up(ann, "a").is_time_near("finish_by", day * 30)
+  })
+}
+
+test "a catch-up follows the server's rebuild time, and goes once it's no longer late" {
+  with_server(() => {
+    ann = engineer_in_east(0)
+    expired_at = add_expiring(ann, "a", -day)
+    _ = ann.patch("/servers/a", `{"rebuild_minutes":45}`)
+    expect_catch_up_now(ann, 0, "a", "expired", 45m)
+    _ = ann.patch("/servers/a", `{"max_age_hours":768}`)
+    expect time_at(without_catch_up(ann, "a"), "finish_by") == expired_at + day * 2
+  })
+}
+
+fn names_at(reply: Reply, list: Str) -> Text {
+  List.filled_by(reply.int_at("{list}.size"), i => reply.text_at("{list}.{i}.server")).join(" ")
+}
+
+test "late servers catch up together if there's room, and previews and forecasts leave that out" {
+  with_server(() => {
+    ann = engineer_in_east(0)
+    _ = add_expiring(ann, "a", -day)
+    _ = add_expiring(ann, "b", day * -2, minutes: 120)
+    _ = add_expiring(ann, "c", 30m, minutes: 90)
+    day_5 = add_expiring(ann, "d", day * 5)
+    expect names_at(ann.get("/plan"), "regions.0.unplaced") == "b a c"
+    expect_catch_up_now(ann, 0, "b", "expired", 120m)
+    expect_catch_up_now(ann, 1, "a", "expired", 60m)
+    expect_catch_up_now(ann, 2, "c", "too_late", 90m)
+    expect time_at(without_catch_up(ann, "d"), "finish_by") == day_5
+
+    preview = ann.post("/freezes/preview", freeze_until(day * 2, day * 3))
+    expect names_at(preview, "regions.0.already_unplaced") == "b a c"
+    for list in "overdue already_overdue pulled_earlier still_rebuilding rebuilt_again".words() {
+      expect preview.json_at("regions.0.{list}") == "[]"
+    }
+
+    until = json.object().put("until", time.format(Clock.now() + day * 10)).finish()
+    forecast = ann.post("/regions/east/forecast", until)
+    expect names_at(forecast, "rebuilds") == "d" and names_at(forecast, "overdue") == "b a c"
+    expect not preview.contains("catch_up") and not forecast.contains("catch_up")
+  })
+}
+
+test "a server that's unplaced for another reason has no catch-up" {
+  with_server(() => {
+    (ann, rita) = (engineer_in_east(0), hire("rita", "release_manager"))
+    _ = ann.put("/regions/west", `{"required_capacity":1}`)
+    _ = add_expiring(ann, "a", day * 5)
+    _ = add_expiring(ann, "w", day * 5, region: "west")
+    _ = rita.post("/freezes", freeze_until(-1h, day * 10))
+    expect without_catch_up(ann, "a").text_at("reason") == "frozen"
+    expect without_catch_up(ann, "w").text_at("reason") == "no_spare_capacity"
+  })
+}
+
+test "a late server has no catch-up if it can't be spared, or is frozen until the end of 9999" {
+  with_server(() => {
+    (ann, rita) = (engineer_in_east(1), hire("rita", "release_manager"))
+    _ = add_expiring(ann, "a", -day)
+    expect without_catch_up(ann, "a").text_at("reason") == "expired"
+    _ = ann.put("/regions/east", `{"required_capacity":0}`)
+    expect_catch_up_now(ann, 0, "a", "expired", 60m)
+    _ = rita.post("/freezes", endless_json(march("01T00:00")))
+    expect without_catch_up(ann, "a").text_at("reason") == "expired"
+  })
+}
+
+test "engineers can follow the catch-ups in turn, and a scheduled server doesn't move" {
+  with_server(() => {
+    (ann, rita) = (engineer_in_east(2), hire("rita", "release_manager"))
+    for name in ["a", "b"] { _ = add_expiring(ann, name, -day) }
+    _ = add_expiring(ann, "c", 4h)
+    _ = rita.post("/freezes", freeze_json("01T00:00", "01T10:30"))
+    scheduled = without_catch_up(ann, "c")
+    expect ann.get("/servers/a/plan").text_at("catch_up_start") == march("01T10:30")
+    expect ann.get("/servers/b/plan").text_at("catch_up_start") == scheduled.text_at("finish_by")
+
+    for name in ["a", "c", "b"] {
+      expect name == "b" or ann.get("/servers/c/plan").body == scheduled.body
+      start = if name == "c" { "start_by" } else { "catch_up_start" }
+      due = time_at(ann.get("/servers/{name}/plan"), start)
+      move_clock(due - Clock.now() + 1ms)  // It rounds down to whole milliseconds.
+      expect ann.post("/servers/{name}/rebuild/start", "").status() == 200
+      move_clock(1h)
+      expect ann.post("/servers/{name}/rebuild/complete", "").status() == 200
+    }
+  })
 }

@@ -24,6 +24,8 @@ pub fn hire(name: Str, role: Str) -> TestClient {
 // Scenes start just after 09:00 on 2027-03-01. This turns "02T10:30" into a time in that month.
 pub fn march(time: Str) -> Text { "2027-03-{time}:00.000Z" }
 
+pub fn time_at(reply: Reply, path: Str) -> Moment { json.decode<Moment>(reply.json_at(path)) }
+
 // Returns an engineer, who has added the region "east".
 pub fn engineer_in_east(required_capacity: Int) -> TestClient {
   ann = hire("ann", "engineer")
