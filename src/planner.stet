@@ -149,8 +149,27 @@ fn after_started_rebuilds(situation: Situation, unfrozen: Timeline) -> Timeline 
 
 // The capacity that's still free from now on, once the plan's rebuilds have their share too.
 pub fn left_free(situation: Situation, plan: [Placement]) -> Timeline {
+  claim result.origin() == situation.now
+  claim every moment: Moment {
+    if situation.now <= moment {
+      if situation.is_frozen(moment) {
+        result.free_at(moment) <= 0
+      } else {
+        result.free_at(moment)
+          == situation.available(moment) - planned_down(plan, moment) - situation.required_capacity
+      }
+    }
+  }
+
   var timeline = after_started_rebuilds(situation, between_freezes(situation))
-  for placed in plan {
+  spec open = timeline
+  for done, placed in plan {
+    invariant every moment: Moment {
+      if situation.now <= moment {
+        timeline.free_at(moment) == open.free_at(moment) - planned_down(plan[..done], moment)
+      }
+    }
+
     if placed.outcome is :scheduled(slot) { timeline.reserve(slot, placed.server.profile.capacity) }
   }
 

@@ -4,7 +4,7 @@ import json { Json }
 import server/http { Request, SignedIn }
 import server/verbs { Verbs }
 import ./access
-import ./catch_up { make_catch_ups }
+import ./catch_up { CatchUp, make_catch_ups }
 import ./fleet { Name, sendable }
 import ./plan { are_by_name, lists_each_name, Placement, Reason, Situation }
 import ./planner
@@ -43,8 +43,24 @@ spec fn Entry.shows(self, placed: Placement) -> Bool {
     }
 }
 
+// Whether the entry has the times of its server's catch-up, and neither field if there's none.
+spec fn Entry.shows_catch_up(self, catch_ups: [CatchUp]) -> Bool {
+  if @reason is some(:expired | :too_late) {
+    any it in catch_ups {
+      it.name == @server and @catch_up_start == it.slot?.start and @catch_up_finish == it.slot?.end
+    }
+  } else {
+    @catch_up_start is none and @catch_up_finish is none
+  }
+}
+
 fn entry_for(placed: Placement, catch_up: Span?) -> Entry {
   claim result.shows(placed)
+  claim if placed.outcome is :unplaced(_) {
+    result.catch_up_start == catch_up?.start and result.catch_up_finish == catch_up?.end
+  } else {
+    result.catch_up_start is none and result.catch_up_finish is none
+  }
 
   entry = Entry { server: placed.name, expires_at: sendable(placed.server.expires_at()) }
   match placed.outcome {
@@ -84,9 +100,15 @@ spec fn RegionPlan.shows(self, situation: Situation, plan: [Placement]) -> Bool 
     }
 }
 
+spec fn RegionPlan.shows_catch_ups(self, catch_ups: [CatchUp]) -> Bool {
+  every entry in @scheduled { entry.shows_catch_up(catch_ups) }
+    and every entry in @unplaced { entry.shows_catch_up(catch_ups) }
+}
+
 fn plan_region(region: Str, situation: Situation) -> RegionPlan {
   proved require are_by_name(situation.servers)
   claim result.region == region and result.shows(situation, planner.make_plan(situation))
+  claim result.shows_catch_ups(make_catch_ups(situation, planner.make_plan(situation)))
   claim every i in 1..result.scheduled.size {
     result.scheduled[i - 1].start_by is some(earlier)
       and result.scheduled[i].start_by is some(later)
@@ -99,7 +121,16 @@ fn plan_region(region: Str, situation: Situation) -> RegionPlan {
 
   plan = planner.make_plan(situation)
   proof lists_each_name(situation, plan)
-  catch_ups = Map.of(make_catch_ups(situation, plan), it => (it.name, it))
+  catch_ups = make_catch_ups(situation, plan)
+  by_name = Map.of(catch_ups, it => (it.name, it))
+  prove every placed in plan {
+    if placed.is_late() {
+      by_name.get(placed.name) is some(own) and own.name == placed.name and catch_ups.has(own)
+    } else {
+      not by_name.has(placed.name)
+    }
+  }
+
   var scheduled = List<Entry>(), unplaced = List<Entry>()
   for done, placed in plan {
     invariant every name: Text {
@@ -107,9 +138,12 @@ fn plan_region(region: Str, situation: Situation) -> RegionPlan {
         == plan[..done].count(it => it.name == name)
     }
 
+    invariant every entry in scheduled { entry.shows_catch_up(catch_ups) }
+    invariant every entry in unplaced { entry.shows_catch_up(catch_ups) }
+
     match placed.outcome {
       :scheduled(_) => scheduled.push(entry_for(placed, none))
-      :unplaced(_) => unplaced.push(entry_for(placed, catch_ups.get(placed.name)?.slot))
+      :unplaced(_) => unplaced.push(entry_for(placed, by_name.get(placed.name)?.slot))
     }
   }
 
@@ -153,6 +187,7 @@ fn plan_fleet(state: State, scope: Scope, now: Moment) -> PlanReply {
       any situation: Situation {
         state.is_situation(situation, sent.region, now)
           and sent.shows(situation, planner.make_plan(situation))
+          and sent.shows_catch_ups(make_catch_ups(situation, planner.make_plan(situation)))
       }
     }
   }
@@ -182,6 +217,7 @@ fn plan_server(state: State, name: Str, now: Moment) -> Entry {
     result.server == name and state.servers.row(name) is some(server) and any situation: Situation {
       state.is_situation(situation, server.region, now)
         and any placed in planner.make_plan(situation) { result.shows(placed) }
+        and result.shows_catch_up(make_catch_ups(situation, planner.make_plan(situation)))
     }
   }
 

@@ -129,9 +129,29 @@ pub fn Timeline.latest_slot(self, deadline: Moment, length: Duration, amount: In
 // throughout.
 pub fn Timeline.earliest_slot(self, deadline: Moment, length: Duration, amount: Int) -> Span? {
   require length > 0s
+  claim if result is some(slot) {
+    slot.end - slot.start == length and slot.end <= deadline and @has_room(slot, amount)
+  }
+
+  claim every other: Span {
+    if other.end - other.start == length and other.end <= deadline and @has_room(other, amount) {
+      result is some(slot) and slot.start <= other.start
+    }
+  }
 
   var start = @steps[0].start
   for at, step in @steps {
+    // There's room from `start` up to the next step.
+    invariant any i in 0..@steps.size { i <= at and @steps[i].start == start }
+    invariant every i in 0..at {
+      if start <= @steps[i].start { amount <= @steps[i].free }
+    }
+
+    // No slot that fits starts before `start`, which is why the first one found is the earliest.
+    invariant every other: Span {
+      if other.end - other.start == length and @has_room(other, amount) { start <= other.start }
+    }
+
     if step.start - start >= length { break }
     if step.free < amount { start = (try @steps.get(at + 1)).start }
   }
