@@ -163,6 +163,14 @@ pub fn left_free(situation: Situation, plan: [Placement]) -> Timeline {
 
   var timeline = after_started_rebuilds(situation, between_freezes(situation))
   spec open = timeline
+
+  // Before any of the plan is counted, what's free outside freezes is what the region can spare.
+  prove every moment: Moment {
+    if situation.now <= moment and not situation.is_frozen(moment) {
+      open.free_at(moment) == situation.available(moment) - situation.required_capacity
+    }
+  }
+
   for done, placed in plan {
     invariant every moment: Moment {
       if situation.now <= moment {

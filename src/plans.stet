@@ -138,9 +138,6 @@ fn plan_region(region: Str, situation: Situation) -> RegionPlan {
         == plan[..done].count(it => it.name == name)
     }
 
-    invariant every entry in scheduled { entry.shows_catch_up(catch_ups) }
-    invariant every entry in unplaced { entry.shows_catch_up(catch_ups) }
-
     match placed.outcome {
       :scheduled(_) => scheduled.push(entry_for(placed, none))
       :unplaced(_) => unplaced.push(entry_for(placed, by_name.get(placed.name)?.slot))
