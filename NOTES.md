@@ -33,10 +33,7 @@ None.
 - A rebuild may end exactly as its server expires or a freeze starts, and start as a freeze ends.
 - If not all fit, the order that leaves out the fewest wins, and then the one whose left-out servers
   expire later. Servers that tie take the latest slots in order of name, in a preview's plans too.
-- A catch-up waits for freezes, and for the capacity that's held by rebuilds under way, scheduled ones
-  and the catch-ups of more urgent servers. It may use an earlier gap that those couldn't.
-- A late server has no catch-up if its region can't spare it, or if the catch-up would end after the
-  year 9999, which no reply can write. It then holds up nobody.
+- A late server that can't be given a catch-up holds up no other.
 - A server's new age counts from when its rebuild is reported complete, which a freeze doesn't stop.
   An abandoned rebuild puts the server back in service at its old age.
 - An expired server still counts toward its region's capacity.

@@ -2,8 +2,9 @@
 
 An HTTP service that works backward from servers' maximum ages to rebuild dates that respect spare
 capacity and freezes around big premieres. Engineers register servers and report rebuilds, and
-release managers declare freezes. It gives each server's start-by time, shows which servers a
-proposed freeze would leave overdue, and forecasts every rebuild up to a date.
+release managers declare freezes. It gives each server's start-by time, or a catch-up time if it's
+late, shows which servers a proposed freeze would leave overdue, and forecasts every rebuild up to a
+date.
 
 ## Running it
 
@@ -53,7 +54,7 @@ proposed or declared has to start before the year 9000 in UTC, and may last unti
 | `POST /servers/:server/rebuild/start`, `/complete`, `/abandon` | engineer | |
 | `POST /freezes`, `DELETE /freezes/:id` | release manager | `title`, `starts_at`, `ends_at`, and `regions` unless it's for all |
 | `GET /plan`, `/plan?region=` | any role | each region's `scheduled` and `unplaced` servers |
-| `GET /servers/:server/plan` | any role | its `start_by` and `finish_by`, or its `reason` |
+| `GET /servers/:server/plan` | any role | its `start_by` and `finish_by`, or its `reason` and any [catch-up](#catch-ups) |
 | `POST /freezes/preview` | any role | takes a freeze, and saves nothing |
 | `POST /regions/:region/forecast` | any role | `until`, and optionally `step_hours` and a `proposal`. Saves nothing |
 | `GET /healthz` | anyone | |
@@ -93,6 +94,27 @@ two lists is an estimate**.
 
 The planner tries three orders, and not every arrangement. So where rebuilds differ in size and room
 is tight, a server may be `crowded` or `crowded_after` though another arrangement would fit it.
+
+## Catch-ups
+
+A late server, which is one that's `expired` or `too_late`, stays in `unplaced` with its reason. In
+`GET /plan` and `GET /servers/:server/plan`, its entry also says how soon it could be rebuilt:
+
+    {"server": "a", "expires_at": "2027-02-28T09:00:00.000Z", "reason": "expired",
+     "catch_up_start": "2027-03-01T09:00:00.000Z", "catch_up_finish": "2027-03-01T10:00:00.000Z"}
+
+`catch_up_start` is the earliest start, which is normally the plan's `as_of`, and `catch_up_finish`
+is one rebuild time later. Like any planned rebuild, a catch-up overlaps no freeze and leaves the
+required capacity up. It gets the room that's left by rebuilds which are under way or scheduled, and
+never moves those. Late servers are dealt with in order of `expires_at`, and then name, though one may
+fit a gap that was too small for a more urgent one, and so start sooner.
+
+Both fields are left out for any other server, and for a late one that can't be given a catch-up.
+That's when its region can't spare it even with every other server up, or when the catch-up couldn't
+end by the end of 9999, as under a freeze that lasts until then.
+
+Nothing is stored or reserved, so an engineer starts, completes or abandons the rebuild as usual.
+Previews and forecasts leave catch-ups out.
 
 ## Forecasts
 
@@ -143,12 +165,23 @@ Its limits:
 - A plan has each region that was asked for, and each of its stored servers exactly once.
 - No planned rebuild overlaps a stored freeze or takes its region below the required capacity.
   Rebuilds already under way count as down until they're expected to end.
-- Each slot is a whole rebuild, which starts no earlier than now and ends by the expiration.
+- Each scheduled slot is a whole rebuild, which starts no earlier than now and ends by the expiration.
 - An unplaced server's reason is the first that applies.
-- Without moving the others, no rebuild could start later and no unplaced server could fit.
+- Without moving the others, no scheduled rebuild could start later, and no unplaced server could fit
+  before it expires.
 - The times and reasons in a reply, for a region or for one server, are that plan's. Every route
   gives the planner the servers in the same order, which is what breaks ties. (An expiration before
   the year 0, which only older data can have, is sent as the start of that year.)
+
+**Catch-ups** are proved over the same stretch (src/catch_up.stet has the wording):
+- Only a late server has one. It's a whole rebuild, which starts no earlier than now and ends by the
+  end of 9999.
+- No catch-up overlaps a stored freeze. Counted with all the others, the scheduled rebuilds and those
+  under way, it leaves the required capacity up.
+- In order of expiration and then name, each late server has the earliest catch-up that fits beside
+  those before it, and has none only if none fits.
+- The catch-ups in a reply, for a region or for one server, are those. The other times and the reasons
+  are still those of the plan, which is made without them.
 
 **Previews** are proved over the same stretch (src/trial.stet and src/impact.stet have the wording):
 - A preview has each region that the freeze covers, and compares its plans with and without it.
@@ -186,8 +219,8 @@ That the listed rebuilds are the ones that following the plan would give is only
   a person's roles is only tested.
 
 The proofs are about calls that return, and take the store's word for its tables and indexes. Those
-of plans, previews and forecasts stop short of the handlers, which check the caller's role, read the
-clock and pass the request on.
+of plans, catch-ups, previews and forecasts stop short of the handlers, which check the caller's role,
+read the clock and pass the request on.
 
 Only checked as each change is saved: the quotas, and that only the admin grants roles.
 
@@ -205,5 +238,6 @@ Only tested:
 - Who may read, and that no reply tells someone without a role about the fleet.
 - Racing engineers, and surviving crashes during a write.
 - That it works at its quotas. test/largest.stet fills the built server to them, where planning the
-  whole fleet takes a few seconds. test/largest_forecast.stet asks for 200,000 rebuilds, and
-  slow/slowest_forecast.stet, which the gate doesn't run, for the slowest forecast that we know of.
+  whole fleet takes a few seconds. test/largest_catch_up.stet plans a fleet in which every server is
+  late. test/largest_forecast.stet asks for 200,000 rebuilds, and slow/slowest_forecast.stet, which
+  the gate doesn't run, for the slowest forecast that we know of.
