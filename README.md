@@ -161,10 +161,14 @@ Its limits:
 
 ## What's proved, and what's tested
 
-**Plans** are proved from the stored rows to the record that's sent (src/plan.stet has the wording):
+Plans, catch-ups, previews and forecasts are proved from the stored data to the values in the reply.
+Checking the caller's role, reading the clock and the request, and writing the JSON are only tested.
+These proofs count a rebuild that's under way as down until it's expected to end. No proof says that
+every request gets an answer, and all of them trust the store's tables and indexes.
+
+**Plans** (src/plan.stet has the wording):
 - A plan has each region that was asked for, and each of its stored servers exactly once.
 - No planned rebuild overlaps a stored freeze or takes its region below the required capacity.
-  Rebuilds already under way count as down until they're expected to end.
 - Each scheduled slot is a whole rebuild, which starts no earlier than now and ends by the expiration.
 - An unplaced server's reason is the first that applies.
 - Without moving the others, no scheduled rebuild could start later, and no unplaced server could fit
@@ -173,22 +177,25 @@ Its limits:
   gives the planner the servers in the same order, which is what breaks ties. (An expiration before
   the year 0, which only older data can have, is sent as the start of that year.)
 
-**Catch-ups** are proved over the same stretch (src/catch_up.stet has the wording):
+**Catch-ups** (src/catch_up.stet has the wording):
 - Only a late server has one. It's a whole rebuild, which starts no earlier than now and ends by the
   end of 9999.
 - No catch-up overlaps a stored freeze. Counted with all the others, the scheduled rebuilds and those
-  under way, it leaves the required capacity up.
+  under way, it leaves the required capacity up. Only each server's next rebuild is counted, so a
+  catch-up that's long or far off may take the room that another server will need for a later one.
 - In order of expiration and then name, each late server has the earliest catch-up that fits beside
   those before it, and has none only if none fits.
-- The catch-ups in a reply, for a region or for one server, are those. The other times and the reasons
-  are still those of the plan, which is made without them.
+- A region's plan and a server's own plan both show these catch-ups.
+- A catch-up never changes a scheduled server's times, or any server's reason.
 
-**Previews** are proved over the same stretch (src/trial.stet and src/impact.stet have the wording):
+**Previews** (src/trial.stet and src/impact.stet have the wording):
 - A preview has each region that the freeze covers, and compares its plans with and without it.
 - Each of the six lists has every server that belongs in it and no others, with the right times and
-  reasons. A server that would lose its slot, or is `outlasted` or `crowded_after`, is listed exactly
-  once across `overdue` and `already_overdue`, by the two rules above. `overdue_count` counts each
-  server in `overdue` once.
+  reasons. Past each server's next rebuild the lists go by the best case, so an empty `overdue` doesn't
+  prove that the freeze leaves nobody overdue.
+- A server that would lose its slot, or is `outlasted` or `crowded_after`, is listed exactly once
+  across `overdue` and `already_overdue`, in the list that [Routes](#routes) gives for it.
+  `overdue_count` counts each server in `overdue` once.
 - If its next rebuild goes as planned, an `outlasted` server would expire before it could be rebuilt
   after the freeze, whatever further rebuilds it had before. One that's `rebuilt_again` needs a
   further rebuild, and the freezes leave a gap after its next for one that would see it through.
@@ -196,8 +203,7 @@ Its limits:
 - The `crowded_after` servers are those that the same planner crowds out in the best case. Each of
   a preview's plans gives the planner the servers in order of name.
 
-**Forecasts** are proved over the same stretch, with any proposal counted as a declared freeze
-(src/forecast.stet has the wording):
+**Forecasts,** with any proposal counted as a declared freeze (src/forecast.stet has the wording):
 - A server is in `overdue`, once, exactly when the listed rebuilds, and any under way, would leave it
   in service at its maximum age by `until`. Its `expires_at` is the one that they leave it with.
 - Every listed rebuild is a whole one of one of the region's servers. It starts before `until`, no
@@ -207,20 +213,17 @@ Its limits:
 - Both lists are in order.
 - The compiler checks that the route saves nothing.
 
-That the listed rebuilds are the ones that following the plan would give is only tested.
-
 **Of every route,** these are proved, and also checked on every change:
 - A server gets younger only as its rebuild is completed, and then its age is zero. The compiler
-  checks that only the handler of `/rebuild/complete` can complete one, so abandoning can't.
+  checks that only the handler of `/rebuild/complete` can complete one, so abandoning can't. A server
+  is known by its name, so one that's registered under a new name has whatever age it's given.
 - A rebuild starts only if it overlaps no freeze and leaves the required capacity up. The route's
-  own check is proved to refuse only for a true reason.
+  own check is proved to refuse only for a true reason. This is judged as the rebuild starts, so a
+  later change, such as a longer rebuild time or a retired server, may still put it in a freeze or
+  leave its region short.
 - Every server's region exists.
 - Only engineers change regions and servers, and only release managers change freezes. Looking up
   a person's roles is only tested.
-
-The proofs are about calls that return, and take the store's word for its tables and indexes. Those
-of plans, catch-ups, previews and forecasts stop short of the handlers, which check the caller's role,
-read the clock and pass the request on.
 
 Only checked as each change is saved: the quotas, and that only the admin grants roles.
 
@@ -232,8 +235,8 @@ Only tested:
 - That the work which falls due after a freeze adds up to no more than the spare capacity, leaving
   out the servers that its preview lists in `overdue`, `already_overdue` or `already_unplaced`.
 - That a proposal which adds no frozen time to a region leaves nobody in its `overdue`.
-- Which rebuilds a forecast lists, its reasons, and when it's refused. src/forecaster.tests compares
-  it with a model that follows the plan an hour at a time.
+- That a forecast lists the rebuilds that following the plan would give, its reasons, and when it's
+  refused. src/forecaster.tests compares it with a model that follows the plan an hour at a time.
 - That every time in a reply is RFC 3339.
 - Who may read, and that no reply tells someone without a role about the fleet.
 - Racing engineers, and surviving crashes during a write.
