@@ -11,7 +11,9 @@ fn enter(path: Str, name: Str) -> TestClient {
   as_user(name).with_login(anonymous().post(path, "name={name}&password={name}+password", :form))
 }
 
-pub fn admin() -> TestClient { enter("/login", "root") }
+pub fn logged_in(name: Str) -> TestClient { enter("/login", name) }
+
+pub fn admin() -> TestClient { logged_in("root") }
 
 pub fn sign_up(name: Str) -> TestClient { enter("/join", name) }
 
