@@ -1,5 +1,5 @@
 import server/scenarios { TestClient, start }
-import ./scenes { admin, hire, logged_in, with_server }
+import ./scenes { admin, hire, logged_in, sign_up, with_server }
 
 with scenarios
 
@@ -35,6 +35,60 @@ test "a new admin shuts out the old one, and a start that adds nobody changes no
       restart_as(name)
       expect boss.get("/roles").json_at("items") == roles
       for other in ["root", "erin"] { expect logged_in(other).get("/roles").status() == 403 }
+    }
+  })
+}
+
+type Who = root | boss | erin
+type Event = join(Who) | start_as(Who) | grant(by: Who, to: Who, role: Role?)
+type Events = List<Event> where it.size <= 10
+
+// Who has an account, with the token that they first got, and what they may do.
+data Company { tokens: Map<Text, TestClient>, admin: Who, roles: Map<Text, Role> }
+
+fn Company.act(edit self, event: Event) {
+  match event {
+    :join(who) => if not @tokens.has(who.name) { @tokens[who.name] = sign_up(who.name) }
+    :start_as(who) => {
+      restart_as(who.name)
+      if @tokens.has(who.name) { return }
+      _ = @roles.swap_remove(@admin.name)
+      @admin = who
+      @tokens[who.name] = logged_in(who.name)
+    }
+    :grant(by, to, role) => {
+      client = @tokens.get(by.name) else return
+      roles: List<Role> = if role is some(it) { [it] } else { [] }
+      status = client.put("/roles/{to}", json.encode(Grant { roles })).status()
+      expect status == if by != @admin { 403 } else if @tokens.has(to.name) { 200 } else { 404 }
+      if status != 200 { return }
+      _ = @roles.swap_remove(to.name)
+      if role is some(it) { @roles[to.name] = it }
+    }
+  }
+}
+
+fn Company.expect_access(self, name: Str, client: TestClient) {
+  expect client.get("/roles").status() == if name == @admin.name { 200 } else { 403 }
+  expect client.get("/plan").status() == if @roles.has(name) { 200 } else { 403 }
+  expect client.delete("/regions/none").status()
+    == if @roles.get(name) == :engineer { 404 } else { 403 }
+}
+
+test "the newest admin is the only one, and everyone has just the access that they were left" (
+  events: Events,
+) {
+  set_time_limit(5m)
+  with_server(() => {
+    var company = Company { tokens: Map(), admin: :root, roles: Map() }
+    company.tokens["root"] = admin()
+    company.act(:grant(:root, :root, :engineer))
+    for event in events {
+      company.act(event)
+      for name, client in company.tokens {
+        company.expect_access(name, client)
+        company.expect_access(name, logged_in(name))
+      }
     }
   })
 }
