@@ -24,6 +24,8 @@ None.
 14. A catch-up never changes a scheduled server's times, or any server's reason.
 15. A catch-up is a whole rebuild of a late server, and never starts in the past.
 16. A server's own plan shows the same catch-up as its region's plan would at that moment.
+17. An admin who has been replaced can see and change nothing, unless the new admin gives them a role,
+    and can never grant roles again.
 
 ## Other rules
 - A start-by time is the latest start, with no slack. An earlier one may be refused, since a freeze

@@ -37,6 +37,23 @@ another shell, with GNU date:
     call POST /servers/web-1/rebuild/complete
     call POST /freezes "$premiere"
 
+## Replacing the admin
+
+**Passwords can't be changed,** and a new `ADMIN_PASSWORD` does nothing for a name that's in use. If
+the admin's password leaks, or the admin leaves:
+
+1. Restart with a new `ADMIN_PASSWORD`, and an `ADMIN_NAME` that no account has ever had. That adds a
+   new admin. Every earlier admin loses the admin's powers for good, and all roles.
+2. Log in under the new name, and call `GET /roles`. If either is refused, nobody was added, as when
+   someone has already joined under that name. A start that adds nobody changes nobody.
+3. Check that list, since roles that the old admin gave to others still stand. Don't give the old name
+   a role, since its password and its tokens still work.
+
+Data from an older build may have several admins, and they all stay until a start adds a new one.
+
+If anyone else's password leaks, give that account an empty list of roles, and have them join under a
+new name.
+
 ## Routes
 
 Bodies are JSON, and times are RFC 3339. Lists take `?limit=` and `?from=`, which is the previous

@@ -1,12 +1,13 @@
-// Signing up, logging in and out, and granting roles. A new account can see nothing until the admin
-// gives it a role.
+// Signing up, logging in and out, granting roles, and replacing the admin. A new account can see
+// nothing until the admin gives it a role.
 import error
 import json { Json }
 import server/http { Anyone, NoLimit, Request, Response, SignedIn, Staff }
 import server/members
+import server/saved_state { Draft, Tx }
 import server/verbs { Verbs }
 import ./paging { Listing, Wanted }
-import ./state { database, Role }
+import ./state { admin_rank, database, Role, State }
 
 pub fn add_routes(edit router: http.Router<Text>) {
   router.write("POST /logout", log_out)
@@ -54,12 +55,34 @@ fn set_roles(caller: Staff<Text>, request: Request, person: Str, grant: Grant) -
     member = error.found(tx.members.by_name(person))
     roles = Role.all.filter(role => grant.roles.has(role))
     if roles.is_empty() {
-      state.roles.remove(member.id)
-      tx.withhold_stored_responses(member.id)
+      end_access(edit state, edit tx, member.id)
     } else {
       state.roles.put(member.id, roles)
     }
 
     http.json_of(200, Person { name: member.name, roles })
   })
+}
+
+fn end_access(edit state: State, edit tx: Tx, id: Str) {
+  state.roles.remove(id)
+  tx.withhold_stored_responses(id)
+}
+
+// Adds the admin whom the settings name, if that name is new. The same change makes every earlier
+// admin an account with no role. Older data may have several.
+pub fn set_up_admin() {
+  members.add_admin_from_env_with(
+    "ADMIN_NAME",
+    "ADMIN_PASSWORD",
+    database,
+    role: admin_rank,
+    (Draft { state, tx }, admin) => {
+      earlier = tx.members.list().items.filter(it => it.role >= admin_rank and it.id != admin.id)
+      for member in earlier {
+        members.set_role(edit tx, member.id, 0, members.allowed_by_app(), database)
+        end_access(edit state, edit tx, member.id)
+      }
+    },
+  )
 }

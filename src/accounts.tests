@@ -39,6 +39,28 @@ test "a new admin shuts out the old one, and a start that adds nobody changes no
   })
 }
 
+test "a replaced admin can't get an earlier reply by repeating its key" {
+  with_server(() => {
+    root = admin()
+    _ = root.put("/roles/root", `{"roles":["engineer"]}`)
+    repeater = root.with_header("idempotency-key", "k")
+    expect repeater.put("/regions/east", `{"required_capacity":7}`).status() == 201
+    restart_as("boss")
+    expect repeater.put("/regions/east", `{"required_capacity":7}`).status() == 409
+  })
+}
+
+test "whatever fails during a start, the new admin is never added without the old one going" {
+  with_server(() => {
+    root = admin()
+    _ = root.put("/roles/root", `{"roles":["engineer"]}`)
+    simulate(() => restart_as("boss"))
+    restart_as("boss")
+    expect logged_in("boss").get("/roles").int_at("items.size") == 0
+    expect_shut_out(root)
+  })
+}
+
 type Who = root | boss | erin
 type Event = join(Who) | start_as(Who) | grant(by: Who, to: Who, role: Role?)
 type Events = List<Event> where it.size <= 10

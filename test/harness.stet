@@ -8,18 +8,19 @@ import time
 import web
 
 const senders = 50
+const password = "a long password"
 
-data Login is Json { name: Text = "root", password: Text = "a long password" }
+data Login is Json { name: Text, password: Text }
 data Session is Json { token: Text }
 
 // Starts the server, and waits until it says that it's ready.
-pub fn start() -> exec.Child {
+pub fn start(admin: Str = "root") -> exec.Child {
   program = settings.program("PROGRAM") else panic("PROGRAM isn't set")
   options = exec.Start {
     output: :pipe,
     env: [
-      exec.Variable { name: "ADMIN_NAME", value: Login {}.name },
-      exec.Variable { name: "ADMIN_PASSWORD", value: Login {}.password },
+      exec.Variable { name: "ADMIN_NAME", value: admin },
+      exec.Variable { name: "ADMIN_PASSWORD", value: password },
     ],
     overrides: exec.any_environment(),
   }
@@ -29,12 +30,17 @@ pub fn start() -> exec.Child {
   server
 }
 
-// Signs in as the admin, with the roles to change everything.
-pub fn sign_in(timeout: Duration) -> web.Client {
+pub fn log_in(name: Str, timeout: Duration = 120s) -> web.Client {
   url = settings.url("URL") else panic("URL isn't set")
   var api = web.Client { site: web.site(url), timeout }
-  token = api.post_json<Session>("/login", json.encode(Login {})).token
+  token = api.post_json<Session>("/login", json.encode(Login { name, password })).token
   api.auth = web.bearer_from_secret(copy token, url)
+  api
+}
+
+// Signs in as the admin, with the roles to change everything.
+pub fn sign_in(timeout: Duration) -> web.Client {
+  api = log_in("root", timeout)
   send(api, "PUT", "/roles/root", `{"roles":["engineer","release_manager"]}`)
   api
 }

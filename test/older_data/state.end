@@ -1,0 +1,3 @@
+
+940792477 6230 8 3 5268
+
