@@ -114,3 +114,18 @@ test "the newest admin is the only one, and everyone has just the access that th
     }
   })
 }
+
+test "someone who joins with an email address can be given a role, and can lose it" {
+  (name, at) = (each("alice@example.com", "bob@corp", "dave@"), each("@", "%40"))
+  with_server(() => {
+    _ = sign_up(name)
+    (root, person, path) = (admin(), logged_in(name), "/roles/{name.replace("@", at)}")
+    expect root.put(path, `{"roles":["engineer"]}`).status() == 200
+    expect person.get("/plan").status() == 200
+    start([])
+    expect person.get("/plan").status() == 200
+    expect root.put(path, `{"roles":[]}`).status() == 200
+    expect person.get("/plan").status() == 403
+    expect root.put("/roles/nobody{at}example.com", `{"roles":["engineer"]}`).status() == 404
+  })
+}

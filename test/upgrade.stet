@@ -4,7 +4,7 @@
 import exec
 import io
 import web
-import ./harness { log_in, start }
+import ./harness { log_in, send, start }
 
 const older_data = embed "older_data/"
 
@@ -27,11 +27,18 @@ fn main() {
 
   _ = exec.stop(server, :term, 10s)
   server = start(admin: "chief")
-  expect_status(log_in("chief"), "/roles", 200)
+  chief = log_in("chief")
+  expect_status(chief, "/roles", 200)
   for admin in earlier {
     expect_status(admin, "/roles", 403)
     expect_status(admin, "/plan", 403)
   }
+
+  alice = log_in("alice@example.com")
+  send(chief, "PUT", "/roles/alice@example.com", `{"roles":["engineer"]}`)
+  expect_status(alice, "/plan", 200)
+  send(chief, "PUT", "/roles/alice%40example.com", `{"roles":[]}`)
+  expect_status(alice, "/plan", 403)
 
   if exec.stop(server, :term, 10s) is not :exited(0) { panic("the server didn't stop cleanly") }
 }
