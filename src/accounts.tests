@@ -1,4 +1,4 @@
-import server/scenarios { TestClient, start }
+import server/scenarios { TestClient, anonymous, as_user, start }
 import ./scenes { admin, hire, logged_in, sign_up, with_server }
 
 with scenarios
@@ -127,5 +127,47 @@ test "someone who joins with an email address can be given a role, and can lose 
     expect root.put(path, `{"roles":[]}`).status() == 200
     expect person.get("/plan").status() == 403
     expect root.put("/roles/nobody{at}example.com", `{"roles":["engineer"]}`).status() == 404
+  })
+}
+
+// What a path, an address or a comparison of names might trip over.
+table Piece | text: Str {
+  lower     | "a"
+  upper     | "Qİ"
+  accent    | "é"
+  at        | "@"
+  domain    | "@c.org"
+  dot       | "."
+  slash     | "/"
+  backslash | "\\"
+  escape    | "%2F"
+  space     | " "
+  semicolon | ";"
+  marks     | "+?#*"
+}
+
+type Pieces = List<Piece> where 1 <= it.size <= 4
+type Names = List<Pieces> where it.size <= 12
+
+test "every account that /join accepts can be given a role, and can have it taken away" (
+  drawn: Names,
+  other: Text,
+) {
+  set_time_limit(5m)
+  var names = drawn.map(it => it.map(piece => piece.text).join(""))
+  names.push(other)
+  with_server(() => {
+    root = admin()
+    for name in names {
+      login = json.object().put("name", name).put("password", "a long password").finish()
+      joined = anonymous().post("/join", login)
+      if joined.status() is 400 | 409 { continue }
+
+      (person, path) = (as_user("person").with_login(joined), "/roles/{name.percent_encode()}")
+      expect root.put(path, `{"roles":["viewer"]}`).status() == 200
+      expect person.get("/plan").status() == 200
+      expect root.put(path, `{"roles":[]}`).status() == 200
+      expect person.get("/plan").status() == 403
+    }
   })
 }
