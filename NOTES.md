@@ -26,6 +26,7 @@ None.
 16. A server's own plan shows the same catch-up as its region's plan would at that moment.
 17. An admin who has been replaced can see and change nothing, unless the new admin gives them a role,
     and can never grant roles again.
+18. Every account that `/join` accepts can be given a role, and can have it taken away.
 
 ## Other rules
 - A start-by time is the latest start, with no slack. An earlier one may be refused, since a freeze
@@ -84,5 +85,6 @@ None.
 - A preview takes the best case for further rebuilds, so its count can rise as the freeze nears.
 - Three orders are enough, though a plan may then miss room that a full search would find.
 - Anyone may sign up, at up to 600 an hour from one address, and accounts are never removed. So the
-  admin has to know whose a name is before giving it a role.
+  admin has to know whose a name is before giving it a role. That goes for an email address too,
+  which is never confirmed.
 - Freezes that are over and the names of retired servers are kept for good, outside the quotas.

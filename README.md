@@ -60,6 +60,9 @@ Bodies are JSON, and times are RFC 3339. Lists take `?limit=` and `?from=`, whic
 page's `next`. A write that repeats an `Idempotency-Key` header gets the first reply. A freeze that's
 proposed or declared has to start before the year 9000 in UTC, and may last until the end of 9999.
 
+A person's name may be an email address. Nothing confirms it, so the admin has to know whose a name is
+before giving it a role.
+
 | Route | Who | Body or result |
 |-|-|-|
 | `POST /join`, `/login` | anyone | `name`, `password`. Gives a bearer `token`, which `POST /logout` ends |

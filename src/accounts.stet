@@ -52,7 +52,8 @@ fn list_roles(_: Staff<Text>, request: Request, wanted: Wanted) -> Listing<Perso
 // Replaces the person's roles, so an empty list ends their access.
 fn set_roles(caller: Staff<Text>, request: Request, person: Str, grant: Grant) -> Response {
   database.write(request, caller, (state, tx) => {
-    member = error.found(tx.members.by_name(person))
+    // No address is ever confirmed. As with any name, the admin has to know whose it is.
+    member = error.found(tx.members.any_by_name(person))
     roles = Role.all.filter(role => grant.roles.has(role))
     if roles.is_empty() {
       end_access(edit state, edit tx, member.id)
