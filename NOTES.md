@@ -27,6 +27,7 @@ None.
 17. An admin who has been replaced can see and change nothing, unless the new admin gives them a role,
     and can never grant roles again.
 18. Every account that `/join` accepts can be given a role, and can have it taken away.
+19. A plan for a fleet inside the quotas is never refused for the work that it takes.
 
 ## Other rules
 - A start-by time is the latest start, with no slack. An earlier one may be refused, since a freeze

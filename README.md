@@ -264,3 +264,6 @@ Only tested:
   whole fleet takes a few seconds. test/largest_catch_up.stet plans a fleet in which every server is
   late. test/largest_forecast.stet asks for 200,000 rebuilds, and slow/slowest_forecast.stet, which
   the gate doesn't run, for the slowest forecast that we know of.
+- That no plan or preview is refused for the work that it takes. test/every_size.stet asks for them at
+  every 1,000 servers, and slow/growing_fleet.stet asks for the plan 50 times at each of 14 sizes.
+  They may take up to 10 minutes, where the slowest that we know of takes seconds.

@@ -98,11 +98,11 @@ fn list(caller: SignedIn<Text>, request: Request, wanted: Wanted) -> Listing<Fre
 
 data Preview is Json { as_of: Moment, overdue_count: Int, regions: List<Impact> }
 
-fn preview(caller: SignedIn<Text>, request: Request, proposal: Proposal) -> Preview {
+fn preview(caller: SignedIn<Text>, request: Request, proposal: Proposal) -> Response {
   now = Clock.now()
   database.read(request, state => {
     access.require_any_role(state, caller.id)
-    try_freeze(state, proposal.to_freeze(state, now), now)
+    http.json_of(200, try_freeze(state, proposal.to_freeze(state, now), now))
   })
 }
 

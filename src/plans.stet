@@ -1,7 +1,7 @@
 // The routes that show start-by times. A plan is never stored, so it can't be stale.
 import error
 import json { Json }
-import server/http { Request, SignedIn }
+import server/http { Request, Response, SignedIn }
 import server/verbs { Verbs }
 import ./access
 import ./catch_up { CatchUp, make_catch_ups }
@@ -11,8 +11,10 @@ import ./planner
 import ./span { Span }
 import ./state { database, State }
 
-// Planning the largest fleet takes seconds, which is more than a request usually gets.
-pub const planning = http.Options { slow: :finish }
+// Planning the largest fleet takes seconds. With a `time_limit`, the CPU limit is only on each
+// stretch that holds up other requests. So a large reply is encoded inside `database.read`, which
+// takes turns.
+pub const planning = http.Options { time_limit: 10m, slow: :finish }
 
 pub fn add_routes(edit router: http.Router<Text>) {
   router.with(planning, group => {
@@ -158,11 +160,11 @@ fn plan_region(region: Str, situation: Situation) -> RegionPlan {
 data Scope is http.Query { region: Name? }
 data PlanReply is Json { as_of: Moment, regions: List<RegionPlan> }
 
-fn show_plan(caller: SignedIn<Text>, request: Request, scope: Scope) -> PlanReply {
+fn show_plan(caller: SignedIn<Text>, request: Request, scope: Scope) -> Response {
   now = Clock.now()
   database.read(request, state => {
     access.require_any_role(state, caller.id)
-    plan_fleet(state, scope, now)
+    http.json_of(200, plan_fleet(state, scope, now))
   })
 }
 
