@@ -6,8 +6,8 @@ import server/request_search
 import server/scenarios { Reply, TestClient, anonymous, kill, start }
 import server/two_worlds
 import ./scenes {
-  add_server, admin, endless_json, engineer_in_east, freeze_json, hire, march, server_json, sign_up,
-  until_json, with_server,
+  add_server, admin, endless_json, engineer_in_east, expect_refused, freeze_json, hire, march,
+  server_json, sign_up, until_json, with_server,
 }
 
 with scenarios
@@ -180,4 +180,20 @@ test "each route refuses those who lack its role" {
 
 test "no sequence of requests breaks a rule, panics or gets a 500" (seed: request_search.Seed) {
   request_search.run(with_server, seed, set_up_team)
+}
+
+test "a query parameter that its route doesn't take is refused, and nothing is saved" {
+  with_server(() => {
+    (ann, rita) = (engineer_in_east(0), hire("rita", "release_manager"))
+    _ = ann.put("/regions/west", `{"required_capacity":0}`)
+    for path in ["/freezes?region=east", "/freezes/preview?region=east"] {
+      expect_refused(rita.post(path, freeze_json("05T00:00", "06T00:00")), "region")
+    }
+
+    expect rita.get("/freezes").int_at("items.size") == 0
+    expect_refused(ann.get("/plan?regoin=east"), "regoin")
+    expect_refused(ann.get("/servers?region=east"), "region")
+    expect ann.get("/plan?region=east").status() == 200
+    expect ann.get("/servers?limit=1").status() == 200
+  })
 }

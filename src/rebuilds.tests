@@ -1,6 +1,9 @@
+import json
 import tasks
 import server/scenarios { Reply, TestClient, day, move_clock }
-import ./scenes { add_server, engineer_in_east, freeze_json, hire, march, with_server }
+import ./scenes {
+  add_server, engineer_in_east, expect_refused, freeze_json, hire, march, with_server,
+}
 
 with scenarios
 
@@ -62,5 +65,24 @@ test "when engineers race for the spare capacity, only as many win as it allows"
     statuses =
       simulate(only: [], () => tasks.map_index(4, i => report(ann, "s{i}", "start").status()))
     expect statuses.sorted() == [200, 200, 409, 409]
+  })
+}
+
+test "a rebuild isn't completed by a report that says when it was built" {
+  with_server(() => {
+    ann = engineer_in_east(0)
+    _ = add_server(ann, "a")
+    started = report(ann, "a", "start")
+    move_clock(day * 3)
+    path = "/servers/a/rebuild/complete"
+    expect_refused(
+      ann.post(path, json.object().put("built_at", march("02T09:00")).finish()),
+      "built_at",
+    )
+    expect ann.get("/servers/a").body == started.body
+
+    completed = ann.post(path, `{}`)
+    expect completed.status() == 200 and completed.is_time_near("built_at", 0s)
+    for step in ["start", "abandon"] { expect report(ann, "a", step).status() == 200 }
   })
 }

@@ -76,3 +76,8 @@ pub fn endless_json(start: Str) -> Text {
 }
 
 pub fn until_json(until: Str) -> Text { json.object().put("until", march(until)).finish() }
+
+pub fn expect_refused(reply: Reply, field: Str) {
+  expect reply.status() == 400
+  expect reply.text_at("field") == field and reply.text_at("message").contains(field)
+}
