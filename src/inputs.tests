@@ -1,0 +1,110 @@
+import json
+import server/scenarios { TestClient, served_routes, stored_rows }
+import ./scenes { admin, expect_refused, freeze_json, server_json, until_json, with_server }
+
+with scenarios
+
+// A request that works, and the query parameters that README.md gives its route.
+data Sample { method: Text, route: Text, body: Text = "", takes: List<Text> = [] }
+
+// Each of these works after those before it.
+fn samples() -> List<Sample> {
+  premiere = freeze_json("05T00:00", "06T00:00")
+  [
+    Sample { method: "PUT", route: "/regions/:region", body: `{"required_capacity":0}` },
+    Sample { method: "GET", route: "/regions", takes: ["from", "limit"] },
+    Sample { method: "POST", route: "/servers", body: server_json("a") },
+    Sample { method: "GET", route: "/servers", takes: ["from", "limit"] },
+    Sample { method: "GET", route: "/servers/:server" },
+    Sample { method: "PATCH", route: "/servers/:server", body: `{"capacity":5}` },
+    Sample { method: "POST", route: "/servers/:server/rebuild/start" },
+    Sample { method: "POST", route: "/servers/:server/rebuild/abandon", body: `{}` },
+    Sample { method: "POST", route: "/servers/:server/rebuild/start", body: " \{ }\n" },
+    Sample { method: "POST", route: "/servers/:server/rebuild/complete", body: "\n" },
+    Sample { method: "POST", route: "/freezes/preview", body: premiere },
+    Sample { method: "POST", route: "/freezes", body: premiere },
+    Sample { method: "GET", route: "/freezes", takes: ["from", "limit"] },
+    Sample { method: "GET", route: "/plan", takes: ["region"] },
+    Sample { method: "GET", route: "/servers/:server/plan" },
+    Sample { method: "POST", route: "/regions/:region/forecast", body: until_json("20T00:00") },
+    Sample { method: "DELETE", route: "/freezes/:freeze" },
+    Sample { method: "DELETE", route: "/servers/:server" },
+    Sample { method: "DELETE", route: "/regions/:region" },
+  ]
+}
+
+fn Sample.path(self, client: TestClient) -> Text {
+  if @route == "/freezes/:freeze" {
+    return "/freezes/{client.get("/freezes").text_at("items.0.id")}"
+  }
+
+  @route.replace(":region", "east").replace(":server", "a")
+}
+
+// Sends each sample, after calling `spoil` with it and its path. That mustn't save anything.
+fn before_each_sample(spoil: fn(TestClient, Sample, Str)) {
+  with_server(() => {
+    root = admin()
+    _ = root.put("/roles/root", `{"roles":["engineer","release_manager"]}`)
+    for sample in samples() {
+      (path, before) = (sample.path(root), fleet_rows())
+      spoil(root, sample, path)
+      expect fleet_rows() == before
+      expect root.call(sample.method, path, sample.body).status() is 200 | 201 | 204
+    }
+  })
+}
+
+fn fleet_rows() -> List<scenarios.StoredRow> {
+  stored_rows().filter(it => not it.table.starts_with("kit_"))
+}
+
+test "every route has a sample, but for the accounts' and the health check" {
+  with_server(() => {
+    for (method, route) in served_routes() {
+      if route is "/join" | "/login" | "/logout" | "/roles" | "/roles/:person" | "/healthz" {
+        continue
+      }
+
+      expect samples().any(it => it.method == method and it.route == route)
+    }
+  })
+}
+
+type Word = Text where 1 <= it.size <= 20
+
+test "every route takes its own query parameters, and refuses any other by name" (drawn: Word) {
+  set_time_limit(5m)
+  before_each_sample((client, sample, path) => {
+    own = sample.takes
+      .map(name => if name == "region" { "region=east&" } else { "{name}=1&" })
+      .join("")
+    if sample.method == "GET" { expect client.get("{path}?{own}").status() == 200 }
+    for name in ["from", "limit", "region", drawn[..]] {
+      if sample.takes.any(it => it == name) { continue }
+      for value in ["", "=1"] {
+        target = "{path}?{own}{name.percent_encode()}{value}"
+        expect_refused(client.call(sample.method, target, sample.body), name)
+      }
+    }
+  })
+}
+
+test "a report of a rebuild refuses any field by name, and any body that isn't an object" (
+  drawn: Word,
+) {
+  set_time_limit(5m)
+  before_each_sample((client, sample, path) => {
+    if not sample.route.contains("/rebuild/") { return }
+    for name in ["built_at", drawn[..]] {
+      for value in ["null", "1", `{}`] {
+        expect_refused(client.post(path, "\{{json.quote(name)}:{value}}"), name)
+      }
+    }
+
+    expect_refused(client.post(path, "built_at=2027-03-01T00:00:00Z", :form), "built_at")
+    for body in [`[{"built_at":1}]`, `{"built_at":`, "done"] {
+      expect client.post(path, body).status() == 400
+    }
+  })
+}
