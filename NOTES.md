@@ -64,6 +64,10 @@ None.
   unique across regions.
 - A time that's sent has to be in the years 0 to 9999 in UTC, whatever its offset. One in older
   data that's outside them applies as it's stored, but a reply shows the nearest time inside them.
+- Input that a route doesn't take is refused before the caller's role is checked, as a bad body is.
+  Only the first such name is given. A rebuild's body that isn't blank or a JSON object gets 400 too.
+- The routes for accounts, roles and health ignore an unknown query parameter, and a `GET` or a
+  `DELETE` ignores a body.
 - The quotas are 1,000 regions, 50,000 servers, 10,000 in a region, and 1,000 freezes yet to end.
   Past one, a write gets 409. A body over 64 KiB gets 413, which also limits a freeze's `regions`.
 

@@ -60,6 +60,10 @@ Bodies are JSON, and times are RFC 3339. Lists take `?limit=` and `?from=`, whic
 page's `next`. A write that repeats an `Idempotency-Key` header gets the first reply. A freeze that's
 proposed or declared has to start before the year 9000 in UTC, and may last until the end of 9999.
 
+On the routes for regions, servers, rebuilds, freezes, plans, previews and forecasts, a query parameter
+that the route doesn't take gets 400, with its name in `field`. So does an unknown field in a body. A
+start, a complete or an abandon has no fields, so send no body, or `{}`.
+
 A person's name may be an email address. Nothing confirms it, so the admin has to know whose a name is
 before giving it a role.
 

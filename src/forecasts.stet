@@ -8,6 +8,7 @@ import ./fleet { GivenTime, Name }
 import ./forecast { Forecast, Overdue, Rebuild }
 import ./forecaster { TooLarge }
 import ./freezes { Period }
+import ./inputs { NoQuery }
 import ./plan { Situation, with_freeze }
 import ./state { database, State }
 
@@ -48,6 +49,7 @@ data ForecastReply is Json {
 fn show_forecast(
   caller: SignedIn<Text>,
   request: Request,
+  _: NoQuery,
   region: Name,
   question: Question,
 ) -> Response {

@@ -6,6 +6,7 @@ import server/verbs { Verbs }
 import ./access
 import ./fleet { GivenTime, Name, sendable }
 import ./impact { Impact }
+import ./inputs { NoQuery }
 import ./paging { Listing, Wanted }
 import ./plan { Situation }
 import ./plans
@@ -87,6 +88,7 @@ fn reply_for(id: Str, freeze: Freeze) -> FreezeReply {
 }
 
 fn list(caller: SignedIn<Text>, request: Request, wanted: Wanted) -> Listing<FreezeReply> {
+  inputs.allow_query(request, paging.parameters)
   now = Clock.now()
   database.read(request, state => {
     access.require_any_role(state, caller.id)
@@ -98,7 +100,7 @@ fn list(caller: SignedIn<Text>, request: Request, wanted: Wanted) -> Listing<Fre
 
 data Preview is Json { as_of: Moment, overdue_count: Int, regions: List<Impact> }
 
-fn preview(caller: SignedIn<Text>, request: Request, proposal: Proposal) -> Response {
+fn preview(caller: SignedIn<Text>, request: Request, _: NoQuery, proposal: Proposal) -> Response {
   now = Clock.now()
   database.read(request, state => {
     access.require_any_role(state, caller.id)
@@ -129,7 +131,7 @@ fn try_freeze(state: State, freeze: Freeze, now: Moment) -> Preview {
   Preview { as_of: now, overdue_count: regions.sum(it => it.overdue.size), regions }
 }
 
-fn declare(caller: SignedIn<Text>, request: Request, proposal: Proposal) -> Response {
+fn declare(caller: SignedIn<Text>, request: Request, _: NoQuery, proposal: Proposal) -> Response {
   database.write(request, caller, (state, tx) => {
     access.require_role(state, tx.user_id, :release_manager)
     freeze = proposal.to_freeze(state, tx.now)
@@ -139,7 +141,7 @@ fn declare(caller: SignedIn<Text>, request: Request, proposal: Proposal) -> Resp
   })
 }
 
-fn lift(caller: SignedIn<Text>, request: Request, freeze: Str) -> Response {
+fn lift(caller: SignedIn<Text>, request: Request, _: NoQuery, freeze: Str) -> Response {
   database.write(request, caller, (state, tx) => {
     access.require_role(state, tx.user_id, :release_manager)
     _ = error.found(state.freezes.get(freeze))

@@ -82,9 +82,11 @@ test "every route takes its own query parameters, and refuses any other by name"
     if sample.method == "GET" { expect client.get("{path}?{own}").status() == 200 }
     for name in ["from", "limit", "region", drawn[..]] {
       if sample.takes.any(it => it == name) { continue }
-      for value in ["", "=1"] {
+
+      // The parameter is named even if the body is missing.
+      for (value, body) in [("=1", sample.body[..]), ("", sample.body[..]), ("=1", "")] {
         target = "{path}?{own}{name.percent_encode()}{value}"
-        expect_refused(client.call(sample.method, target, sample.body), name)
+        expect_refused(client.call(sample.method, target, body), name)
       }
     }
   })

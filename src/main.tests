@@ -55,6 +55,7 @@ test "someone who has no role can't tell that a region, a server or a freeze exi
     })
 
     _ = bo.delete("/regions/west")
+    for step in ["start", "complete", "abandon"] { _ = bo.post("/servers/web/rebuild/{step}", "") }
     _ = bo.post("/freezes/preview", freeze_json("05T00:00", "06T00:00", ["west"]))
     _ = bo.post("/regions/west/forecast", until_json("20T00:00"))
     worlds.also_get(["/plan?region=west", "/servers/web", "/servers/web/plan"])

@@ -6,6 +6,7 @@ import server/verbs { Verbs }
 import ./access
 import ./catch_up { CatchUp, make_catch_ups }
 import ./fleet { Name, sendable }
+import ./inputs { NoQuery }
 import ./plan { are_by_name, lists_each_name, Placement, Reason, Situation }
 import ./planner
 import ./span { Span }
@@ -161,6 +162,7 @@ data Scope is http.Query { region: Name? }
 data PlanReply is Json { as_of: Moment, regions: List<RegionPlan> }
 
 fn show_plan(caller: SignedIn<Text>, request: Request, scope: Scope) -> Response {
+  inputs.allow_query(request, ["region"])
   now = Clock.now()
   database.read(request, state => {
     access.require_any_role(state, caller.id)
@@ -202,7 +204,7 @@ fn plan_fleet(state: State, scope: Scope, now: Moment) -> PlanReply {
   PlanReply { as_of: now, regions }
 }
 
-fn show_server(caller: SignedIn<Text>, request: Request, server: Name) -> Entry {
+fn show_server(caller: SignedIn<Text>, request: Request, _: NoQuery, server: Name) -> Entry {
   now = Clock.now()
   database.read(request, state => {
     access.require_any_role(state, caller.id)

@@ -4,6 +4,7 @@ import server/http { Request, Response, SignedIn }
 import server/verbs { Verbs }
 import ./access
 import ./fleet { Name, Server }
+import ./inputs { NoQuery }
 import ./servers
 import ./span { Span }
 import ./state { database, State }
@@ -44,7 +45,14 @@ fn refusal_to_start(state: State, server: Server, now: Moment) -> Refusal? {
   none
 }
 
-fn start(caller: SignedIn<Text>, request: Request, server: Name) -> Response {
+fn start(
+  caller: SignedIn<Text>,
+  request: Request,
+  _: NoQuery,
+  server: Name,
+  body: http.Body,
+) -> Response {
+  inputs.allow_no_fields(request, body)
   database.write(request, caller, (state, tx) => {
     access.require_role(state, tx.user_id, :engineer)
     var row = error.found(state.servers.get(server))
@@ -58,7 +66,14 @@ fn start(caller: SignedIn<Text>, request: Request, server: Name) -> Response {
   })
 }
 
-fn complete(caller: SignedIn<Text>, request: Request, server: Name) -> Response {
+fn complete(
+  caller: SignedIn<Text>,
+  request: Request,
+  _: NoQuery,
+  server: Name,
+  body: http.Body,
+) -> Response {
+  inputs.allow_no_fields(request, body)
   database.write(request, caller, (state, tx) => {
     access.require_role(state, tx.user_id, :engineer)
     _ = being_rebuilt(state, server)
@@ -67,7 +82,14 @@ fn complete(caller: SignedIn<Text>, request: Request, server: Name) -> Response 
   })
 }
 
-fn abandon(caller: SignedIn<Text>, request: Request, server: Name) -> Response {
+fn abandon(
+  caller: SignedIn<Text>,
+  request: Request,
+  _: NoQuery,
+  server: Name,
+  body: http.Body,
+) -> Response {
+  inputs.allow_no_fields(request, body)
   database.write(request, caller, (state, tx) => {
     access.require_role(state, tx.user_id, :engineer)
     row = Server { ..being_rebuilt(state, server), down_since: none }

@@ -5,6 +5,7 @@ import server/http { Request, Response, SignedIn }
 import server/verbs { Verbs }
 import ./access
 import ./fleet { Name, Region, RequiredCapacity }
+import ./inputs { NoQuery }
 import ./paging { Listing, Wanted }
 import ./state { database }
 
@@ -18,6 +19,7 @@ data RegionSettings is Json { required_capacity: RequiredCapacity }
 data RegionReply is Json { name: Text, required_capacity: Int }
 
 fn list(caller: SignedIn<Text>, request: Request, wanted: Wanted) -> Listing<RegionReply> {
+  inputs.allow_query(request, paging.parameters)
   database.read(request, state => {
     access.require_any_role(state, caller.id)
     page = state.regions.all().page(wanted.from, wanted.limit, (name, region) => {
@@ -28,7 +30,13 @@ fn list(caller: SignedIn<Text>, request: Request, wanted: Wanted) -> Listing<Reg
   })
 }
 
-fn set(caller: SignedIn<Text>, request: Request, region: Name, given: RegionSettings) -> Response {
+fn set(
+  caller: SignedIn<Text>,
+  request: Request,
+  _: NoQuery,
+  region: Name,
+  given: RegionSettings,
+) -> Response {
   database.write(request, caller, (state, tx) => {
     access.require_role(state, tx.user_id, :engineer)
     status: u16 = if state.regions.has(region) { 200 } else { 201 }
@@ -37,7 +45,7 @@ fn set(caller: SignedIn<Text>, request: Request, region: Name, given: RegionSett
   })
 }
 
-fn remove(caller: SignedIn<Text>, request: Request, region: Name) -> Response {
+fn remove(caller: SignedIn<Text>, request: Request, _: NoQuery, region: Name) -> Response {
   database.write(request, caller, (state, tx) => {
     access.require_role(state, tx.user_id, :engineer)
     _ = error.found(state.regions.get(region))

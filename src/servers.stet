@@ -5,6 +5,7 @@ import server/http { Created, Reply, Request, Response, SignedIn }
 import server/verbs { Verbs }
 import ./access
 import ./fleet { Capacity, GivenTime, MaxAgeHours, Name, Profile, RebuildMinutes, sendable, Server }
+import ./inputs { NoQuery }
 import ./paging { Listing, Wanted }
 import ./state { database }
 
@@ -41,6 +42,7 @@ pub fn reply_for(name: Str, server: Server) -> ServerReply {
 }
 
 fn list(caller: SignedIn<Text>, request: Request, wanted: Wanted) -> Listing<ServerReply> {
+  inputs.allow_query(request, paging.parameters)
   database.read(request, state => {
     access.require_any_role(state, caller.id)
     page = state.servers.all().page(wanted.from, wanted.limit, (name, row) => reply_for(name, row))
@@ -48,7 +50,7 @@ fn list(caller: SignedIn<Text>, request: Request, wanted: Wanted) -> Listing<Ser
   })
 }
 
-fn show(caller: SignedIn<Text>, request: Request, server: Name) -> ServerReply {
+fn show(caller: SignedIn<Text>, request: Request, _: NoQuery, server: Name) -> ServerReply {
   database.read(request, state => {
     access.require_any_role(state, caller.id)
     reply_for(server, error.found(state.servers.get(server)))
@@ -64,7 +66,7 @@ data NewServer is Json {
   built_at: GivenTime,
 }
 
-fn register(caller: SignedIn<Text>, request: Request, new: NewServer) -> Response {
+fn register(caller: SignedIn<Text>, request: Request, _: NoQuery, new: NewServer) -> Response {
   NewServer { name, region, capacity, max_age_hours, rebuild_minutes, built_at } = new
   profile = Profile { capacity, max_age_hours, rebuild_minutes }
   server = Server { region, profile, built_at }
@@ -92,6 +94,7 @@ fn register(caller: SignedIn<Text>, request: Request, new: NewServer) -> Respons
 fn change_profile(
   caller: SignedIn<Text>,
   request: Request,
+  _: NoQuery,
   server: Name,
   patch: http.Patch<Profile>,
 ) -> Response {
@@ -104,7 +107,7 @@ fn change_profile(
   })
 }
 
-fn retire(caller: SignedIn<Text>, request: Request, server: Name) -> Response {
+fn retire(caller: SignedIn<Text>, request: Request, _: NoQuery, server: Name) -> Response {
   database.write(request, caller, (state, tx) => {
     access.require_role(state, tx.user_id, :engineer)
     row = error.found(state.servers.get(server))
