@@ -1,6 +1,8 @@
-import server/scenarios
+import tasks
+import time
+import server/scenarios { TestClient }
 import ./samples { ancient }
-import ./scenes { engineer_in_east, march, add_server, with_server }
+import ./scenes { add_server, engineer_in_east, march, server_json, time_at, with_server }
 
 with scenarios
 
@@ -57,4 +59,33 @@ test "a region can be removed only once it's empty" {
 test "a stored server that was built before the year 0 is listed as of that year" {
   sent = reply_for("a", ancient("a").server)
   expect "{sent.built_at}" == "0000-01-01T00:00:00.000Z" and sent.expires_at == sent.built_at
+}
+
+type Micros = Int where 0 <= it <= 2_000
+
+fn register_built_at(engineer: TestClient, name: Str, built_at: Moment) -> scenarios.Reply {
+  engineer.post("/servers", server_json(name).replace(march("01T00:00"), time.format(built_at)))
+}
+
+test "a built_at is kept exactly if it has passed, and refused if it hasn't" (
+  pause: Micros,
+  ago: Micros,
+  ahead: Micros,
+) {
+  set_time_limit(5m)
+  with_server(() => {
+    ann = engineer_in_east(0)
+    _ = tasks.sleep(pause * 1us)
+    passed = Clock.now() - ago * 1us
+    expect register_built_at(ann, "a", passed).status() == 201
+    expect time_at(ann.get("/servers/a"), "built_at") == passed
+
+    // This one may pass while the request is on its way.
+    soon = Clock.now() + ahead * 1us
+    reply = register_built_at(ann, "b", soon)
+    if Clock.now() < soon { expect reply.contains("built_in_future") }
+
+    refused = register_built_at(ann, "c", Clock.now() + 2s)
+    expect refused.status() == 400 and refused.text_at("error") == "built_in_future"
+  })
 }
