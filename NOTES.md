@@ -41,8 +41,10 @@ None.
 - A server's new age counts from when its rebuild is reported complete, which a freeze doesn't stop.
   An abandoned rebuild puts the server back in service at its old age.
 - An expired server still counts toward its region's capacity.
-- `built_at` can't be in the future, and can't be edited. A retired name can be registered again, in
-  any region, but not with a later `built_at`, so a new machine needs a new name.
+- `built_at` can't be in the future, even by a microsecond, and can't be edited. A retired name can be
+  registered again, in any region, but not with a later `built_at`, so a new machine needs a new name.
+- A start, a completion and a freeze's declaration count as made at the last whole millisecond. So if a
+  freeze's end has microseconds, a start may be refused for the rest of that millisecond.
 - Retiring a server, shrinking it or raising a region's requirement is accepted even if that leaves
   the region short. No rebuild is then planned or started there.
 - A region can be removed only when it has no servers. A freeze that names it applies again if it's

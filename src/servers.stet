@@ -72,7 +72,10 @@ fn register(caller: SignedIn<Text>, request: Request, _: NoQuery, new: NewServer
   server = Server { region, profile, built_at }
   database.write(request, caller, (state, tx) => {
     access.require_role(state, tx.user_id, :engineer)
-    error.check(built_at <= tx.now, "built_at is in the future.", code: "built_in_future")
+
+    // `tx.now` has no microseconds, and is ahead of the clock only if that has been set back.
+    now = max(tx.now, Clock.now())
+    error.check(built_at <= now, "built_at is in the future.", code: "built_in_future")
     error.check(state.regions.has(region), "There's no such region.", code: "unknown_region")
     if state.servers.has(name) {
       fail error.conflict("That name is in use.", code: "name_taken")

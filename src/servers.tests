@@ -1,6 +1,6 @@
 import tasks
 import time
-import server/scenarios { TestClient }
+import server/scenarios { TestClient, move_clock }
 import ./samples { ancient }
 import ./scenes { add_server, engineer_in_east, march, server_json, time_at, with_server }
 
@@ -61,7 +61,7 @@ test "a stored server that was built before the year 0 is listed as of that year
   expect "{sent.built_at}" == "0000-01-01T00:00:00.000Z" and sent.expires_at == sent.built_at
 }
 
-type Micros = Int where 0 <= it <= 2_000
+type Micros = Int where 0 <= it <= 20_000
 
 fn register_built_at(engineer: TestClient, name: Str, built_at: Moment) -> scenarios.Reply {
   engineer.post("/servers", server_json(name).replace(march("01T00:00"), time.format(built_at)))
@@ -80,12 +80,23 @@ test "a built_at is kept exactly if it has passed, and refused if it hasn't" (
     expect register_built_at(ann, "a", passed).status() == 201
     expect time_at(ann.get("/servers/a"), "built_at") == passed
 
-    // This one may pass while the request is on its way.
+    // This one may pass before the reply comes, which takes about 5 ms in a scene.
     soon = Clock.now() + ahead * 1us
     reply = register_built_at(ann, "b", soon)
     if Clock.now() < soon { expect reply.contains("built_in_future") }
 
     refused = register_built_at(ann, "c", Clock.now() + 2s)
     expect refused.status() == 400 and refused.text_at("error") == "built_in_future"
+  })
+}
+
+test "a time that the server has already saved isn't in the future if its clock is set back a little" {
+  with_server(() => {
+    ann = engineer_in_east(0)
+    _ = add_server(ann, "a")
+    _ = ann.post("/servers/a/rebuild/start", "")
+    rebuilt_at = time_at(ann.post("/servers/a/rebuild/complete", ""), "built_at")
+    move_clock(-10s)
+    expect register_built_at(ann, "b", rebuilt_at).status() == 201
   })
 }
