@@ -79,7 +79,11 @@ None.
 - A late server, which is one that's `expired` or `too_late`, stays unplaced, and is given the earliest
   catch-up that it can have. They're dealt with in order of expiration, and then name. Nothing is
   reserved, and an engineer may start its rebuild whenever that's safe.
-- Previews and forecasts leave catch-ups out.
+- A `crowded` or `frozen` server gets no time until it's late.
+- Previews and forecasts leave catch-ups out. So a preview doesn't show a delayed catch-up, and a
+  forecast may look safe only because it has none.
+- Plans and catch-ups allow only for each server's next rebuild. So a catch-up may keep moving, or cost
+  another server a later deadline, and a second rebuild may take a scheduled server's slot.
 - A rebuild that has overrun is allowed one more full rebuild time from now. It counts as down until
   someone completes or abandons it.
 - Each of a forecast's plans allows an overrun rebuild as long as `/plan` would at that moment, even
@@ -94,4 +98,6 @@ None.
 - Anyone may sign up, at up to 600 an hour from one address, and accounts are never removed. So the
   admin has to know whose a name is before giving it a role. That goes for an email address too,
   which is never confirmed.
+- Passwords can't be changed. The admin is replaced by a start that adds a new one.
+- A refused write is tried afresh when its `Idempotency-Key` is repeated.
 - Freezes that are over and the names of retired servers are kept for good, outside the quotas.

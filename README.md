@@ -57,8 +57,11 @@ new name.
 ## Routes
 
 Bodies are JSON, and times are RFC 3339. Lists take `?limit=` and `?from=`, which is the previous
-page's `next`. A write that repeats an `Idempotency-Key` header gets the first reply. A freeze that's
-proposed or declared has to start before the year 9000 in UTC, and may last until the end of 9999.
+page's `next`. A freeze that's proposed or declared has to start before the year 9000 in UTC, and may
+last until the end of 9999.
+
+A write that repeats the `Idempotency-Key` header of one that succeeded gets the first reply. **One that
+was refused is tried afresh,** so a start that got 409 may take the server down when it's repeated.
 
 On the routes for regions, servers, rebuilds, freezes, plans, previews and forecasts, a query parameter
 that the route doesn't take gets 400, with its name in `field`. So does an unknown field in a body. A
@@ -91,6 +94,11 @@ before giving it a role.
 | `no_spare_capacity` | Its region can't spare it, even with every other server up |
 | `frozen` | Freezes leave no gap long enough before it expires |
 | `crowded` | Other rebuilds take the spare capacity in every such gap |
+
+A `crowded` or `frozen` server gets no time until it's late, when it's given a [catch-up](#catch-ups).
+
+**A plan allows only for each server's next rebuild.** So even if it has room for everyone, one server's
+second rebuild may later take a scheduled server's slot. A [forecast](#forecasts) shows that.
 
 | A preview's list, for each region | Has the servers that |
 |-|-|
@@ -138,7 +146,13 @@ That's when its region can't spare it even with every other server up, or when t
 end by the end of 9999, as under a freeze that lasts until then.
 
 Nothing is stored or reserved, so an engineer starts, completes or abandons the rebuild as usual.
-Previews and forecasts leave catch-ups out.
+
+Their limits:
+- **A catch-up allows only for each server's next rebuild.** So it may keep moving as others are
+  rebuilt, and taking it may cost another server a later deadline. No reply warns of either.
+- **A preview doesn't show that a freeze delays a catch-up.** The late server is in `already_unplaced`,
+  just as it is for a harmless freeze.
+- Forecasts leave catch-ups out too.
 
 ## Forecasts
 
@@ -175,7 +189,8 @@ Its limits:
 - **It assumes that all goes on time.** Every rebuild starts at its start-by time and takes exactly
   its rebuild time, and one that's under way ends when today's plan expects it to.
 - **It leaves out the work of catching up on overdue servers.** One that misses its deadline stays in
-  service, expired, and is never rebuilt.
+  service, expired, and is never rebuilt. So a forecast may look safe only because no catch-up takes
+  any of the spare capacity.
 - **A server whose maximum age isn't well over a step needs shorter steps.** It's rebuilt at most once
   in a step, so it may expire before the next plan sees it.
 - If the number of plans times the region's servers is over 1,000,000, or there would be over 200,000
@@ -255,7 +270,7 @@ Only tested:
 - That each path runs its handler, that writes save what was sent, and the replies' JSON.
   src/model.tests compares the server with a plain model, on drawn requests and crashes.
 - The choice among the three orders, the order of ties and of a preview's lists, and that following
-  a plan with room for everyone leaves nobody overdue.
+  a plan with room for everyone leaves nobody overdue while no server's second rebuild competes.
 - That the work which falls due after a freeze adds up to no more than the spare capacity, leaving
   out the servers that its preview lists in `overdue`, `already_overdue` or `already_unplaced`.
 - That a proposal which adds no frozen time to a region leaves nobody in its `overdue`.
@@ -263,6 +278,9 @@ Only tested:
   refused. src/forecaster.tests compares it with a model that follows the plan an hour at a time.
 - That every time in a reply is RFC 3339.
 - Who may read, and that no reply tells someone without a role about the fleet.
+- That a new admin shuts out the earlier ones, and that every account can gain and lose a role.
+  src/accounts.tests draws starts, grants and names, and test/upgrade.stet opens an older build's data.
+- That input which a route doesn't take is refused, and that `built_at` is refused only if it's ahead.
 - Racing engineers, and surviving crashes during a write.
 - That it works at its quotas. test/largest.stet fills the built server to them, where planning the
   whole fleet takes a few seconds. test/largest_catch_up.stet plans a fleet in which every server is

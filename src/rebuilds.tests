@@ -86,3 +86,17 @@ test "a rebuild isn't completed by a report that says when it was built" {
     for step in ["start", "abandon"] { expect report(ann, "a", step).status() == 200 }
   })
 }
+
+test "a refused start is tried afresh when its key is repeated, and one that succeeded isn't" {
+  with_server(() => {
+    (ann, rita) = (engineer_in_east(0), hire("rita", "release_manager"))
+    _ = add_server(ann, "a")
+    id = rita.post("/freezes", freeze_json("01T00:00", "02T00:00")).text_at("id")
+    repeater = ann.with_header("idempotency-key", "k")
+    expect report(repeater, "a", "start").contains("frozen")
+    _ = rita.delete("/freezes/{id}")
+    started = report(repeater, "a", "start")
+    expect started.status() == 200
+    expect report(repeater, "a", "start").body == started.body
+  })
+}
