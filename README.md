@@ -64,8 +64,8 @@ A write that repeats the `Idempotency-Key` header of one that succeeded gets the
 was refused is tried afresh,** so a start that got 409 may take the server down when it's repeated.
 
 On the routes for regions, servers, rebuilds, freezes, plans, previews and forecasts, a query parameter
-that the route doesn't take gets 400, with its name in `field`. So does an unknown field in a body. A
-start, a complete or an abandon has no fields, so send no body, or `{}`.
+that the route doesn't take gets 400, with its name in `field`. So does an unknown field in the body of
+a `POST`, `PUT` or `PATCH`. A start, a complete or an abandon has no fields, so send no body, or `{}`.
 
 A person's name may be an email address. Nothing confirms it, so the admin has to know whose a name is
 before giving it a role.
