@@ -1,5 +1,5 @@
 import server/scenarios { TestClient, anonymous, as_user, start }
-import ./scenes { admin, hire, logged_in, sign_up, with_server }
+import ./scenes { admin, hire, logged_in, set_region, sign_up, with_server }
 
 with scenarios
 
@@ -11,7 +11,7 @@ fn expect_shut_out(root: TestClient) {
   expect root.get("/plan").status() == 403
   expect root.get("/roles").status() == 403
   expect root.put("/roles/root", `{"roles":["engineer"]}`).status() == 403
-  expect root.put("/regions/east", `{"required_capacity":0}`).status() == 403
+  expect set_region(root, "east", 0).status() == 403
 }
 
 test "a new admin shuts out the old one, and a start that adds nobody changes nobody" {
@@ -44,9 +44,9 @@ test "a replaced admin can't get an earlier reply by repeating its key" {
     root = admin()
     _ = root.put("/roles/root", `{"roles":["engineer"]}`)
     repeater = root.with_header("idempotency-key", "k")
-    expect repeater.put("/regions/east", `{"required_capacity":7}`).status() == 201
+    expect set_region(repeater, "east", 7).status() == 201
     restart_as("boss")
-    expect repeater.put("/regions/east", `{"required_capacity":7}`).status() == 409
+    expect set_region(repeater, "east", 7).status() == 409
   })
 }
 

@@ -1,7 +1,8 @@
 import server/scenarios { day, move_clock }
 import ./samples { in_year }
 import ./scenes {
-  add_server, endless_json, engineer_in_east, freeze_json, hire, march, with_server,
+  add_server, end_of_9999, engineer_in_east, freeze_json, hire, march, premiere_json, set_region,
+  with_server,
 }
 
 with scenarios
@@ -9,7 +10,7 @@ with scenarios
 test "only a release manager declares and lifts a freeze" {
   with_server(() => {
     (ann, rita) = (engineer_in_east(0), hire("rita", "release_manager"))
-    premiere = freeze_json("05T00:00", "08T00:00")
+    premiere = freeze_json(march("05T00:00"), march("08T00:00"))
     expect ann.post("/freezes", premiere).status() == 403
     id = rita.post("/freezes", premiere).text_at("id")
     expect ann.get("/freezes").text_at("items.0.ends_at") == march("08T00:00")
@@ -22,18 +23,22 @@ test "only a release manager declares and lifts a freeze" {
 test "a freeze has to cover some time to come, in regions that exist" {
   with_server(() => {
     (_, rita) = (engineer_in_east(0), hire("rita", "release_manager"))
-    expect rita.post("/freezes", freeze_json("05T00:00", "05T00:00")).contains("empty_freeze")
-    expect rita.post("/freezes", freeze_json("01T00:00", "01T08:00")).contains("freeze_over")
-    expect rita.post("/freezes", freeze_json("05T00:00", "06T00:00", ["west"])).status() == 400
-    expect rita.post("/freezes", freeze_json("05T00:00", "06T00:00", [])).status() == 400
-    expect rita.post("/freezes", freeze_json("01T00:00", "06T00:00", ["east"])).status() == 201
+    (midnight, later) = (march("01T00:00"), march("05T00:00"))
+    expect rita.post("/freezes", freeze_json(later, later)).contains("empty_freeze")
+    expect rita.post("/freezes", freeze_json(midnight, march("01T08:00"))).contains("freeze_over")
+    expect rita.post("/freezes", premiere_json(["west"])).status() == 400
+    expect rita.post("/freezes", premiere_json([])).status() == 400
+    expect rita.post("/freezes", freeze_json(midnight, march("06T00:00"), ["east"])).status() == 201
   })
 }
 
 test "a freeze that's over isn't listed" {
   with_server(() => {
     rita = hire("rita", "release_manager")
-    for end in ["09T00:00", "02T00:00"] { _ = rita.post("/freezes", freeze_json("01T00:00", end)) }
+    for end in ["09T00:00", "02T00:00"] {
+      _ = rita.post("/freezes", freeze_json(march("01T00:00"), march(end)))
+    }
+
     expect rita.get("/freezes").text_at("items.0.ends_at") == march("02T00:00")
     move_clock(day)
     expect rita.get("/freezes").int_at("items.size") == 1
@@ -43,12 +48,12 @@ test "a freeze that's over isn't listed" {
 test "a preview saves nothing, and agrees with the plan once the freeze is declared" {
   with_server(() => {
     (ann, rita) = (engineer_in_east(10), hire("rita", "release_manager"))
-    _ = ann.put("/regions/west", `{"required_capacity":0}`)
+    _ = set_region(ann, "west", 0)
     for name in ["a", "b"] { _ = add_server(ann, name, max_age_hours: 120) }
     _ = add_server(ann, "w", max_age_hours: 120, region: "west")
     before = ann.get("/plan").json_at("regions")
 
-    premiere = freeze_json("01T10:30", "06T01:00", ["east"])
+    premiere = freeze_json(march("01T10:30"), march("06T01:00"), ["east"])
     shown = rita.post("/freezes/preview", premiere)
     expect shown.int_at("overdue_count") == 1 and shown.int_at("regions.size") == 1
     expect shown.text_at("regions.0.overdue.0.server") == "b"
@@ -65,7 +70,7 @@ test "a preview counts only what the proposal adds to the freezes that are decla
   with_server(() => {
     (ann, rita) = (engineer_in_east(0), hire("rita", "release_manager"))
     _ = add_server(ann, "a", max_age_hours: 48)
-    premiere = freeze_json("10T00:00", "20T00:00")
+    premiere = freeze_json(march("10T00:00"), march("20T00:00"))
     outlasted = `[{"server":"a","expires_at":"2027-03-12T00:00:00.000Z","reason":"outlasted"}]`
     first = rita.post("/freezes/preview", premiere)
     expect first.int_at("overdue_count") == 1 and first.json_at("regions.0.overdue") == outlasted
@@ -81,9 +86,9 @@ test "a preview counts only what the proposal adds to the freezes that are decla
 test "a freeze can last until the end of 9999 in UTC, and no longer" {
   with_server(() => {
     rita = hire("rita", "release_manager")
-    endless = `{"title":"Hold","starts_at":"2027-03-05T00:00:00Z","ends_at":"9999-12-31T23:59:59Z"}`
-    expect rita.post("/freezes", endless).status() == 201
-    expect rita.post("/freezes", endless.replace("59Z", "59-08:00")).status() == 400
+    start = march("05T00:00")
+    expect rita.post("/freezes", freeze_json(start, end_of_9999)).status() == 201
+    expect rita.post("/freezes", freeze_json(start, "9999-12-31T23:59:59-08:00")).status() == 400
   })
 }
 
@@ -94,12 +99,12 @@ test "a freeze has to start before the year 9000, so that what expires in it can
     _ = ann.patch("/servers/a", `{"rebuild_minutes":28800}`)
     for start in ["9999-12-15T00:00:00Z", "9000-01-01T00:00:00Z", "8999-12-31T23:59:59-00:01"] {
       for path in ["/freezes/preview", "/freezes"] {
-        expect rita.post(path, endless_json(start)).status() == 400
+        expect rita.post(path, freeze_json(start, end_of_9999)).status() == 400
       }
     }
 
     expect rita.get("/freezes").int_at("items.size") == 0
-    last = endless_json("8999-12-31T23:59:59Z")
+    last = freeze_json("8999-12-31T23:59:59Z", end_of_9999)
     expect rita.post("/freezes/preview", last).json_at("regions.0.overdue")
       == `[{"server":"a","expires_at":"9000-01-30T23:59:59.000Z","reason":"outlasted"}]`
     expect rita.post("/freezes", last).status() == 201

@@ -1,6 +1,8 @@
 import json
 import server/scenarios { TestClient, served_routes, stored_rows }
-import ./scenes { admin, expect_refused, freeze_json, server_json, until_json, with_server }
+import ./scenes {
+  admin_with_roles, expect_refused, forecast_json, march, premiere_json, server_json, with_server,
+}
 
 with scenarios
 
@@ -9,7 +11,7 @@ data Sample { method: Text, route: Text, body: Text = "", takes: List<Text> = []
 
 // Each of these works after those before it.
 fn samples() -> List<Sample> {
-  premiere = freeze_json("05T00:00", "06T00:00")
+  premiere = premiere_json()
   [
     Sample { method: "PUT", route: "/regions/:region", body: `{"required_capacity":0}` },
     Sample { method: "GET", route: "/regions", takes: ["from", "limit"] },
@@ -26,7 +28,11 @@ fn samples() -> List<Sample> {
     Sample { method: "GET", route: "/freezes", takes: ["from", "limit"] },
     Sample { method: "GET", route: "/plan", takes: ["region"] },
     Sample { method: "GET", route: "/servers/:server/plan" },
-    Sample { method: "POST", route: "/regions/:region/forecast", body: until_json("20T00:00") },
+    Sample {
+      method: "POST",
+      route: "/regions/:region/forecast",
+      body: forecast_json(march("20T00:00")),
+    },
     Sample { method: "DELETE", route: "/freezes/:freeze" },
     Sample { method: "DELETE", route: "/servers/:server" },
     Sample { method: "DELETE", route: "/regions/:region" },
@@ -44,8 +50,7 @@ fn Sample.path(self, client: TestClient) -> Text {
 // Sends each sample, after calling `spoil` with it and its path. That mustn't save anything.
 fn before_each_sample(spoil: fn(TestClient, Sample, Str)) {
   with_server(() => {
-    root = admin()
-    _ = root.put("/roles/root", `{"roles":["engineer","release_manager"]}`)
+    root = admin_with_roles()
     for sample in samples() {
       (path, before) = (sample.path(root), fleet_rows())
       spoil(root, sample, path)

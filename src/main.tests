@@ -6,8 +6,8 @@ import server/request_search
 import server/scenarios { Reply, TestClient, anonymous, kill, start }
 import server/two_worlds
 import ./scenes {
-  add_server, admin, endless_json, engineer_in_east, expect_refused, freeze_json, hire, march,
-  server_json, sign_up, until_json, with_server,
+  add_server, admin, admin_with_roles, end_of_9999, engineer_in_east, expect_refused, forecast_json,
+  freeze_json, hire, march, premiere_json, report, set_region, sign_up, with_server,
 }
 
 with scenarios
@@ -15,12 +15,12 @@ with scenarios
 test "a region is created once, and survives a crash" {
   with_server(() => {
     ann = hire("ann", "engineer")
-    expect ann.put("/regions/east", `{"required_capacity":2}`).status() == 201
+    expect set_region(ann, "east", 2).status() == 201
     kill()
     start([])
-    expect ann.put("/regions/east", `{"required_capacity":3}`).status() == 200
-    expect ann.put("/regions/east", `{"required_capacity":-1}`).status() == 400
-    expect ann.put("/regions/East", `{"required_capacity":1}`).status() == 404
+    expect set_region(ann, "east", 3).status() == 200
+    expect set_region(ann, "east", -1).status() == 400
+    expect set_region(ann, "East", 1).status() == 404
     expect ann.get("/regions").json_at("items") == `[{"name":"east","required_capacity":3}]`
   })
 }
@@ -36,7 +36,7 @@ test "access begins and ends with the roles that the admin grants" {
     expect root.put("/roles/ann", `{"roles":["viewer"]}`).status() == 200
     expect root.get("/roles").json_at("items") == `[{"name":"ann","roles":["viewer"]}]`
     expect ann.get("/regions").status() == 200
-    expect ann.put("/regions/east", `{"required_capacity":2}`).status() == 403
+    expect set_region(ann, "east", 2).status() == 403
 
     expect root.put("/roles/ann", `{"roles":[]}`).status() == 200
     expect ann.get("/regions").status() == 403
@@ -46,18 +46,17 @@ test "access begins and ends with the roles that the admin grants" {
 test "someone who has no role can't tell that a region, a server or a freeze exists" {
   set_time_limit(5m)
   two_worlds.run(with_server, worlds => {
-    (root, bo) = (admin(), sign_up("bo"))
-    _ = root.put("/roles/root", `{"roles":["engineer","release_manager"]}`)
+    (root, bo) = (admin_with_roles(), sign_up("bo"))
     _ = worlds.secretly(owner: root, outsiders: [bo], () => {
-      _ = root.put("/regions/west", `{"required_capacity":0}`)
+      _ = set_region(root, "west", 0)
       _ = add_server(root, "web", region: "west")
-      root.post("/freezes", freeze_json("05T00:00", "06T00:00"))
+      root.post("/freezes", premiere_json())
     })
 
     _ = bo.delete("/regions/west")
-    for step in ["start", "complete", "abandon"] { _ = bo.post("/servers/web/rebuild/{step}", "") }
-    _ = bo.post("/freezes/preview", freeze_json("05T00:00", "06T00:00", ["west"]))
-    _ = bo.post("/regions/west/forecast", until_json("20T00:00"))
+    for step in ["start", "complete", "abandon"] { _ = report(bo, "web", step) }
+    _ = bo.post("/freezes/preview", premiere_json(["west"]))
+    _ = bo.post("/regions/west/forecast", forecast_json(march("20T00:00")))
     worlds.also_get(["/plan?region=west", "/servers/web", "/servers/web/plan"])
   })
 }
@@ -71,11 +70,10 @@ test "a time is accepted just if it can be sent back as RFC 3339" {
   given = "{local}{each("Z", "+00:01", "-00:01")}"
   with_server(() => {
     (ann, rita) = (engineer_in_east(0), hire("rita", "release_manager"))
-    premiere = freeze_json("05T00:00", "06T00:00")
     reply = match field {
-      "built_at" => ann.post("/servers", server_json("a").replace(march("01T00:00"), given))
-      "starts_at" => rita.post("/freezes", premiere.replace(march("05T00:00"), given))
-      else => rita.post("/freezes", premiere.replace(march("06T00:00"), given))
+      "built_at" => add_server(ann, "a", built_at: given)
+      "starts_at" => rita.post("/freezes", freeze_json(given, march("06T00:00")))
+      else => rita.post("/freezes", freeze_json(march("05T00:00"), given))
     }
 
     if time.parse(given) is some(moment) {
@@ -89,7 +87,7 @@ test "a time is accepted just if it can be sent back as RFC 3339" {
 // The furthest time in any reply is the expiration of a server that a freeze only just outlasts.
 test "every time that's worked out from what was accepted is sent as RFC 3339" {
   (max_age_hours, rebuild_minutes) = each((24, 60), (720, 28_800), (1_000_000, 1_000_000))
-  last_second = time.parse("9999-12-31T23:59:59Z") else panic("that's RFC 3339")
+  last_second = time.parse(end_of_9999) else panic("that's RFC 3339")
   with_server(() => {
     (ann, rita) = (engineer_in_east(0), hire("rita", "release_manager"))
     var replies = List<Reply>()
@@ -98,12 +96,12 @@ test "every time that's worked out from what was accepted is sent as RFC 3339" {
     for path in ["/freezes/preview", "/freezes"] {
       for years in [0, 100, 1_000, 7_000] {
         start = last_second - max_age_hours * 1h + 1m - years * 365 * 24h
-        replies.push(rita.post(path, endless_json(time.format(start))))
+        replies.push(rita.post(path, freeze_json(time.format(start), end_of_9999)))
       }
     }
 
-    replies.push(rita.post("/freezes/preview", endless_json(march("05T00:00"))))
-    replies.push(rita.post("/regions/east/forecast", until_json("31T00:00")))
+    replies.push(rita.post("/freezes/preview", freeze_json(march("05T00:00"), end_of_9999)))
+    replies.push(rita.post("/regions/east/forecast", forecast_json(march("31T00:00"))))
     for path in ["/plan", "/servers", "/freezes"] { replies.push(rita.get(path)) }
     for reply in replies {
       for text in reply.body.split('"') {
@@ -116,17 +114,17 @@ test "every time that's worked out from what was accepted is sent as RFC 3339" {
 // The first of these completes a rebuild, and the second declares a freeze.
 fn send_once(engineer: TestClient, manager: TestClient, i: Int) -> Reply {
   if i == 0 {
-    return engineer.with_header("idempotency-key", "k").post("/servers/a/rebuild/complete", "")
+    return report(engineer.with_header("idempotency-key", "k"), "a", "complete")
   }
 
-  manager.with_header("idempotency-key", "k").post("/freezes", freeze_json("05T00:00", "06T00:00"))
+  manager.with_header("idempotency-key", "k").post("/freezes", premiere_json())
 }
 
 test "whatever fails, what was acknowledged is kept, and a retry doesn't do it twice" {
   with_server(() => {
     (ann, rita) = (engineer_in_east(0), hire("rita", "release_manager"))
     _ = add_server(ann, "a")
-    _ = ann.post("/servers/a/rebuild/start", "")
+    _ = report(ann, "a", "start")
     replies = simulate(() => tasks.map_index(2, i => send_once(ann, rita, i)))
     if replies[0].end is :status(200) { expect ann.get("/servers/a").body == replies[0].body }
     if replies[1].end is :status(201) {
@@ -144,22 +142,20 @@ fn set_up_team(name: Str) -> Customer {
   engineer = hire(name, "engineer")
   (manager, viewer) = (hire("{name}-manager", "release_manager"), hire("{name}-viewer", "viewer"))
   stranger = sign_up("{name}-stranger")
-  for region in [name, "{name}-empty"] {
-    _ = engineer.put("/regions/{region}", `{"required_capacity":10}`)
-  }
+  for region in [name, "{name}-empty"] { _ = set_region(engineer, region, 10) }
 
   for i in 0..4 { _ = add_server(engineer, "{name}-{i}", region: name) }
   _ = engineer.patch("/servers/{name}-1", `{"rebuild_minutes":30}`)
   _ = engineer.delete("/servers/{name}-3")
   for step in ["start", "abandon", "start", "complete", "start"] {
-    _ = engineer.post("/servers/{name}-0/rebuild/{step}", "")
+    _ = report(engineer, "{name}-0", step)
   }
 
   for path in ["/freezes/preview", "/freezes"] {
-    _ = manager.post(path, freeze_json("09T00:00", "12T00:00", [name]))
+    _ = manager.post(path, freeze_json(march("09T00:00"), march("12T00:00"), [name]))
   }
 
-  _ = viewer.post("/regions/{name}/forecast", until_json("20T00:00"))
+  _ = viewer.post("/regions/{name}/forecast", forecast_json(march("20T00:00")))
   what_ifs = "/freezes/preview /regions/:region/forecast"
   Customer {
     people: [engineer, manager, viewer, stranger],
@@ -186,9 +182,9 @@ test "no sequence of requests breaks a rule, panics or gets a 500" (seed: reques
 test "a query parameter that its route doesn't take is refused, and nothing is saved" {
   with_server(() => {
     (ann, rita) = (engineer_in_east(0), hire("rita", "release_manager"))
-    _ = ann.put("/regions/west", `{"required_capacity":0}`)
+    _ = set_region(ann, "west", 0)
     for path in ["/freezes?region=east", "/freezes/preview?region=east"] {
-      expect_refused(rita.post(path, freeze_json("05T00:00", "06T00:00")), "region")
+      expect_refused(rita.post(path, premiere_json()), "region")
     }
 
     expect rita.get("/freezes").int_at("items.size") == 0

@@ -9,7 +9,10 @@ import ./forecaster
 import ./impact
 import ./plan { Placement, Situation }
 import ./planner
-import ./scenes { admin, hire, march, time_at, with_server }
+import ./scenes {
+  admin_with_roles, forecast_json, freeze_json, report, server_json, set_region, time_at,
+  with_server,
+}
 import ./span { Span }
 
 with scenarios
@@ -73,22 +76,18 @@ fn Model.may_start(self, server: Server, now: Moment) -> Bool {
 }
 
 fn Model.register(edit self, client: TestClient, name: Str, take server: Server) {
-  body = json.object()
-    .put("name", name)
-    .put("region", server.region)
-    .put("capacity", server.profile.capacity)
-    .put("max_age_hours", server.profile.max_age_hours)
-    .put("rebuild_minutes", server.profile.rebuild_minutes)
-    .put("built_at", time.format(server.built_at))
+  Profile { capacity, max_age_hours, rebuild_minutes } = server.profile
+  built_at = time.format(server.built_at)
+  body = server_json(name, max_age_hours, built_at, server.region, capacity, rebuild_minutes)
   is_younger = @retired.get(name) is some(known) and known < server.built_at
   is_refused = @servers.has(name) or is_younger
-  expect client.post("/servers", body.finish()).status() == if is_refused { 409 } else { 201 }
+  expect client.post("/servers", body).status() == if is_refused { 409 } else { 201 }
   if not is_refused { @servers[name] = server }
 }
 
 fn Model.report(edit self, client: TestClient, name: Str, step: Str) {
   asked_at = Clock.now()
-  reply = client.post("/servers/{name}/rebuild/{step}", "")
+  reply = report(client, name, step)
   var server = @servers.get(name) else {
     expect reply.status() == 404
     return
@@ -115,12 +114,8 @@ fn Model.report(edit self, client: TestClient, name: Str, step: Str) {
 }
 
 fn Model.preview_and_declare(edit self, client: TestClient, span: Span, only: Place?) {
-  var body = json.object()
-    .put("title", "Premiere")
-    .put("starts_at", time.format(span.start))
-    .put("ends_at", time.format(span.end))
-  if only is some(place) { body = body.put("regions", List<Text>.filled(1, place.name)) }
-  proposal = body.finish()
+  regions = only.map(place => List<Text>.filled(1, place.name))
+  proposal = freeze_json(time.format(span.start), time.format(span.end), regions)
 
   shown = client.post("/freezes/preview", proposal)
   places = Place.all.filter(it => only is none or only == it)
@@ -139,13 +134,9 @@ fn Model.expect_forecast(
   step_hours: Int,
   proposal: Span?,
 ) {
-  var body = json.object().put("until", time.format(until)).put("step_hours", step_hours)
-  if proposal is some(span) {
-    period = json.object().put("starts_at", time.format(span.start))
-    body = body.object("proposal", period.put("ends_at", time.format(span.end)))
-  }
-
-  shown = client.post("/regions/{place}/forecast", body.finish())
+  period = proposal.map(span => (time.format(span.start), time.format(span.end)))
+  body = forecast_json(time.format(until), step_hours, period)
+  shown = client.post("/regions/{place}/forecast", body)
   var today = @situation(place, time_at(shown, "as_of"))
   if proposal is some(span) { today.freezes.push(span) }
   expected = forecaster.make_forecast(today, until, step_hours * 1h)
@@ -180,7 +171,7 @@ fn Model.act(edit self, client: TestClient, action: Action) {
       if @servers.swap_remove(host.name) is some(server) { @retired[host.name] = server.built_at }
     }
     :require_capacity(place, required) => {
-      expect client.put("/regions/{place}", "\{\"required_capacity\":{required}}").status() == 200
+      expect set_region(client, place.name, required).status() == 200
       @required[Int(place)] = required
     }
     :begin(host) => @report(client, host.name, "start")
@@ -283,9 +274,8 @@ fn Model.expect_plan(self, client: TestClient) {
 test "the server agrees with a plain model" (first: [Drawn; 3], actions: Actions) {
   set_time_limit(5m)
   with_server(() => {
-    root = admin()
-    _ = root.put("/roles/root", `{"roles":["engineer","release_manager"]}`)
-    for place in Place.all { _ = root.put("/regions/{place}", `{"required_capacity":0}`) }
+    root = admin_with_roles()
+    for place in Place.all { _ = set_region(root, place.name, 0) }
     var model = Model {}
     for i, drawn in first { model.act(root, :register(Host.all[i], :east, drawn, 1)) }
     for action in actions {

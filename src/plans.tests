@@ -1,8 +1,8 @@
-import time
 import server/scenarios { Reply, TestClient, day, move_clock, stored_rows }
 import ./samples { ancient, region }
 import ./scenes {
-  add_server, endless_json, engineer_in_east, freeze_json, hire, march, time_at, with_server,
+  add_expiring, add_server, end_of_9999, engineer_in_east, forecast_json, freeze_json, from_now,
+  hire, march, report, set_region, time_at, with_server,
 }
 
 with scenarios
@@ -10,7 +10,7 @@ with scenarios
 test "the plan follows the region's capacity, the freezes that apply to it, and the clock" {
   with_server(() => {
     (ann, rita) = (engineer_in_east(10), hire("rita", "release_manager"))
-    _ = ann.put("/regions/west", `{"required_capacity":0}`)
+    _ = set_region(ann, "west", 0)
     for name in ["a", "b"] { _ = add_server(ann, name) }
     _ = add_server(ann, "w", region: "west")
 
@@ -20,13 +20,14 @@ test "the plan follows the region's capacity, the freezes that apply to it, and 
     expect plan.text_at("regions.0.scheduled.1.start_by") == march("10T23:00")
     expect plan.text_at("regions.1.scheduled.0.finish_by") == march("11T00:00")
 
-    id = rita.post("/freezes", freeze_json("08T00:00", "12T00:00", ["east"])).text_at("id")
+    id = rita.post("/freezes", freeze_json(march("08T00:00"), march("12T00:00"), ["east"]))
+      .text_at("id")
     expect ann.get("/servers/a/plan").text_at("start_by") == march("07T23:00")
     expect ann.get("/servers/w/plan").text_at("start_by") == march("10T23:00")
     _ = rita.delete("/freezes/{id}")
     expect ann.get("/servers/a/plan").text_at("start_by") == march("10T23:00")
 
-    _ = rita.post("/freezes", freeze_json("01T00:00", "12T00:00"))
+    _ = rita.post("/freezes", freeze_json(march("01T00:00"), march("12T00:00")))
     expect ann.get("/servers/w/plan").text_at("reason") == "frozen"
 
     move_clock(day * 10)
@@ -40,32 +41,6 @@ test "the plan follows the region's capacity, the freezes that apply to it, and 
 test "a stored server that expired before the year 0 is planned as expiring in that year" {
   sent = plan_region("east", region(1, [ancient("a")]))
   expect "{sent.unplaced[0].expires_at}" == "0000-01-01T00:00:00.000Z"
-}
-
-// Its maximum age is 720 hours. Returns when it expires.
-fn add_expiring(
-  engineer: TestClient,
-  name: Str,
-  expires_in: Duration,
-  minutes: Int = 60,
-  region: Str = "east",
-) -> Moment {
-  body = json.object()
-    .put("name", name)
-    .put("region", region)
-    .put("capacity", 1)
-    .put("max_age_hours", 720)
-    .put("rebuild_minutes", minutes)
-    .put("built_at", time.format(Clock.now() + expires_in - 720h))
-  time_at(engineer.post("/servers", body.finish()), "expires_at")
-}
-
-fn freeze_until(start: Duration, end: Duration) -> Text {
-  json.object()
-    .put("title", "Premiere")
-    .put("starts_at", time.format(Clock.now() + start))
-    .put("ends_at", time.format(Clock.now() + end))
-    .finish()
 }
 
 fn expect_catch_up_now(client: TestClient, place: Int, name: Str, reason: Str, length: Duration) {
@@ -95,11 +70,11 @@ test "an expired server has a catch-up until its rebuild starts, and again if th
     expect_catch_up_now(ann, 0, "a", "expired", 60m)
     expect stored_rows() == stored
 
-    _ = ann.post("/servers/a/rebuild/start", "")
+    _ = report(ann, "a", "start")
     expect without_catch_up(ann, "a").text_at("reason") == "rebuilding"
-    _ = ann.post("/servers/a/rebuild/abandon", "")
+    _ = report(ann, "a", "abandon")
     expect_catch_up_now(ann, 0, "a", "expired", 60m)
-    for step in ["start", "complete"] { _ = ann.post("/servers/a/rebuild/{step}", "") }
+    for step in ["start", "complete"] { _ = report(ann, "a", step) }
     expect without_catch_up(ann, "a").is_time_near("finish_by", day * 30)
   })
 }
@@ -132,14 +107,13 @@ test "late servers catch up together if there's room, and previews and forecasts
     expect_catch_up_now(ann, 2, "c", "too_late", 90m)
     expect time_at(without_catch_up(ann, "d"), "finish_by") == day_5
 
-    preview = ann.post("/freezes/preview", freeze_until(day * 2, day * 3))
+    preview = ann.post("/freezes/preview", freeze_json(from_now(day * 2), from_now(day * 3)))
     expect names_at(preview, "regions.0.already_unplaced") == "b a c"
     for list in "overdue already_overdue pulled_earlier still_rebuilding rebuilt_again".words() {
       expect preview.json_at("regions.0.{list}") == "[]"
     }
 
-    until = json.object().put("until", time.format(Clock.now() + day * 10)).finish()
-    forecast = ann.post("/regions/east/forecast", until)
+    forecast = ann.post("/regions/east/forecast", forecast_json(from_now(day * 10)))
     expect names_at(forecast, "rebuilds") == "d" and names_at(forecast, "overdue") == "b a c"
     expect not preview.contains("catch_up") and not forecast.contains("catch_up")
   })
@@ -148,10 +122,10 @@ test "late servers catch up together if there's room, and previews and forecasts
 test "a server that's unplaced for another reason has no catch-up" {
   with_server(() => {
     (ann, rita) = (engineer_in_east(0), hire("rita", "release_manager"))
-    _ = ann.put("/regions/west", `{"required_capacity":1}`)
+    _ = set_region(ann, "west", 1)
     _ = add_expiring(ann, "a", day * 5)
     _ = add_expiring(ann, "w", day * 5, region: "west")
-    _ = rita.post("/freezes", freeze_until(-1h, day * 10))
+    _ = rita.post("/freezes", freeze_json(from_now(-1h), from_now(day * 10)))
     expect without_catch_up(ann, "a").text_at("reason") == "frozen"
     expect without_catch_up(ann, "w").text_at("reason") == "no_spare_capacity"
   })
@@ -162,9 +136,9 @@ test "a late server has no catch-up if it can't be spared, or is frozen until th
     (ann, rita) = (engineer_in_east(1), hire("rita", "release_manager"))
     _ = add_expiring(ann, "a", -day)
     expect without_catch_up(ann, "a").text_at("reason") == "expired"
-    _ = ann.put("/regions/east", `{"required_capacity":0}`)
+    _ = set_region(ann, "east", 0)
     expect_catch_up_now(ann, 0, "a", "expired", 60m)
-    _ = rita.post("/freezes", endless_json(march("01T00:00")))
+    _ = rita.post("/freezes", freeze_json(march("01T00:00"), end_of_9999))
     expect without_catch_up(ann, "a").text_at("reason") == "expired"
   })
 }
@@ -174,7 +148,7 @@ test "engineers can follow the catch-ups in turn, and a scheduled server doesn't
     (ann, rita) = (engineer_in_east(2), hire("rita", "release_manager"))
     for name in ["a", "b"] { _ = add_expiring(ann, name, -day) }
     _ = add_expiring(ann, "c", 4h)
-    _ = rita.post("/freezes", freeze_json("01T00:00", "01T10:30"))
+    _ = rita.post("/freezes", freeze_json(march("01T00:00"), march("01T10:30")))
     scheduled = without_catch_up(ann, "c")
     expect ann.get("/servers/a/plan").text_at("catch_up_start") == march("01T10:30")
     expect ann.get("/servers/b/plan").text_at("catch_up_start") == scheduled.text_at("finish_by")
@@ -184,9 +158,9 @@ test "engineers can follow the catch-ups in turn, and a scheduled server doesn't
       start = if name == "c" { "start_by" } else { "catch_up_start" }
       due = time_at(ann.get("/servers/{name}/plan"), start)
       move_clock(due - Clock.now() + 1ms)  // It rounds down to whole milliseconds.
-      expect ann.post("/servers/{name}/rebuild/start", "").status() == 200
+      expect report(ann, name, "start").status() == 200
       move_clock(1h)
-      expect ann.post("/servers/{name}/rebuild/complete", "").status() == 200
+      expect report(ann, name, "complete").status() == 200
     }
   })
 }

@@ -2,14 +2,10 @@ import json
 import tasks
 import server/scenarios { Reply, TestClient, day, move_clock }
 import ./scenes {
-  add_server, engineer_in_east, expect_refused, freeze_json, hire, march, with_server,
+  add_server, engineer_in_east, expect_refused, freeze_json, hire, march, report, with_server,
 }
 
 with scenarios
-
-fn report(engineer: TestClient, server: Str, step: Str) -> Reply {
-  engineer.post("/servers/{server}/rebuild/{step}", "")
-}
 
 test "only a completed rebuild resets a server's age" {
   with_server(() => {
@@ -36,7 +32,7 @@ test "a rebuild can't start in a freeze or run into one, but can always be compl
     (ann, rita) = (engineer_in_east(0), hire("rita", "release_manager"))
     for name in ["a", "b"] { _ = add_server(ann, name) }
     expect report(ann, "a", "start").status() == 200
-    _ = rita.post("/freezes", freeze_json("01T09:30", "02T00:00"))
+    _ = rita.post("/freezes", freeze_json(march("01T09:30"), march("02T00:00")))
     expect report(ann, "b", "start").contains("frozen")
     move_clock(1h)
     expect report(ann, "b", "start").contains("frozen")
@@ -91,7 +87,7 @@ test "a refused start is tried afresh when its key is repeated, and one that suc
   with_server(() => {
     (ann, rita) = (engineer_in_east(0), hire("rita", "release_manager"))
     _ = add_server(ann, "a")
-    id = rita.post("/freezes", freeze_json("01T00:00", "02T00:00")).text_at("id")
+    id = rita.post("/freezes", freeze_json(march("01T00:00"), march("02T00:00"))).text_at("id")
     repeater = ann.with_header("idempotency-key", "k")
     expect report(repeater, "a", "start").contains("frozen")
     _ = rita.delete("/freezes/{id}")

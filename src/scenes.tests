@@ -1,5 +1,6 @@
 // Helpers for tests that run the real server on a simulated network, disk and clock.
 import json
+import time
 import server/scenarios { Reply, TestClient, anonymous, as_user }
 import ./main
 
@@ -23,33 +24,51 @@ pub fn hire(name: Str, role: Str) -> TestClient {
   person
 }
 
-// Scenes start just after 09:00 on 2027-03-01. This turns "02T10:30" into a time in that month.
-pub fn march(time: Str) -> Text { "2027-03-{time}:00.000Z" }
+// The admin, once they've given themselves the roles to change everything.
+pub fn admin_with_roles() -> TestClient {
+  root = admin()
+  expect root.put("/roles/root", `{"roles":["engineer","release_manager"]}`).status() == 200
+  root
+}
+
+// Times are given as text, so that a test can send one in any form. Scenes start just after 09:00
+// on 2027-03-01, and this turns "02T10:30" into a time in that month.
+pub fn march(day_and_time: Str) -> Text { "2027-03-{day_and_time}:00.000Z" }
+
+pub fn from_now(ahead: Duration) -> Text { time.format(Clock.now() + ahead) }
+
+pub const end_of_9999 = "9999-12-31T23:59:59Z"
 
 pub fn time_at(reply: Reply, path: Str) -> Moment { json.decode<Moment>(reply.json_at(path)) }
+
+pub fn set_region(engineer: TestClient, name: Str, required_capacity: Int) -> Reply {
+  engineer.put("/regions/{name}", "\{\"required_capacity\":{required_capacity}}")
+}
 
 // Returns an engineer, who has added the region "east".
 pub fn engineer_in_east(required_capacity: Int) -> TestClient {
   ann = hire("ann", "engineer")
-  body = json.object().put("required_capacity", required_capacity).finish()
-  expect ann.put("/regions/east", body).status() == 201
+  expect set_region(ann, "east", required_capacity).status() == 201
   ann
 }
 
-// A server of capacity 10, which takes an hour to rebuild.
+const first_midnight = march("01T00:00")
+
 pub fn server_json(
   name: Str,
   max_age_hours: Int = 240,
-  built: Str = "01T00:00",
+  built_at: Str = first_midnight,
   region: Str = "east",
+  capacity: Int = 10,
+  rebuild_minutes: Int = 60,
 ) -> Text {
   json.object()
     .put("name", name)
     .put("region", region)
-    .put("capacity", 10)
+    .put("capacity", capacity)
     .put("max_age_hours", max_age_hours)
-    .put("rebuild_minutes", 60)
-    .put("built_at", march(built))
+    .put("rebuild_minutes", rebuild_minutes)
+    .put("built_at", built_at)
     .finish()
 }
 
@@ -57,25 +76,51 @@ pub fn add_server(
   engineer: TestClient,
   name: Str,
   max_age_hours: Int = 240,
-  built: Str = "01T00:00",
+  built_at: Str = first_midnight,
   region: Str = "east",
 ) -> Reply {
-  engineer.post("/servers", server_json(name, max_age_hours, built, region))
+  engineer.post("/servers", server_json(name, max_age_hours, built_at, region))
 }
 
-pub fn freeze_json(start: Str, end: Str, regions: List<Text>? = none) -> Text {
-  var body =
-    json.object().put("title", "Premiere").put("starts_at", march(start)).put("ends_at", march(end))
+// Adds a server of capacity 1, whose maximum age is 720 hours. Returns when it expires.
+pub fn add_expiring(
+  engineer: TestClient,
+  name: Str,
+  expires_in: Duration,
+  minutes: Int = 60,
+  region: Str = "east",
+) -> Moment {
+  built_at = from_now(expires_in - 720h)
+  body = server_json(name, 720, built_at, region, capacity: 1, rebuild_minutes: minutes)
+  time_at(engineer.post("/servers", body), "expires_at")
+}
+
+// The step is "start", "complete" or "abandon".
+pub fn report(engineer: TestClient, server: Str, step: Str) -> Reply {
+  engineer.post("/servers/{server}/rebuild/{step}", "")
+}
+
+fn period(starts_at: Str, ends_at: Str) -> json.Writer {
+  json.object().put("starts_at", starts_at).put("ends_at", ends_at)
+}
+
+pub fn freeze_json(starts_at: Str, ends_at: Str, regions: List<Text>? = none) -> Text {
+  var body = period(starts_at, ends_at).put("title", "Premiere")
   if regions is some(names) { body = body.put("regions", names) }
   body.finish()
 }
 
-// A freeze that lasts until the end of 9999.
-pub fn endless_json(start: Str) -> Text {
-  "\{\"title\":\"Hold\",\"starts_at\":\"{start}\",\"ends_at\":\"9999-12-31T23:59:59Z\"}"
+// A freeze for a test that doesn't care when it is.
+pub fn premiere_json(regions: List<Text>? = none) -> Text {
+  freeze_json(march("05T00:00"), march("06T00:00"), regions)
 }
 
-pub fn until_json(until: Str) -> Text { json.object().put("until", march(until)).finish() }
+pub fn forecast_json(until: Str, step_hours: Int? = none, proposal: (Text, Text)? = none) -> Text {
+  var body = json.object().put("until", until)
+  if step_hours is some(hours) { body = body.put("step_hours", hours) }
+  if proposal is some((start, end)) { body = body.object("proposal", period(start, end)) }
+  body.finish()
+}
 
 pub fn expect_refused(reply: Reply, field: Str) {
   expect reply.status() == 400

@@ -2,7 +2,7 @@ import tasks
 import time
 import server/scenarios { TestClient, move_clock }
 import ./samples { ancient }
-import ./scenes { add_server, engineer_in_east, march, server_json, time_at, with_server }
+import ./scenes { add_server, engineer_in_east, from_now, march, report, time_at, with_server }
 
 with scenarios
 
@@ -13,7 +13,7 @@ test "a server is registered once, in a region that exists, with an age that's p
     expect add_server(ann, "web-1").status() == 409
     expect add_server(ann, "Web-1").status() == 400
     expect add_server(ann, "web-2", region: "west").contains("unknown_region")
-    expect add_server(ann, "web-2", built: "02T00:00").contains("built_in_future")
+    expect add_server(ann, "web-2", built_at: march("02T00:00")).contains("built_in_future")
     expect add_server(ann, "web-2", max_age_hours: 0).status() == 400
     expect add_server(ann, "web-2").status() == 201
 
@@ -40,7 +40,7 @@ test "retiring a server and registering it again can't make it younger" {
     _ = add_server(ann, "web")
     expect ann.delete("/servers/web").status() == 204
     expect ann.get("/servers/web").status() == 404
-    expect add_server(ann, "web", built: "01T08:00").contains("would_reset_age")
+    expect add_server(ann, "web", built_at: march("01T08:00")).contains("would_reset_age")
     expect add_server(ann, "web").status() == 201
   })
 }
@@ -63,10 +63,6 @@ test "a stored server that was built before the year 0 is listed as of that year
 
 type Micros = Int where 0 <= it <= 20_000
 
-fn register_built_at(engineer: TestClient, name: Str, built_at: Moment) -> scenarios.Reply {
-  engineer.post("/servers", server_json(name).replace(march("01T00:00"), time.format(built_at)))
-}
-
 test "a built_at is kept exactly if it has passed, and refused if it hasn't" (
   pause: Micros,
   ago: Micros,
@@ -77,15 +73,15 @@ test "a built_at is kept exactly if it has passed, and refused if it hasn't" (
     ann = engineer_in_east(0)
     _ = tasks.sleep(pause * 1us)
     passed = Clock.now() - ago * 1us
-    expect register_built_at(ann, "a", passed).status() == 201
+    expect add_server(ann, "a", built_at: time.format(passed)).status() == 201
     expect time_at(ann.get("/servers/a"), "built_at") == passed
 
     // This one may pass before the reply comes, which takes about 5 ms in a scene.
     soon = Clock.now() + ahead * 1us
-    reply = register_built_at(ann, "b", soon)
+    reply = add_server(ann, "b", built_at: time.format(soon))
     if Clock.now() < soon { expect reply.contains("built_in_future") }
 
-    refused = register_built_at(ann, "c", Clock.now() + 2s)
+    refused = add_server(ann, "c", built_at: from_now(2s))
     expect refused.status() == 400 and refused.text_at("error") == "built_in_future"
   })
 }
@@ -94,9 +90,9 @@ test "a time that the server has already saved isn't in the future if its clock 
   with_server(() => {
     ann = engineer_in_east(0)
     _ = add_server(ann, "a")
-    _ = ann.post("/servers/a/rebuild/start", "")
-    rebuilt_at = time_at(ann.post("/servers/a/rebuild/complete", ""), "built_at")
+    _ = report(ann, "a", "start")
+    rebuilt_at = report(ann, "a", "complete").text_at("built_at")
     move_clock(-10s)
-    expect register_built_at(ann, "b", rebuilt_at).status() == 201
+    expect add_server(ann, "b", built_at: rebuilt_at).status() == 201
   })
 }
