@@ -3,6 +3,24 @@ import ./scenes { admin, hire, logged_in, set_region, sign_up, with_server }
 
 with scenarios
 
+test "access begins and ends with the roles that the admin grants" {
+  with_server(() => {
+    (root, ann) = (admin(), sign_up("ann"))
+    expect anonymous().get("/regions").status() == 401
+    expect ann.get("/regions").status() == 403
+    expect ann.put("/roles/ann", `{"roles":["engineer"]}`).status() == 403
+    expect root.put("/roles/nobody", `{"roles":["engineer"]}`).status() == 404
+
+    expect root.put("/roles/ann", `{"roles":["viewer"]}`).status() == 200
+    expect root.get("/roles").json_at("items") == `[{"name":"ann","roles":["viewer"]}]`
+    expect ann.get("/regions").status() == 200
+    expect set_region(ann, "east", 2).status() == 403
+
+    expect root.put("/roles/ann", `{"roles":[]}`).status() == 200
+    expect ann.get("/regions").status() == 403
+  })
+}
+
 fn restart_as(name: Str) {
   start(["ADMIN_NAME={name}", "ADMIN_PASSWORD={name} password"])
 }

@@ -1,10 +1,27 @@
 import json
 import server/scenarios { TestClient, served_routes, stored_rows }
 import ./scenes {
-  admin_with_roles, expect_refused, forecast_json, march, premiere_json, server_json, with_server,
+  admin_with_roles, engineer_in_east, expect_refused, forecast_json, hire, march, premiere_json,
+  server_json, set_region, with_server,
 }
 
 with scenarios
+
+test "a query parameter that its route doesn't take is refused, and nothing is saved" {
+  with_server(() => {
+    (ann, rita) = (engineer_in_east(0), hire("rita", "release_manager"))
+    _ = set_region(ann, "west", 0)
+    for path in ["/freezes?region=east", "/freezes/preview?region=east"] {
+      expect_refused(rita.post(path, premiere_json()), "region")
+    }
+
+    expect rita.get("/freezes").int_at("items.size") == 0
+    expect_refused(ann.get("/plan?regoin=east"), "regoin")
+    expect_refused(ann.get("/servers?region=east"), "region")
+    expect ann.get("/plan?region=east").status() == 200
+    expect ann.get("/servers?limit=1").status() == 200
+  })
+}
 
 // A request that works, and the query parameters that README.md gives its route.
 data Sample { method: Text, route: Text, body: Text = "", takes: List<Text> = [] }

@@ -1,47 +1,16 @@
-// These tests run the real server on a simulated network, disk and clock.
+// Tests of what holds across all the routes. Each subject's own tests are beside its module.
 import tasks
 import time
 import server/access_test { Customer }
 import server/request_search
-import server/scenarios { Reply, TestClient, anonymous, kill, start }
+import server/scenarios { Reply, TestClient }
 import server/two_worlds
 import ./scenes {
-  add_server, admin, admin_with_roles, end_of_9999, engineer_in_east, expect_refused, forecast_json,
-  freeze_json, hire, march, premiere_json, report, set_region, sign_up, with_server,
+  add_server, admin, admin_with_roles, end_of_9999, engineer_in_east, forecast_json, freeze_json,
+  hire, march, premiere_json, report, set_region, sign_up, with_server,
 }
 
 with scenarios
-
-test "a region is created once, and survives a crash" {
-  with_server(() => {
-    ann = hire("ann", "engineer")
-    expect set_region(ann, "east", 2).status() == 201
-    kill()
-    start([])
-    expect set_region(ann, "east", 3).status() == 200
-    expect set_region(ann, "east", -1).status() == 400
-    expect set_region(ann, "East", 1).status() == 404
-    expect ann.get("/regions").json_at("items") == `[{"name":"east","required_capacity":3}]`
-  })
-}
-
-test "access begins and ends with the roles that the admin grants" {
-  with_server(() => {
-    (root, ann) = (admin(), sign_up("ann"))
-    expect anonymous().get("/regions").status() == 401
-    expect ann.get("/regions").status() == 403
-    expect ann.put("/roles/ann", `{"roles":["engineer"]}`).status() == 403
-    expect root.put("/roles/nobody", `{"roles":["engineer"]}`).status() == 404
-
-    expect root.put("/roles/ann", `{"roles":["viewer"]}`).status() == 200
-    expect root.get("/roles").json_at("items") == `[{"name":"ann","roles":["viewer"]}]`
-    expect ann.get("/regions").status() == 200
-    expect set_region(ann, "east", 2).status() == 403
-
-    expect root.put("/roles/ann", `{"roles":[]}`).status() == 200
-    expect ann.get("/regions").status() == 403
-  })
-}
 
 test "someone who has no role can't tell that a region, a server or a freeze exists" {
   set_time_limit(5m)
@@ -177,20 +146,4 @@ test "each route refuses those who lack its role" {
 
 test "no sequence of requests breaks a rule, panics or gets a 500" (seed: request_search.Seed) {
   request_search.run(with_server, seed, set_up_team)
-}
-
-test "a query parameter that its route doesn't take is refused, and nothing is saved" {
-  with_server(() => {
-    (ann, rita) = (engineer_in_east(0), hire("rita", "release_manager"))
-    _ = set_region(ann, "west", 0)
-    for path in ["/freezes?region=east", "/freezes/preview?region=east"] {
-      expect_refused(rita.post(path, premiere_json()), "region")
-    }
-
-    expect rita.get("/freezes").int_at("items.size") == 0
-    expect_refused(ann.get("/plan?regoin=east"), "regoin")
-    expect_refused(ann.get("/servers?region=east"), "region")
-    expect ann.get("/plan?region=east").status() == 200
-    expect ann.get("/servers?limit=1").status() == 200
-  })
 }

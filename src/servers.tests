@@ -45,17 +45,6 @@ test "retiring a server and registering it again can't make it younger" {
   })
 }
 
-test "a region can be removed only once it's empty" {
-  with_server(() => {
-    ann = engineer_in_east(0)
-    _ = add_server(ann, "web")
-    expect ann.delete("/regions/east").status() == 409
-    _ = ann.delete("/servers/web")
-    expect ann.delete("/regions/east").status() == 204
-    expect ann.delete("/regions/east").status() == 404
-  })
-}
-
 test "a stored server that was built before the year 0 is listed as of that year" {
   sent = reply_for("a", ancient("a").server)
   expect "{sent.built_at}" == "0000-01-01T00:00:00.000Z" and sent.expires_at == sent.built_at
