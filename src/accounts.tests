@@ -21,6 +21,24 @@ test "access begins and ends with the roles that the admin grants" {
   })
 }
 
+test "a person has each role once, in a fixed order, and admin isn't one of them" {
+  with_server(() => {
+    _ = sign_up("bo")
+    granted = admin().put("/roles/bo", `{"roles":["release_manager","viewer","viewer"]}`)
+    expect granted.status() == 200 and granted.json_at("roles") == `["viewer","release_manager"]`
+    expect admin().put("/roles/bo", `{"roles":["admin"]}`).status() == 400
+  })
+}
+
+test "logging out ends only the token that it's sent with" {
+  with_server(() => {
+    (first, second) = (hire("bo", "viewer"), logged_in("bo"))
+    expect first.post("/logout", "").status() == 204
+    expect first.get("/plan").status() == 401
+    expect second.get("/plan").status() == 200
+  })
+}
+
 fn restart_as(name: Str) {
   start(["ADMIN_NAME={name}", "ADMIN_PASSWORD={name} password"])
 }

@@ -1,5 +1,5 @@
 import time
-import server/scenarios { Reply, TestClient, anonymous, day, stored_rows }
+import server/scenarios { TestClient, anonymous, day, stored_rows }
 import ./scenes {
   add_server, end_of_9999, engineer_in_east, forecast_json, freeze_json, from_now, hire, march,
   sign_up, with_server,

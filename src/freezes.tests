@@ -1,8 +1,8 @@
 import server/scenarios { day, move_clock }
 import ./samples { in_year }
 import ./scenes {
-  add_server, end_of_9999, engineer_in_east, freeze_json, hire, march, premiere_json, set_region,
-  with_server,
+  add_expiring, add_server, end_of_9999, engineer_in_east, freeze_json, from_now, hire, march,
+  premiere_json, report, set_region, time_at, with_server,
 }
 
 with scenarios
@@ -45,6 +45,27 @@ test "a freeze that's over isn't listed" {
   })
 }
 
+test "a freeze outlives a region that it names, and one that names none covers later regions" {
+  with_server(() => {
+    (ann, rita) = (engineer_in_east(0), hire("rita", "release_manager"))
+    (start, end) = (from_now(-1h), from_now(day * 10))
+    _ = rita.post("/freezes", freeze_json(start, end, ["east"]))
+    expect ann.delete("/regions/east").status() == 204
+    expect ann.get("/freezes").json_at("items.0.regions") == `["east"]`
+
+    for region in ["east", "west"] { _ = set_region(ann, region, 0) }
+    _ = add_expiring(ann, "a", day * 5)
+    expires_at = add_expiring(ann, "w", day * 5, region: "west")
+    expect ann.get("/servers/a/plan").text_at("reason") == "frozen"
+    expect time_at(ann.get("/servers/w/plan"), "finish_by") == expires_at
+
+    _ = rita.post("/freezes", freeze_json(start, end))
+    _ = set_region(ann, "north", 0)
+    _ = add_expiring(ann, "n", day * 5, region: "north")
+    expect ann.get("/servers/n/plan").text_at("reason") == "frozen"
+  })
+}
+
 test "a preview saves nothing, and agrees with the plan once the freeze is declared" {
   with_server(() => {
     (ann, rita) = (engineer_in_east(10), hire("rita", "release_manager"))
@@ -80,6 +101,28 @@ test "a preview counts only what the proposal adds to the freezes that are decla
     second = rita.post("/freezes/preview", premiere)
     expect second.int_at("overdue_count") == 0 and second.json_at("regions.0.overdue") == "[]"
     expect second.json_at("regions.0.already_overdue") == outlasted
+  })
+}
+
+test "a rebuild may be lengthened into a freeze, and a preview then names it" {
+  with_server(() => {
+    (ann, rita) = (engineer_in_east(0), hire("rita", "release_manager"))
+    _ = add_expiring(ann, "a", day * 5)
+    premiere = freeze_json(from_now(2h), from_now(4h))
+    _ = rita.post("/freezes", premiere)
+    expect report(ann, "a", "start").status() == 200
+    before = ann.post("/freezes/preview", premiere)
+    expect ann.patch("/servers/a", `{"rebuild_minutes":180}`).status() == 200
+    after = ann.post("/freezes/preview", premiere)
+
+    expect before.json_at("regions.0.still_rebuilding") == "[]"
+    expect after.json_at("regions.0.still_rebuilding") == `["a"]`
+    for shown in [before, after] {
+      expect shown.int_at("overdue_count") == 0
+      for list in "overdue already_overdue already_unplaced pulled_earlier rebuilt_again".words() {
+        expect shown.json_at("regions.0.{list}") == "[]"
+      }
+    }
   })
 }
 

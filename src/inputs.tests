@@ -1,8 +1,8 @@
 import json
-import server/scenarios { TestClient, served_routes, stored_rows }
+import server/scenarios { TestClient, anonymous, day, served_routes, stored_rows }
 import ./scenes {
-  admin_with_roles, engineer_in_east, expect_refused, forecast_json, hire, march, premiere_json,
-  server_json, set_region, with_server,
+  add_expiring, admin, admin_with_roles, engineer_in_east, expect_refused, forecast_json, hire,
+  march, premiere_json, server_json, set_region, sign_up, with_server,
 }
 
 with scenarios
@@ -20,6 +20,33 @@ test "a query parameter that its route doesn't take is refused, and nothing is s
     expect_refused(ann.get("/servers?region=east"), "region")
     expect ann.get("/plan?region=east").status() == 200
     expect ann.get("/servers?limit=1").status() == 200
+  })
+}
+
+test "a stranger is refused first, then the query, then the body, and then a missing role" {
+  with_server(() => {
+    (ann, bo) = (engineer_in_east(0), sign_up("bo"))
+    _ = add_expiring(ann, "a", day * 5)
+    expect anonymous().get("/plan?x=1&y=2").status() == 401
+    misplaced = bo.get("/plan?x=1&y=2")
+    expect_refused(misplaced, "x")
+    expect misplaced.text_at("error") == "unknown_name"
+    expect bo.get("/plan").status() == 403
+
+    expect_refused(ann.post("/servers/a/rebuild/start?y=1", `{"x":1}`), "y")
+    for person in [ann, bo] {
+      no_object = person.post("/servers/a/rebuild/start", "null")
+      expect no_object.status() == 400 and no_object.text_at("error") == "bad_request"
+    }
+  })
+}
+
+test "the routes for roles ignore a query parameter, and a DELETE ignores a body" {
+  with_server(() => {
+    ann = engineer_in_east(0)
+    _ = add_expiring(ann, "a", day * 5)
+    expect admin().get("/roles?x=1").status() == 200
+    expect ann.call("DELETE", "/servers/a", `{"x":1}`).status() == 204
   })
 }
 

@@ -2,7 +2,7 @@
 // proved, so the model calls it. What's tested is all that lies between it and a client.
 import json { Json }
 import time
-import server/scenarios { Reply, TestClient, kill, move_clock, start }
+import server/scenarios { TestClient, kill, move_clock, start }
 import ./catch_up { make_catch_ups }
 import ./fleet { NamedServer, Profile, Server }
 import ./forecaster

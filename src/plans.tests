@@ -2,7 +2,7 @@ import server/scenarios { Reply, TestClient, day, move_clock, stored_rows }
 import ./samples { ancient, region }
 import ./scenes {
   add_expiring, add_server, end_of_9999, engineer_in_east, forecast_json, freeze_json, from_now,
-  hire, march, report, set_region, time_at, with_server,
+  hire, march, names_at, report, set_region, time_at, with_server,
 }
 
 with scenarios
@@ -88,10 +88,6 @@ test "a catch-up follows the server's rebuild time, and goes once it's no longer
     _ = ann.patch("/servers/a", `{"max_age_hours":768}`)
     expect time_at(without_catch_up(ann, "a"), "finish_by") == expired_at + day * 2
   })
-}
-
-fn names_at(reply: Reply, list: Str) -> Text {
-  List.filled_by(reply.int_at("{list}.size"), i => reply.text_at("{list}.{i}.server")).join(" ")
 }
 
 test "late servers catch up together if there's room, and previews and forecasts leave that out" {

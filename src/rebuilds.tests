@@ -1,8 +1,9 @@
 import json
 import tasks
-import server/scenarios { Reply, TestClient, day, move_clock }
+import server/scenarios { day, move_clock }
 import ./scenes {
-  add_server, engineer_in_east, expect_refused, freeze_json, hire, march, report, with_server,
+  add_expiring, add_server, engineer_in_east, expect_refused, freeze_json, hire, march, names_at,
+  report, set_region, with_server,
 }
 
 with scenarios
@@ -51,6 +52,27 @@ test "a rebuild that overruns still holds its capacity, even against an expired 
     expect report(ann, "b", "start").contains("below_capacity")
     _ = report(ann, "a", "complete")
     expect report(ann, "b", "start").status() == 200
+  })
+}
+
+test "a region may be left short, and then a rebuild can be completed but none can start" {
+  with_server(() => {
+    ann = engineer_in_east(1)
+    for name in ["a", "b"] { _ = add_expiring(ann, name, day * 5) }
+    expect report(ann, "a", "start").status() == 200
+    expect set_region(ann, "east", 3).status() == 200
+    expect report(ann, "a", "complete").status() == 200
+
+    plan = ann.get("/plan")
+    expect plan.int_at("regions.0.total_capacity") == 2
+    expect plan.json_at("regions.0.scheduled") == "[]"
+    expect names_at(plan, "regions.0.unplaced") == "b a"
+    for i in 0..2 {
+      expect plan.text_at("regions.0.unplaced.{i}.reason") == "no_spare_capacity"
+    }
+
+    refused = report(ann, "b", "start")
+    expect refused.status() == 409 and refused.text_at("error") == "below_capacity"
   })
 }
 

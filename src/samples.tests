@@ -1,6 +1,6 @@
 // Small regions for tests, in which it's hour 0 and times are whole hours.
 import ./fleet { NamedServer, Profile, Server }
-import ./plan { Outcome, Placement, Situation }
+import ./plan { Placement, Situation }
 import ./span { Span }
 
 pub fn hour(n: Int) -> Moment { Moment.from_seconds(1_800_000_000) + n * 1h }

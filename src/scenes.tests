@@ -41,6 +41,11 @@ pub const end_of_9999 = "9999-12-31T23:59:59Z"
 
 pub fn time_at(reply: Reply, path: Str) -> Moment { json.decode<Moment>(reply.json_at(path)) }
 
+// Writes the servers in one of a reply's lists as "a b c".
+pub fn names_at(reply: Reply, list: Str) -> Text {
+  List.filled_by(reply.int_at("{list}.size"), i => reply.text_at("{list}.{i}.server")).join(" ")
+}
+
 pub fn set_region(engineer: TestClient, name: Str, required_capacity: Int) -> Reply {
   engineer.put("/regions/{name}", "\{\"required_capacity\":{required_capacity}}")
 }

@@ -1,6 +1,6 @@
 import tasks
 import time
-import server/scenarios { TestClient, move_clock }
+import server/scenarios { move_clock }
 import ./samples { ancient }
 import ./scenes { add_server, engineer_in_east, from_now, march, report, time_at, with_server }
 
