@@ -227,7 +227,7 @@ every request gets an answer, and all of them trust the store's tables and index
 - A region's plan and a server's own plan both show these catch-ups.
 - A catch-up never changes a scheduled server's times, or any server's reason.
 
-**Previews** (src/trial.stet and src/impact.stet have the wording):
+**Previews** (src/preview.stet has the wording):
 - A preview has each region that the freeze covers, and compares its plans with and without it.
 - Each of the six lists has every server that belongs in it and no others, with the right times and
   reasons. Past each server's next rebuild the lists go by the best case, so an empty `overdue` doesn't

@@ -1,5 +1,4 @@
-import ./impact
-import ./plan { Placement }
+import ./previewer
 import ./samples { ancient, hour, hours, region, server, started }
 
 const day = 24
@@ -83,7 +82,7 @@ test "a server that a freeze outlasts is overdue from the moment that it expires
 
 test "a forecast finds an overdue server that a preview's best case doesn't" {
   servers = [server("a", 50, max_age: 101), server("b", 60, max_age: 102)]
-  expect impact.assess("east", region(1, servers), hours(200, 300)).overdue.is_empty()
+  expect previewer.make_preview("east", region(1, servers), hours(200, 300)).overdue.is_empty()
   season = forecast(region(1, servers, [hours(200, 300)]), 320)
   expect season.ends() == "a 50, b 60, a 151, b 162, a 199, b 200, b 302"
   expect season.missed() == "a frozen 300"

@@ -5,18 +5,18 @@ import server/http { Created, Reply, Request, Response, SignedIn }
 import server/verbs { Verbs }
 import ./access
 import ./fleet { GivenTime, Name, sendable }
-import ./impact { Impact }
 import ./inputs { NoQuery }
 import ./paging { Listing, Wanted }
 import ./plan { Situation }
 import ./plans
+import ./preview { Impact }
+import ./previewer
 import ./span { Span }
 import ./state { database, Freeze, State }
-import ./trial { Trial }
 
 pub fn add_routes(edit router: http.Router<Text>) {
   router.read("GET /freezes", list)
-  router.with(plans.planning, group => group.read("POST /freezes/preview", preview))
+  router.with(plans.planning, group => group.read("POST /freezes/preview", show_preview))
   router.write("POST /freezes", declare)
   router.write("DELETE /freezes/:freeze", lift)
 }
@@ -100,7 +100,12 @@ fn list(caller: SignedIn<Text>, request: Request, wanted: Wanted) -> Listing<Fre
 
 data Preview is Json { as_of: Moment, overdue_count: Int, regions: List<Impact> }
 
-fn preview(caller: SignedIn<Text>, request: Request, _: NoQuery, proposal: Proposal) -> Response {
+fn show_preview(
+  caller: SignedIn<Text>,
+  request: Request,
+  _: NoQuery,
+  proposal: Proposal,
+) -> Response {
   now = Clock.now()
   database.read(request, state => {
     access.require_any_role(state, caller.id)
@@ -120,14 +125,16 @@ fn try_freeze(state: State, freeze: Freeze, now: Moment) -> Preview {
 
   claim every sent in result.regions {
     any situation: Situation {
-      state.is_situation(situation, sent.region, now) and sent.shows(Trial(situation, freeze.span))
+      state.is_situation(situation, sent.region, now)
+        and sent.shows(previewer.make_trial(situation, freeze.span))
     }
   }
 
   declared = state.freezes_after(now)
   names = state.regions.all().keys().filter(name => freeze.applies_to(name))
-  regions =
-    names.map(name => impact.assess(name, state.situation(name, declared, now), freeze.span))
+  regions = names.map(
+    name => previewer.make_preview(name, state.situation(name, declared, now), freeze.span)
+  )
   Preview { as_of: now, overdue_count: regions.sum(it => it.overdue.size), regions }
 }
 

@@ -6,9 +6,9 @@ import server/scenarios { TestClient, kill, move_clock, start }
 import ./catch_up { make_catch_ups }
 import ./fleet { NamedServer, Profile, Server }
 import ./forecaster
-import ./impact
 import ./plan { Placement, Situation }
 import ./planner
+import ./previewer
 import ./scenes {
   admin_with_roles, forecast_json, freeze_json, report, server_json, set_region, time_at,
   with_server,
@@ -119,7 +119,8 @@ fn Model.preview_and_declare(edit self, client: TestClient, span: Span, only: Pl
 
   shown = client.post("/freezes/preview", proposal)
   places = Place.all.filter(it => only is none or only == it)
-  impacts = places.map(it => impact.assess(it.name, @situation(it, time_at(shown, "as_of")), span))
+  impacts =
+    places.map(it => previewer.make_preview(it.name, @situation(it, time_at(shown, "as_of")), span))
   expect shown.json_at("regions") == json.encode(impacts)
   expect shown.int_at("overdue_count") == impacts.sum(it => it.overdue.size)
 

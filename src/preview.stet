@@ -1,13 +1,27 @@
-// A region that's planned with and without a proposed freeze, and what it's true to say of each
-// server then. impact.stet is proved against the definitions here.
-part proofs/trial
-
-import ./calendar { Calendar, is_clear_from, is_clear_until, is_run }
-import ./fleet { NamedServer, Server }
-import ./plan { are_by_name, Placement, Situation, with_freeze }
-import ./planner
+// What a region's preview says, and what makes it right. previewer.stet is proved against the
+// definitions here.
+import json { Json }
+import ./calendar { is_clear_from, is_clear_until }
+import ./fleet { NamedServer, sendable, Server }
+import ./plan { are_by_name, Placement, Situation }
 import ./span { Span }
 
+// The reason is one of a plan's, "outlasted" or "crowded_after".
+pub data Overdue is Json { server: Text, expires_at: Moment, reason: Text }
+pub data Moved is Json { server: Text, old_start_by: Moment, new_start_by: Moment }
+
+pub data Impact is Json {
+  region: Text,
+  overdue: List<Overdue> = [],
+  already_overdue: List<Overdue> = [],   // The proposal isn't to blame for these.
+  already_unplaced: List<Overdue> = [],  // They have no slot either way.
+  pulled_earlier: List<Moved> = [],
+  still_rebuilding: List<Text> = [],  // Their rebuilds have started, and would run into it.
+  // They need a further rebuild before it, which no plan covers yet.
+  rebuilt_again: List<Text> = [],
+}
+
+// A region that's planned with and without a proposed freeze.
 // The situation doesn't have the proposed freeze.
 pub data Trial {
   situation: Situation,
@@ -18,152 +32,6 @@ pub data Trial {
   crowded_after: Map<Text, Moment> = Map(),
   // Those that the same best case crowds out even if rebuilds may use the proposed time.
   crowded_anyway: Map<Text, Moment> = Map(),
-}
-
-pub fn Trial.new(situation: Situation, freeze: Span) -> Trial {
-  proved require situation.servers.all_distinct(it => it.name) and are_by_name(situation.servers)
-  claim result.situation == situation and result.freeze == freeze
-  claim result.before == planner.make_plan(situation)
-  claim result.after == planner.make_plan(with_freeze(situation, freeze))
-  claim result.has_same_servers()
-  claim every placed in result.after {
-    (placed.outcome is :unplaced(:rebuilding)) == (placed.server.down_since is not none)
-  }
-
-  // Whatever else a preview says, the times that it goes by keep clear of the proposed freeze.
-  claim every placed in result.after {
-    if placed.outcome is :scheduled(slot) { not slot.overlaps(freeze) }
-  }
-
-  claim any best: Situation {
-    result.is_best_case(best)
-      and are_crowded_in(result.crowded_after, planner.make_plan(best))
-      and any eased: Situation {
-        result.is_eased(best, eased)
-          and are_crowded_in(result.crowded_anyway, planner.make_plan(eased))
-      }
-  }
-
-  trial = Trial {
-    situation,
-    freeze,
-    before: planner.make_plan(situation),
-    after: planner.make_plan(with_freeze(situation, freeze)),
-  }
-
-  best = trial.best_case()
-  Trial {
-    ..trial,
-    crowded_after: crowded_in(planner.make_plan(best)),
-    crowded_anyway: crowded_in(planner.make_plan(trial.ease(best))),
-  }
-}
-
-// The region in which to plan each server's first rebuild after the freeze.
-fn Trial.best_case(self) -> Situation {
-  proved require @after.all_distinct(it => it.name)
-  claim @is_best_case(result)
-
-  calendar = Calendar(@situation.freezes)
-  by_name = @after.sorted_by(it => it.name[..])
-  prove every i in 0..by_name.size {
-    every j in i + 1..by_name.size { by_name[i].name < by_name[j].name }
-  }
-
-  var servers = List<NamedServer>()
-  for done, placed in by_name {
-    invariant servers.size == by_name[..done].count(it => @next_finish(it) is not none)
-    invariant are_by_name(servers)
-    invariant every named in servers {
-      every later in by_name[done..] { named.name < later.name }
-    }
-
-    invariant every it in by_name[..done] {
-      @next_finish(it) is none or any named in servers { @is_at_best(it, named) }
-    }
-
-    if @at_best(calendar, placed) is some(named) { servers.push(named) }
-  }
-
-  Situation {
-    ..with_freeze(@situation, Span { start: @situation.now, end: @freeze.end }),
-    required_capacity: servers.sum(it => it.server.profile.capacity)
-      - planner.spare_capacity(@situation),
-    servers,
-  }
-}
-
-// Lets the best case's rebuilds use the proposed time.
-fn Trial.ease(self, best: Situation) -> Situation {
-  claim @is_eased(best, result)
-
-  until_freeze = Span { start: @situation.now, end: @freeze.start }
-  Situation { ..best, freezes: with_freeze(@situation, until_freeze).freezes }
-}
-
-fn Trial.at_best(self, calendar: Calendar, placed: Placement) -> NamedServer? {
-  proved require calendar.is_of(@situation.freezes)
-  claim if result is some(named) {
-    @is_at_best(placed, named)
-  } else {
-    @next_finish(placed) is none
-  }
-
-  Placement { name, server, .. } = placed
-  finish = try @finish_of(placed)
-  if finish > @freeze.end { return NamedServer { name, server } }
-  built_at = @last_finish(calendar, placed, finish)
-  NamedServer { name, server: Server { ..server, built_at, down_since: none } }
-}
-
-fn Trial.finish_of(self, placed: Placement) -> Moment? {
-  claim result == @next_finish(placed)
-
-  match placed.outcome {
-    :scheduled(slot) => slot.end
-    :unplaced(:rebuilding) => placed.server.back_at(@situation.now)
-    :unplaced(_) => none
-  }
-}
-
-// The latest that a server could be new before the freeze, if its next rebuild ends at `finish`.
-pub fn Trial.last_finish(self, calendar: Calendar, placed: Placement, finish: Moment) -> Moment {
-  proved require calendar.is_of(@situation.freezes) and @next_finish(placed) == finish
-  claim @is_last_finish(placed, result)
-
-  length = placed.server.rebuild_time()
-  last_end = calendar.last_end(@freeze.start, length)
-  if last_end - finish >= length { last_end } else { finish }
-}
-
-// Whether a declared freeze in the proposal's run outlasts a server as it's planned today, in
-// `was`.
-pub fn Trial.outlasted_today(self, calendar: Calendar, was: Placement) -> Bool {
-  proved require calendar.is_of(@situation.freezes)
-  claim result == @is_outlasted_today(was)
-
-  finish = @finish_of(was) else return false
-  runs = calendar.runs(was.server.rebuild_time())
-  proof runs_stand_for_freezes(self, was, finish, runs)
-  runs.any(run => @joins(run, was.server.rebuild_time()) and outlasts(run, was.server, finish))
-}
-
-// Whether the proposal leaves no gap for a rebuild between itself and a run of declared freezes.
-fn Trial.joins(self, run: Span, length: Duration) -> Bool {
-  run.start - @freeze.end < length and @freeze.start - run.end < length
-}
-
-// Whether a run of freezes outlasts a server whose next rebuild ends at `finish`.
-fn outlasts(run: Span, server: Server, finish: Moment) -> Bool {
-  last_finish = if run.start - finish >= server.rebuild_time() { run.start } else { finish }
-  run.end - last_finish + server.rebuild_time() > server.max_age()
-}
-
-fn crowded_in(plan: [Placement]) -> Map<Text, Moment> {
-  claim are_crowded_in(result, plan)
-
-  crowded = plan.filter(it => it.outcome is :unplaced(:crowded))
-  Map.of(crowded, it => (it.name, it.server.expires_at()))
 }
 
 pub spec fn Trial.has_same_servers(self) -> Bool {
@@ -261,7 +129,7 @@ pub spec fn Trial.is_last_expiration(self, placed: Placement, expires_at: Moment
 }
 
 // Whether `named` is this server, as new as it could be when the freeze ends.
-spec fn Trial.is_at_best(self, placed: Placement, named: NamedServer) -> Bool {
+pub spec fn Trial.is_at_best(self, placed: Placement, named: NamedServer) -> Bool {
   built_at = named.server.built_at
   named.name == placed.name
     and @next_finish(placed) is some(finish)
@@ -276,7 +144,7 @@ spec fn Trial.is_at_best(self, placed: Placement, named: NamedServer) -> Bool {
 // Whether `best` has the region's spare capacity and freezes, allows nothing until the proposed
 // freeze is over, and has each server at its best. Those with no slot are left out, since they're
 // listed anyway.
-spec fn Trial.is_best_case(self, best: Situation) -> Bool {
+pub spec fn Trial.is_best_case(self, best: Situation) -> Bool {
   best.now == @situation.now
     and are_by_name(best.servers)
     and best.servers.sum(it => it.server.profile.capacity) - best.required_capacity
@@ -295,7 +163,7 @@ spec fn Trial.is_best_case(self, best: Situation) -> Bool {
 
 // Whether `eased` is the same best case, except that it allows rebuilds once the proposed freeze
 // starts. The declared freezes still apply.
-spec fn Trial.is_eased(self, best: Situation, eased: Situation) -> Bool {
+pub spec fn Trial.is_eased(self, best: Situation, eased: Situation) -> Bool {
   eased.now == best.now
     and eased.servers == best.servers
     and eased.required_capacity == best.required_capacity
@@ -305,7 +173,7 @@ spec fn Trial.is_eased(self, best: Situation, eased: Situation) -> Bool {
     }
 }
 
-spec fn are_crowded_in(expirations: Map<Text, Moment>, plan: [Placement]) -> Bool {
+pub spec fn are_crowded_in(expirations: Map<Text, Moment>, plan: [Placement]) -> Bool {
   every placed in plan {
     if placed.outcome is :unplaced(:crowded) { expirations.has(placed.name) }
   }
@@ -331,7 +199,7 @@ pub spec fn Trial.needs_another(self, placed: Placement) -> Bool {
 }
 
 // Whether there's no gap for a rebuild between a declared freeze and the proposed one.
-spec fn Trial.is_in_same_run(self, declared: Span, length: Duration) -> Bool {
+pub spec fn Trial.is_in_same_run(self, declared: Span, length: Duration) -> Bool {
   declared.start < declared.end
     and not @has_gap(declared.end, @freeze.start, length)
     and not @has_gap(@freeze.end, declared.start, length)
@@ -360,4 +228,84 @@ pub spec fn Trial.is_already_overdue(self, placed: Placement) -> Bool {
   (@is_outlasted(placed) or @is_crowded_after(placed))
     and (@crowded_anyway.has(placed.name)
       or any was in @before { was.name == placed.name and @is_outlasted_today(was) })
+}
+
+// Whether the entry gives the reason why the plan has no slot for a server that needs one.
+pub spec fn Overdue.shows(self, placed: Placement) -> Bool {
+  placed.outcome is :unplaced(reason)
+    and @reason == reason.name
+    and @expires_at == sendable(placed.server.built_at + placed.server.profile.max_age_hours * 1h)
+}
+
+pub spec fn Overdue.is_true(self, trial: Trial, placed: Placement) -> Bool {
+  @server == placed.name
+    and if trial.loses_slot(placed) {
+      @shows(placed)
+    } else if trial.is_outlasted(placed) {
+      @reason == "outlasted" and trial.is_last_expiration(placed, @expires_at)
+    } else {
+      trial.is_crowded_after(placed)
+        and @reason == "crowded_after"
+        and trial.crowded_after.get(placed.name) == @expires_at
+    }
+}
+
+// Whether all that it says is true, and about one of these servers.
+pub spec fn Impact.is_true(self, trial: Trial, servers: [Placement]) -> Bool {
+  every entry in @overdue {
+    any placed in servers {
+      entry.is_true(trial, placed) and not trial.is_already_overdue(placed)
+    }
+  }
+    and every entry in @already_overdue {
+      any placed in servers {
+        entry.is_true(trial, placed) and trial.is_already_overdue(placed)
+      }
+    }
+    and every entry in @already_unplaced {
+      any placed in servers {
+        entry.server == placed.name and trial.never_has_slot(placed) and entry.shows(placed)
+      }
+    }
+    and every entry in @pulled_earlier {
+      any placed in servers {
+        entry.server == placed.name
+          and trial.is_pulled(placed, entry.old_start_by, entry.new_start_by)
+      }
+    }
+    and every name in @still_rebuilding {
+      any placed in servers {
+        name == placed.name and trial.is_down_in_freeze(placed.server)
+      }
+    }
+    and every name in @rebuilt_again {
+      any placed in servers { name == placed.name and trial.needs_another(placed) }
+    }
+}
+
+// Whether each of these servers is in every list that it belongs in.
+pub spec fn Impact.is_complete(self, trial: Trial, servers: [Placement]) -> Bool {
+  every placed in servers {
+    name = placed.name
+    (if trial.is_already_overdue(placed) {
+      @already_overdue.any(it => it.server == name)
+    } else if trial.is_overdue(placed) {
+      @overdue.any(it => it.server == name)
+    })
+      and (if trial.never_has_slot(placed) { @already_unplaced.any(it => it.server == name) })
+      and (if trial.starts_sooner(placed) { @pulled_earlier.any(it => it.server == name) })
+      and (if trial.is_down_in_freeze(placed.server) { @still_rebuilding.has(name) })
+      and (if trial.needs_another(placed) { @rebuilt_again.has(name) })
+  }
+}
+
+// No server is in these two lists twice, so the size of `overdue` is a count of servers.
+pub spec fn Impact.warns_once(self) -> Bool {
+  @overdue.all_distinct(it => it.server)
+    and @already_overdue.all_distinct(it => it.server)
+    and every entry in @overdue { not @already_overdue.any(it => it.server == entry.server) }
+}
+
+pub spec fn Impact.shows(self, trial: Trial) -> Bool {
+  @is_true(trial, trial.after) and @is_complete(trial, trial.after) and @warns_once()
 }

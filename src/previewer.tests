@@ -1,11 +1,9 @@
-import ./fleet { NamedServer }
 import ./plan { Outcome }
-import ./planner
 import ./samples { ancient, hour, hours, region, server, started }
 
 test "a freeze pulls some servers earlier, and leaves overdue those that no longer fit" {
   servers = [server("a", 5), server("b", 6), server("c", 30), server("d", -1)]
-  expect assess("east", region(1, servers), hours(1, 10)) == Impact {
+  expect make_preview("east", region(1, servers), hours(1, 10)) == Impact {
     region: "east",
     overdue: [Overdue { server: "b", expires_at: hour(6), reason: "crowded" }],
     already_unplaced: [Overdue { server: "d", expires_at: hour(-1), reason: "expired" }],
@@ -15,76 +13,78 @@ test "a freeze pulls some servers earlier, and leaves overdue those that no long
 
 test "a freeze that only touches a slot does nothing" {
   freeze = each(hours(2, 4), hours(5, 9))
-  expect assess("east", region(1, [server("a", 5)]), freeze) == Impact { region: "east" }
+  expect make_preview("east", region(1, [server("a", 5)]), freeze) == Impact { region: "east" }
 }
 
 test "a rebuild under way is named if it would run into the freeze" {
   situation = region(1, [started(server("a", 50, takes: 3), -1)])
-  expect assess("east", situation, hours(1, 5)).still_rebuilding == ["a"]
-  expect assess("east", situation, hours(2, 5)).still_rebuilding.is_empty()
+  expect make_preview("east", situation, hours(1, 5)).still_rebuilding == ["a"]
+  expect make_preview("east", situation, hours(2, 5)).still_rebuilding.is_empty()
 }
 
 test "a freeze that outlasts a server's maximum age leaves it overdue, however far off it is" {
   situation = region(1, [server("a", 5, max_age: 10)])
   outlasted = Overdue { server: "a", expires_at: hour(110), reason: "outlasted" }
-  expect assess("east", situation, hours(100, 110))
+  expect make_preview("east", situation, hours(100, 110))
     == Impact { region: "east", overdue: [outlasted] }
-  expect assess("east", situation, hours(100, 109))
+  expect make_preview("east", situation, hours(100, 109))
     == Impact { region: "east", rebuilt_again: ["a"] }
-  expect assess("east", situation, hours(6, 14)) == Impact { region: "east" }
+  expect make_preview("east", situation, hours(6, 14)) == Impact { region: "east" }
 }
 
 test "freezes with no room for a rebuild between them count as one" {
   servers = [server("a", 5, takes: 2, max_age: 10)]
   close = each([hours(109, 111), hours(105, 108)], [hours(93, 95), hours(96, 99)])
-  expect assess("east", region(1, servers, close), hours(100, 104)).overdue.size == 1
+  expect make_preview("east", region(1, servers, close), hours(100, 104)).overdue.size == 1
   apart = [hours(90, 98), hours(106, 114)]
-  expect assess("east", region(1, servers, apart), hours(100, 104)).overdue.is_empty()
+  expect make_preview("east", region(1, servers, apart), hours(100, 104)).overdue.is_empty()
 }
 
 test "a rebuild under way that leaves no time for another before the freeze is outlasted" {
   situation = region(1, [started(server("a", 5, takes: 3, max_age: 10), -2)])
-  expect assess("east", situation, hours(3, 9)) == Impact {
+  expect make_preview("east", situation, hours(3, 9)) == Impact {
     region: "east",
     overdue: [Overdue { server: "a", expires_at: hour(11), reason: "outlasted" }],
   }
 
-  expect assess("east", situation, hours(4, 9)) == Impact { region: "east", rebuilt_again: ["a"] }
+  expect make_preview("east", situation, hours(4, 9))
+    == Impact { region: "east", rebuilt_again: ["a"] }
 }
 
 test "a planned rebuild that leaves no time for another before the freeze is outlasted" {
   // It's rebuilt from hour 1 to 4, and a second rebuild couldn't end until 7.
   situation = region(1, [server("a", 4, takes: 3, max_age: 10)])
-  expect assess("east", situation, hours(each(5, 6), 12)) == Impact {
+  expect make_preview("east", situation, hours(each(5, 6), 12)) == Impact {
     region: "east",
     overdue: [Overdue { server: "a", expires_at: hour(14), reason: "outlasted" }],
   }
 
-  expect assess("east", situation, hours(7, 12)) == Impact { region: "east", rebuilt_again: ["a"] }
+  expect make_preview("east", situation, hours(7, 12))
+    == Impact { region: "east", rebuilt_again: ["a"] }
 }
 
 test "servers that can't all be rebuilt in time after a freeze are overdue" {
   // However new they are as it starts, they have two hours after it, and take an hour each in turn.
   servers = ["a", "b", "c"].map(name => server(name, 9, max_age: 10))
   start = each(5, 100)
-  impact = assess("east", region(1, servers), hours(start, start + 8))
+  impact = make_preview("east", region(1, servers), hours(start, start + 8))
   expect impact.overdue
     == [Overdue { server: "c", expires_at: hour(start + 10), reason: "crowded_after" }]
   expect not impact.rebuilt_again.has("c")
-  expect assess("east", region(1, servers), hours(start, start + 7)).overdue.is_empty()
-  expect assess("east", region(2, servers), hours(start, start + 8)).overdue.is_empty()
+  expect make_preview("east", region(1, servers), hours(start, start + 7)).overdue.is_empty()
+  expect make_preview("east", region(2, servers), hours(start, start + 8)).overdue.is_empty()
 }
 
 test "of two servers that tie after a freeze, the first by name has the only slot" {
   servers = [server("a", 5 * 24, max_age: 720), server("b", 6 * 24, max_age: 720)]
-  impact = assess("east", region(1, servers), hours(10 * 24, 40 * 24 - 1))
+  impact = make_preview("east", region(1, servers), hours(10 * 24, 40 * 24 - 1))
   expect impact.overdue
     == [Overdue { server: "b", expires_at: hour(40 * 24), reason: "crowded_after" }]
   expect impact.rebuilt_again == ["a"]
 }
 
 test "a stored server that expired before the year 0 is previewed as expiring in that year" {
-  impact = assess("east", region(1, [ancient("a")]), hours(1, 2))
+  impact = make_preview("east", region(1, [ancient("a")]), hours(1, 2))
   expect "{impact.already_unplaced[0].expires_at}" == "0000-01-01T00:00:00.000Z"
 }
 
@@ -103,7 +103,7 @@ fn hundred_servers(declared: [Span]) -> Situation {
 
 test "an hour inside a declared freeze isn't blamed for what that freeze costs" {
   situation = each(lone_server([days(10, 50)]), hundred_servers([days(40, 54)]))
-  expect assess("east", situation, hours(45 * 24, 45 * 24 + 1)).overdue == []
+  expect make_preview("east", situation, hours(45 * 24, 45 * 24 + 1)).overdue == []
 }
 
 fn hundred_entries(first: Int, last: Int, reason: Str, day: Int) -> List<Overdue> {
@@ -119,7 +119,7 @@ fn lone_entry(reason: Str, day: Int) -> Overdue {
 test "a server that a declared freeze in the same run outlasts is already overdue" {
   (proposed, expires) =
     each((hours(20 * 24, 20 * 24 + 1), 40), (days(9, 10), 39), (days(9, 51), 39))
-  expect assess("east", lone_server([days(10, 50)]), proposed)
+  expect make_preview("east", lone_server([days(10, 50)]), proposed)
     == Impact { region: "east", already_overdue: [lone_entry("outlasted", expires)] }
 }
 
@@ -129,21 +129,21 @@ test "a proposal is blamed for another run, for a lost slot, and for making a ru
     (days(10, 50), days(0, 10), lone_entry("frozen", 5)),
     (days(10, 30), days(30, 50), lone_entry("outlasted", 40)),
   )
-  expect assess("east", lone_server([declared]), proposed)
+  expect make_preview("east", lone_server([declared]), proposed)
     == Impact { region: "east", overdue: [entry] }
 }
 
 test "a proposal that joins two runs is excused only if one of them outlasts the server" {
   joining = days(30, 40)
-  expect assess("east", lone_server([days(10, 30), days(40, 60)]), joining).overdue.size == 1
-  expect assess("east", lone_server([days(10, 30), days(40, 70)]), joining).overdue.is_empty()
+  expect make_preview("east", lone_server([days(10, 30), days(40, 60)]), joining).overdue.size == 1
+  expect make_preview("east", lone_server([days(10, 30), days(40, 70)]), joining).overdue.is_empty()
 }
 
 test "the servers that a freeze crowds out are already overdue once it's declared" {
   last_four = hundred_entries(96, 99, "crowded_after", 70)
-  first = assess("east", hundred_servers([]), days(40, 54))
+  first = make_preview("east", hundred_servers([]), days(40, 54))
   expect first.overdue == last_four and first.already_overdue == []
-  second = assess("east", hundred_servers([days(40, 54)]), hours(45 * 24, 45 * 24 + 1))
+  second = make_preview("east", hundred_servers([days(40, 54)]), hours(45 * 24, 45 * 24 + 1))
   expect second.overdue == [] and second.already_overdue == last_four
   expect first.rebuilt_again.size == 66 and second.rebuilt_again.size == 66
 }
@@ -154,7 +154,7 @@ test "a proposal that lengthens a freeze is blamed only for the servers that it 
     (days(39, 40), 90, "crowded_after", 69),
     (days(54, 71), 0, "outlasted", 70),
   )
-  impact = assess("east", hundred_servers([days(40, 54)]), proposed)
+  impact = make_preview("east", hundred_servers([days(40, 54)]), proposed)
   expect impact.overdue == hundred_entries(first, 95, reason, expires)
   expect impact.already_overdue == hundred_entries(96, 99, reason, expires)
 }
@@ -327,7 +327,7 @@ test "a preview is the difference between two plans, and a search for the rebuil
     add_later_by_hour(edit expected, name, it, finish, declared, proposed, best, is_excused)
   }
 
-  expect assess("east", region(spare, servers, spans), proposed.span()) == expected
+  expect make_preview("east", region(spare, servers, spans), proposed.span()) == expected
 }
 
 // A warning is no use if it comes only once the plan has been followed, and nothing can be done.
@@ -343,7 +343,7 @@ test "starting a rebuild at its start-by time doesn't change who a freeze leaves
   var later = Situation { ..situation, now: slot.start }
   later.servers[0].server.down_since = slot.start
   (first, second) =
-    (assess("east", situation, proposed.span()), assess("east", later, proposed.span()))
+    (make_preview("east", situation, proposed.span()), make_preview("east", later, proposed.span()))
   expect first.overdue + first.already_overdue == second.overdue + second.already_overdue
 
   // An earlier start than today's plan has may be what lets a declared freeze outlast it.
@@ -361,7 +361,7 @@ test "the servers that a preview doesn't warn of have capacity enough after the 
   if proposed.end() <= 0 { return }
   named = List.filled_by(drawn.size, i => (drawn[i], drawn[i].named("s{i}")))
   situation = region(spare, named.map(it => it.1), declared.map(it => it.span()))
-  impact = assess("east", situation, proposed.span())
+  impact = make_preview("east", situation, proposed.span())
   warned = (impact.overdue + impact.already_overdue + impact.already_unplaced).map(it => it.server)
 
   // One that's down now may be more than its region can spare, or not be back until the freeze is
@@ -385,7 +385,7 @@ test "of servers that are alike, a far-off freeze leaves overdue just as many as
   hours_left: Several,
 ) {
   servers = List.filled_by(count, i => server("s{i}", 100, takes, max_age: 100))
-  impact = assess("east", region(spare, servers), hours(500, 600 - hours_left))
+  impact = make_preview("east", region(spare, servers), hours(500, 600 - hours_left))
   expect impact.overdue.size == max(count - spare * (hours_left / takes), 0)
 }
 
@@ -397,7 +397,7 @@ test "of servers that are alike after a freeze, the last by name are overdue, wh
   hours_left: Few,
 ) {
   servers = List.filled_by(expirations.size, i => server("s{i}", expirations[i], max_age: 100))
-  impact = assess("east", region(spare, servers), hours(500, 600 - hours_left))
+  impact = make_preview("east", region(spare, servers), hours(500, 600 - hours_left))
   if not impact.already_unplaced.is_empty() { return }
   left_out =
     servers.map(it => it.name).sorted().last_items(max(servers.size - spare * hours_left, 0))
@@ -417,6 +417,6 @@ test "a proposal that adds no frozen time leaves nobody overdue" (
   var end = max(start, 0)
   while declared.any(it => it.start <= end < it.end()) {
     end += 1
-    expect assess("east", situation, hours(start, end)).overdue == []
+    expect make_preview("east", situation, hours(start, end)).overdue == []
   }
 }
