@@ -21,22 +21,154 @@ pub data Impact is Json {
   rebuilt_again: List<Text> = [],
 }
 
-// A region that's planned with and without a proposed freeze.
-// The situation doesn't have the proposed freeze.
+// A region as it is today, and a proposed freeze that isn't among its own.
+pub data WhatIf { situation: Situation, freeze: Span }
+
+pub spec fn WhatIf.is_down_in_freeze(self, server: Server) -> Bool {
+  max(@situation.now, @freeze.start) < min(server.back_at(@situation.now), @freeze.end)
+}
+
+// When a server's next rebuild ends, if it has a slot or has started.
+pub spec fn WhatIf.next_finish(self, placed: Placement) -> Moment? {
+  match placed.outcome {
+    :scheduled(slot) => slot.end
+    :unplaced(:rebuilding) => placed.server.back_at(@situation.now)
+    :unplaced(_) => none
+  }
+}
+
+// Whether its next rebuild ends at `end`, or a whole further one could, between that and the
+// freeze. Only freezes count against a further rebuild, and spare capacity doesn't.
+pub spec fn WhatIf.could_finish(self, placed: Placement, end: Moment) -> Bool {
+  length = placed.server.profile.rebuild_minutes * 1m
+  @next_finish(placed) == end
+    or (end <= @freeze.start
+      and @next_finish(placed) is some(finish)
+      and end - finish >= length
+      and is_clear_until(@situation.freezes, end, length))
+}
+
+// Whether a server that was new at `built_at` could be rebuilt after the freeze, before it expires.
+pub spec fn WhatIf.could_last(self, server: Server, built_at: Moment) -> Bool {
+  length = server.profile.rebuild_minutes * 1m
+  any start: Moment {
+    @freeze.end <= start
+      and is_clear_from(@situation.freezes, start, length)
+      and start - built_at + length <= server.profile.max_age_hours * 1h
+  }
+}
+
+// Whether it would expire in the freeze or just after, however late it was rebuilt before it.
+pub spec fn WhatIf.is_outlasted(self, placed: Placement) -> Bool {
+  @next_finish(placed) is not none and every end: Moment {
+    if @could_finish(placed, end) { not @could_last(placed.server, end) }
+  }
+}
+
+pub spec fn WhatIf.is_last_finish(self, placed: Placement, end: Moment) -> Bool {
+  @could_finish(placed, end) and every other: Moment {
+    if @could_finish(placed, other) { other <= end }
+  }
+}
+
+pub spec fn WhatIf.is_last_expiration(self, placed: Placement, expires_at: Moment) -> Bool {
+  any end: Moment {
+    @is_last_finish(placed, end) and expires_at == end + placed.server.profile.max_age_hours * 1h
+  }
+}
+
+// Whether there's no gap for a rebuild between a declared freeze and the proposed one.
+pub spec fn WhatIf.is_in_same_run(self, declared: Span, length: Duration) -> Bool {
+  declared.start < declared.end
+    and not @has_gap(declared.end, @freeze.start, length)
+    and not @has_gap(@freeze.end, declared.start, length)
+}
+
+spec fn WhatIf.has_gap(self, from: Moment, until: Moment, length: Duration) -> Bool {
+  any start: Moment {
+    from <= start and until - start >= length and is_clear_from(@situation.freezes, start, length)
+  }
+}
+
+pub spec fn WhatIf.is_outlasted_today(self, was: Placement) -> Bool {
+  any declared in @situation.freezes {
+    @is_in_same_run(declared, was.server.profile.rebuild_minutes * 1m)
+      and WhatIf { ..self, freeze: declared }.is_outlasted(was)
+  }
+}
+
+// Whether `named` is this server, as new as it could be when the freeze ends.
+pub spec fn WhatIf.is_at_best(self, placed: Placement, named: NamedServer) -> Bool {
+  built_at = named.server.built_at
+  named.name == placed.name
+    and @next_finish(placed) is some(finish)
+    and if finish > @freeze.end {
+      named.server == placed.server
+    } else {
+      @is_last_finish(placed, built_at)
+        and named.server == Server { ..placed.server, built_at, down_since: none }
+    }
+}
+
+// Whether `best` has the region's spare capacity and freezes, allows nothing until the proposed
+// freeze is over, and has each server of the plan `after` at its best. Those with no slot are left
+// out, since they're listed anyway.
+pub spec fn WhatIf.is_best_case(self, after: [Placement], best: Situation) -> Bool {
+  best.now == @situation.now
+    and are_by_name(best.servers)
+    and best.servers.sum(it => it.server.profile.capacity) - best.required_capacity
+      == @situation.servers.sum(it => it.server.profile.capacity) - @situation.required_capacity
+    and every moment: Moment {
+      best.is_frozen(moment) == (@situation.is_frozen(moment) or best.now <= moment < @freeze.end)
+    }
+    and every named in best.servers {
+      any placed in after { @is_at_best(placed, named) }
+    }
+    and every placed in after {
+      @next_finish(placed) is none or any named in best.servers { @is_at_best(placed, named) }
+    }
+    and best.servers.size == after.count(it => @next_finish(it) is not none)
+}
+
+// Whether `eased` is the same best case, except that it allows rebuilds once the proposed freeze
+// starts. The declared freezes still apply.
+pub spec fn WhatIf.is_eased(self, best: Situation, eased: Situation) -> Bool {
+  eased.now == best.now
+    and eased.servers == best.servers
+    and eased.required_capacity == best.required_capacity
+    and every moment: Moment {
+      eased.is_frozen(moment)
+        == (@situation.is_frozen(moment) or @situation.now <= moment < @freeze.start)
+    }
+}
+
+pub spec fn are_crowded_in(expirations: Map<Text, Moment>, plan: [Placement]) -> Bool {
+  every placed in plan {
+    if placed.outcome is :unplaced(:crowded) { expirations.has(placed.name) }
+  }
+    and every name, expires_at in expirations {
+      any placed in plan {
+        placed.name == name
+          and placed.outcome is :unplaced(:crowded)
+          and expires_at == placed.server.built_at + placed.server.profile.max_age_hours * 1h
+      }
+    }
+}
+
+// What comes of planning the region without the proposed freeze, with it, and in the best case.
 pub data Trial {
-  situation: Situation,
-  freeze: Span,
+  what_if: WhatIf,
   before: List<Placement>,
   after: List<Placement>,
   // The servers that are crowded out after the freeze even in the best case, and when they expire.
-  crowded_after: Map<Text, Moment> = Map(),
+  crowded_after: Map<Text, Moment>,
   // Those that the same best case crowds out even if rebuilds may use the proposed time.
-  crowded_anyway: Map<Text, Moment> = Map(),
+  crowded_anyway: Map<Text, Moment>,
 }
 
 pub spec fn Trial.has_same_servers(self) -> Bool {
-  @situation.is_complete(@before)
-    and @situation.is_complete(@after)
+  @what_if.situation.is_complete(@before)
+    and @what_if.situation.is_complete(@after)
     and @before.all_distinct(it => it.name)
     and @after.all_distinct(it => it.name)
 }
@@ -75,159 +207,28 @@ pub spec fn Trial.is_pulled(self, placed: Placement, old_start: Moment, new_star
     }
 }
 
-pub spec fn Trial.is_down_in_freeze(self, server: Server) -> Bool {
-  max(@situation.now, @freeze.start) < min(server.back_at(@situation.now), @freeze.end)
-}
-
-// When a server's next rebuild ends, if it has a slot or has started.
-pub spec fn Trial.next_finish(self, placed: Placement) -> Moment? {
-  match placed.outcome {
-    :scheduled(slot) => slot.end
-    :unplaced(:rebuilding) => placed.server.back_at(@situation.now)
-    :unplaced(_) => none
-  }
-}
-
-// Whether its next rebuild ends at `end`, or a whole further one could, between that and the
-// freeze. Only freezes count against a further rebuild, and spare capacity doesn't.
-pub spec fn Trial.could_finish(self, placed: Placement, end: Moment) -> Bool {
-  length = placed.server.profile.rebuild_minutes * 1m
-  @next_finish(placed) == end
-    or (end <= @freeze.start
-      and @next_finish(placed) is some(finish)
-      and end - finish >= length
-      and is_clear_until(@situation.freezes, end, length))
-}
-
-// Whether a server that was new at `built_at` could be rebuilt after the freeze, before it expires.
-pub spec fn Trial.could_last(self, server: Server, built_at: Moment) -> Bool {
-  length = server.profile.rebuild_minutes * 1m
-  any start: Moment {
-    @freeze.end <= start
-      and is_clear_from(@situation.freezes, start, length)
-      and start - built_at + length <= server.profile.max_age_hours * 1h
-  }
-}
-
-// Whether it would expire in the freeze or just after, however late it was rebuilt before it.
-pub spec fn Trial.is_outlasted(self, placed: Placement) -> Bool {
-  @next_finish(placed) is not none and every end: Moment {
-    if @could_finish(placed, end) { not @could_last(placed.server, end) }
-  }
-}
-
-pub spec fn Trial.is_last_finish(self, placed: Placement, end: Moment) -> Bool {
-  @could_finish(placed, end) and every other: Moment {
-    if @could_finish(placed, other) { other <= end }
-  }
-}
-
-pub spec fn Trial.is_last_expiration(self, placed: Placement, expires_at: Moment) -> Bool {
-  any end: Moment {
-    @is_last_finish(placed, end) and expires_at == end + placed.server.profile.max_age_hours * 1h
-  }
-}
-
-// Whether `named` is this server, as new as it could be when the freeze ends.
-pub spec fn Trial.is_at_best(self, placed: Placement, named: NamedServer) -> Bool {
-  built_at = named.server.built_at
-  named.name == placed.name
-    and @next_finish(placed) is some(finish)
-    and if finish > @freeze.end {
-      named.server == placed.server
-    } else {
-      @is_last_finish(placed, built_at)
-        and named.server == Server { ..placed.server, built_at, down_since: none }
-    }
-}
-
-// Whether `best` has the region's spare capacity and freezes, allows nothing until the proposed
-// freeze is over, and has each server at its best. Those with no slot are left out, since they're
-// listed anyway.
-pub spec fn Trial.is_best_case(self, best: Situation) -> Bool {
-  best.now == @situation.now
-    and are_by_name(best.servers)
-    and best.servers.sum(it => it.server.profile.capacity) - best.required_capacity
-      == @situation.servers.sum(it => it.server.profile.capacity) - @situation.required_capacity
-    and every moment: Moment {
-      best.is_frozen(moment) == (@situation.is_frozen(moment) or best.now <= moment < @freeze.end)
-    }
-    and every named in best.servers {
-      any placed in @after { @is_at_best(placed, named) }
-    }
-    and every placed in @after {
-      @next_finish(placed) is none or any named in best.servers { @is_at_best(placed, named) }
-    }
-    and best.servers.size == @after.count(it => @next_finish(it) is not none)
-}
-
-// Whether `eased` is the same best case, except that it allows rebuilds once the proposed freeze
-// starts. The declared freezes still apply.
-pub spec fn Trial.is_eased(self, best: Situation, eased: Situation) -> Bool {
-  eased.now == best.now
-    and eased.servers == best.servers
-    and eased.required_capacity == best.required_capacity
-    and every moment: Moment {
-      eased.is_frozen(moment)
-        == (@situation.is_frozen(moment) or @situation.now <= moment < @freeze.start)
-    }
-}
-
-pub spec fn are_crowded_in(expirations: Map<Text, Moment>, plan: [Placement]) -> Bool {
-  every placed in plan {
-    if placed.outcome is :unplaced(:crowded) { expirations.has(placed.name) }
-  }
-    and every name, expires_at in expirations {
-      any placed in plan {
-        placed.name == name
-          and placed.outcome is :unplaced(:crowded)
-          and expires_at == placed.server.built_at + placed.server.profile.max_age_hours * 1h
-      }
-    }
-}
-
 pub spec fn Trial.is_crowded_after(self, placed: Placement) -> Bool {
-  @next_finish(placed) is not none and @crowded_after.has(placed.name)
+  @what_if.next_finish(placed) is not none and @crowded_after.has(placed.name)
 }
 
 // Whether its next rebuild won't see it through the freeze, but a further one would.
 pub spec fn Trial.needs_another(self, placed: Placement) -> Bool {
-  @next_finish(placed) is some(finish)
-    and not @could_last(placed.server, finish)
-    and not @is_outlasted(placed)
+  @what_if.next_finish(placed) is some(finish)
+    and not @what_if.could_last(placed.server, finish)
+    and not @what_if.is_outlasted(placed)
     and not @is_crowded_after(placed)
 }
 
-// Whether there's no gap for a rebuild between a declared freeze and the proposed one.
-pub spec fn Trial.is_in_same_run(self, declared: Span, length: Duration) -> Bool {
-  declared.start < declared.end
-    and not @has_gap(declared.end, @freeze.start, length)
-    and not @has_gap(@freeze.end, declared.start, length)
-}
-
-spec fn Trial.has_gap(self, from: Moment, until: Moment, length: Duration) -> Bool {
-  any start: Moment {
-    from <= start and until - start >= length and is_clear_from(@situation.freezes, start, length)
-  }
-}
-
-pub spec fn Trial.is_outlasted_today(self, was: Placement) -> Bool {
-  any declared in @situation.freezes {
-    @is_in_same_run(declared, was.server.profile.rebuild_minutes * 1m)
-      and Trial { ..self, freeze: declared }.is_outlasted(was)
-  }
-}
-
 pub spec fn Trial.is_overdue(self, placed: Placement) -> Bool {
-  @loses_slot(placed) or @is_outlasted(placed) or @is_crowded_after(placed)
+  @loses_slot(placed) or @what_if.is_outlasted(placed) or @is_crowded_after(placed)
 }
 
 // Whether it's overdue, and the proposal isn't to blame. A lost slot is always the proposal's
 // doing.
 pub spec fn Trial.is_already_overdue(self, placed: Placement) -> Bool {
-  (@is_outlasted(placed) or @is_crowded_after(placed))
+  (@what_if.is_outlasted(placed) or @is_crowded_after(placed))
     and (@crowded_anyway.has(placed.name)
-      or any was in @before { was.name == placed.name and @is_outlasted_today(was) })
+      or any was in @before { was.name == placed.name and @what_if.is_outlasted_today(was) })
 }
 
 // Whether the entry gives the reason why the plan has no slot for a server that needs one.
@@ -241,8 +242,8 @@ pub spec fn Overdue.is_true(self, trial: Trial, placed: Placement) -> Bool {
   @server == placed.name
     and if trial.loses_slot(placed) {
       @shows(placed)
-    } else if trial.is_outlasted(placed) {
-      @reason == "outlasted" and trial.is_last_expiration(placed, @expires_at)
+    } else if trial.what_if.is_outlasted(placed) {
+      @reason == "outlasted" and trial.what_if.is_last_expiration(placed, @expires_at)
     } else {
       trial.is_crowded_after(placed)
         and @reason == "crowded_after"
@@ -275,7 +276,7 @@ pub spec fn Impact.is_true(self, trial: Trial, servers: [Placement]) -> Bool {
     }
     and every name in @still_rebuilding {
       any placed in servers {
-        name == placed.name and trial.is_down_in_freeze(placed.server)
+        name == placed.name and trial.what_if.is_down_in_freeze(placed.server)
       }
     }
     and every name in @rebuilt_again {
@@ -294,7 +295,7 @@ pub spec fn Impact.is_complete(self, trial: Trial, servers: [Placement]) -> Bool
     })
       and (if trial.never_has_slot(placed) { @already_unplaced.any(it => it.server == name) })
       and (if trial.starts_sooner(placed) { @pulled_earlier.any(it => it.server == name) })
-      and (if trial.is_down_in_freeze(placed.server) { @still_rebuilding.has(name) })
+      and (if trial.what_if.is_down_in_freeze(placed.server) { @still_rebuilding.has(name) })
       and (if trial.needs_another(placed) { @rebuilt_again.has(name) })
   }
 }

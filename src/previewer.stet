@@ -5,7 +5,7 @@ import ./calendar { Calendar, is_clear_from, is_clear_until, is_run }
 import ./fleet { NamedServer, sendable, Server }
 import ./plan { are_by_name, Placement, Situation, with_freeze }
 import ./planner
-import ./preview { are_crowded_in, Impact, Moved, Overdue, Trial }
+import ./preview { are_crowded_in, Impact, Moved, Overdue, Trial, WhatIf }
 import ./span { Span }
 
 pub fn make_preview(region: Str, situation: Situation, freeze: Span) -> Impact {
@@ -46,7 +46,7 @@ fn extend(edit impact: Impact, other: Impact) {
 
 // What the freeze does to one server, whose placement without it is `was`.
 fn impact_on(trial: Trial, calendar: Calendar, placed: Placement, was: Placement) -> Impact {
-  proved require calendar.is_of(trial.situation.freezes)
+  proved require calendar.is_of(trial.what_if.situation.freezes)
   proved require trial.before.any(it => it.name == placed.name)
   proved require every it in trial.before {
     if it.name == placed.name { it == was }
@@ -70,8 +70,9 @@ fn impact_on(trial: Trial, calendar: Calendar, placed: Placement, was: Placement
       slot.end
     }
     :unplaced(:rebuilding) => {
-      rest = Span { start: trial.situation.now, end: server.back_at(trial.situation.now) }
-      if rest.overlaps(trial.freeze) { impact.still_rebuilding = [name] }
+      now = trial.what_if.situation.now
+      rest = Span { start: now, end: server.back_at(now) }
+      if rest.overlaps(trial.what_if.freeze) { impact.still_rebuilding = [name] }
       rest.end
     }
     :unplaced(reason) => {
@@ -98,7 +99,7 @@ fn impact_on(trial: Trial, calendar: Calendar, placed: Placement, was: Placement
     :crowded_after(expires_at) => Overdue { server: name, expires_at, reason: "crowded_after" }
   }
 
-  if trial.crowded_anyway.has(name) or outlasted_today(trial, calendar, was) {
+  if trial.crowded_anyway.has(name) or outlasted_today(trial.what_if, calendar, was) {
     impact.already_overdue = [entry]
   } else {
     impact.overdue = [entry]
@@ -115,26 +116,28 @@ type Outlook =
   | crowded_after(expires_at: Moment)
 
 fn outlook(trial: Trial, calendar: Calendar, placed: Placement, finish: Moment) -> Outlook {
-  proved require calendar.is_of(trial.situation.freezes) and trial.next_finish(placed) == finish
-  claim (result is :outlasted(_)) == trial.is_outlasted(placed)
+  proved require calendar.is_of(trial.what_if.situation.freezes)
+    and trial.what_if.next_finish(placed) == finish
+  claim (result is :outlasted(_)) == trial.what_if.is_outlasted(placed)
   claim (result is :rebuilt_again) == trial.needs_another(placed)
-  claim if result is :outlasted(expires_at) { trial.is_last_expiration(placed, expires_at) }
+  claim if result is :outlasted(expires_at) { trial.what_if.is_last_expiration(placed, expires_at) }
   claim (result is :crowded_after(_))
-    == (trial.is_crowded_after(placed) and not trial.is_outlasted(placed))
+    == (trial.is_crowded_after(placed) and not trial.what_if.is_outlasted(placed))
   claim if result is :crowded_after(expires_at) {
     trial.crowded_after.get(placed.name) == expires_at
   }
 
   server = placed.server
   length = server.rebuild_time()
-  first_start = calendar.first_start(trial.freeze.end, length)
+  first_start = calendar.first_start(trial.what_if.freeze.end, length)
 
   // Only the first gap after the freeze matters, since any other is further off.
   prove every built_at: Moment {
-    trial.could_last(server, built_at) == (first_start - built_at + length <= server.max_age())
+    trial.what_if.could_last(server, built_at)
+      == (first_start - built_at + length <= server.max_age())
   }
 
-  last_finish = last_finish_of(trial, calendar, placed, finish)
+  last_finish = last_finish_of(trial.what_if, calendar, placed, finish)
   if first_start - last_finish + length > server.max_age() {
     return :outlasted(last_finish + server.max_age())
   }
@@ -145,7 +148,7 @@ fn outlook(trial: Trial, calendar: Calendar, placed: Placement, finish: Moment) 
 
 pub fn make_trial(situation: Situation, freeze: Span) -> Trial {
   proved require situation.servers.all_distinct(it => it.name) and are_by_name(situation.servers)
-  claim result.situation == situation and result.freeze == freeze
+  claim result.what_if == WhatIf { situation, freeze }
   claim result.before == planner.make_plan(situation)
   claim result.after == planner.make_plan(with_freeze(situation, freeze))
   claim result.has_same_servers()
@@ -159,123 +162,125 @@ pub fn make_trial(situation: Situation, freeze: Span) -> Trial {
   }
 
   claim any best: Situation {
-    result.is_best_case(best)
+    result.what_if.is_best_case(result.after, best)
       and are_crowded_in(result.crowded_after, planner.make_plan(best))
       and any eased: Situation {
-        result.is_eased(best, eased)
+        result.what_if.is_eased(best, eased)
           and are_crowded_in(result.crowded_anyway, planner.make_plan(eased))
       }
   }
 
-  trial = Trial {
-    situation,
-    freeze,
-    before: planner.make_plan(situation),
-    after: planner.make_plan(with_freeze(situation, freeze)),
-  }
-
-  best = best_case(trial)
-  Trial {
-    ..trial,
-    crowded_after: crowded_in(planner.make_plan(best)),
-    crowded_anyway: crowded_in(planner.make_plan(ease(trial, best))),
-  }
+  what_if = WhatIf { situation, freeze }
+  before = planner.make_plan(situation)
+  after = planner.make_plan(with_freeze(situation, freeze))
+  best = best_case(what_if, after)
+  crowded_after = crowded_in(planner.make_plan(best))
+  crowded_anyway = crowded_in(planner.make_plan(ease(what_if, best)))
+  Trial { what_if, before, after, crowded_after, crowded_anyway }
 }
 
 // The region in which to plan each server's first rebuild after the freeze.
-fn best_case(trial: Trial) -> Situation {
-  proved require trial.after.all_distinct(it => it.name)
-  claim trial.is_best_case(result)
+fn best_case(what_if: WhatIf, after: [Placement]) -> Situation {
+  proved require after.all_distinct(it => it.name)
+  claim what_if.is_best_case(after, result)
 
-  calendar = Calendar(trial.situation.freezes)
-  by_name = trial.after.sorted_by(it => it.name[..])
+  calendar = Calendar(what_if.situation.freezes)
+  by_name = after.sorted_by(it => it.name[..])
   prove every i in 0..by_name.size {
     every j in i + 1..by_name.size { by_name[i].name < by_name[j].name }
   }
 
   var servers = List<NamedServer>()
   for done, placed in by_name {
-    invariant servers.size == by_name[..done].count(it => trial.next_finish(it) is not none)
+    invariant servers.size == by_name[..done].count(it => what_if.next_finish(it) is not none)
     invariant are_by_name(servers)
     invariant every named in servers {
       every later in by_name[done..] { named.name < later.name }
     }
 
     invariant every it in by_name[..done] {
-      trial.next_finish(it) is none or any named in servers { trial.is_at_best(it, named) }
+      what_if.next_finish(it) is none or any named in servers { what_if.is_at_best(it, named) }
     }
 
-    if at_best(trial, calendar, placed) is some(named) { servers.push(named) }
+    if at_best(what_if, calendar, placed) is some(named) { servers.push(named) }
   }
 
   Situation {
-    ..with_freeze(trial.situation, Span { start: trial.situation.now, end: trial.freeze.end }),
+    ..with_freeze(what_if.situation, Span {
+      start: what_if.situation.now,
+      end: what_if.freeze.end,
+    }),
     required_capacity: servers.sum(it => it.server.profile.capacity)
-      - planner.spare_capacity(trial.situation),
+      - planner.spare_capacity(what_if.situation),
     servers,
   }
 }
 
 // Lets the best case's rebuilds use the proposed time.
-fn ease(trial: Trial, best: Situation) -> Situation {
-  claim trial.is_eased(best, result)
+fn ease(what_if: WhatIf, best: Situation) -> Situation {
+  claim what_if.is_eased(best, result)
 
-  until_freeze = Span { start: trial.situation.now, end: trial.freeze.start }
-  Situation { ..best, freezes: with_freeze(trial.situation, until_freeze).freezes }
+  until_freeze = Span { start: what_if.situation.now, end: what_if.freeze.start }
+  Situation { ..best, freezes: with_freeze(what_if.situation, until_freeze).freezes }
 }
 
-fn at_best(trial: Trial, calendar: Calendar, placed: Placement) -> NamedServer? {
-  proved require calendar.is_of(trial.situation.freezes)
+fn at_best(what_if: WhatIf, calendar: Calendar, placed: Placement) -> NamedServer? {
+  proved require calendar.is_of(what_if.situation.freezes)
   claim if result is some(named) {
-    trial.is_at_best(placed, named)
+    what_if.is_at_best(placed, named)
   } else {
-    trial.next_finish(placed) is none
+    what_if.next_finish(placed) is none
   }
 
   Placement { name, server, .. } = placed
-  finish = try finish_of(trial, placed)
-  if finish > trial.freeze.end { return NamedServer { name, server } }
-  built_at = last_finish_of(trial, calendar, placed, finish)
+  finish = try finish_of(what_if, placed)
+  if finish > what_if.freeze.end { return NamedServer { name, server } }
+  built_at = last_finish_of(what_if, calendar, placed, finish)
   NamedServer { name, server: Server { ..server, built_at, down_since: none } }
 }
 
-fn finish_of(trial: Trial, placed: Placement) -> Moment? {
-  claim result == trial.next_finish(placed)
+fn finish_of(what_if: WhatIf, placed: Placement) -> Moment? {
+  claim result == what_if.next_finish(placed)
 
   match placed.outcome {
     :scheduled(slot) => slot.end
-    :unplaced(:rebuilding) => placed.server.back_at(trial.situation.now)
+    :unplaced(:rebuilding) => placed.server.back_at(what_if.situation.now)
     :unplaced(_) => none
   }
 }
 
 // The latest that a server could be new before the freeze, if its next rebuild ends at `finish`.
-fn last_finish_of(trial: Trial, calendar: Calendar, placed: Placement, finish: Moment) -> Moment {
-  proved require calendar.is_of(trial.situation.freezes) and trial.next_finish(placed) == finish
-  claim trial.is_last_finish(placed, result)
+fn last_finish_of(
+  what_if: WhatIf,
+  calendar: Calendar,
+  placed: Placement,
+  finish: Moment,
+) -> Moment {
+  proved require calendar.is_of(what_if.situation.freezes) and what_if.next_finish(placed) == finish
+  claim what_if.is_last_finish(placed, result)
 
   length = placed.server.rebuild_time()
-  last_end = calendar.last_end(trial.freeze.start, length)
+  last_end = calendar.last_end(what_if.freeze.start, length)
   if last_end - finish >= length { last_end } else { finish }
 }
 
 // Whether a declared freeze in the proposal's run outlasts a server as it's planned today, in
 // `was`.
-fn outlasted_today(trial: Trial, calendar: Calendar, was: Placement) -> Bool {
-  proved require calendar.is_of(trial.situation.freezes)
-  claim result == trial.is_outlasted_today(was)
+fn outlasted_today(what_if: WhatIf, calendar: Calendar, was: Placement) -> Bool {
+  proved require calendar.is_of(what_if.situation.freezes)
+  claim result == what_if.is_outlasted_today(was)
 
-  finish = finish_of(trial, was) else return false
+  finish = finish_of(what_if, was) else return false
   runs = calendar.runs(was.server.rebuild_time())
-  proof runs_stand_for_freezes(trial, was, finish, runs)
+  proof runs_stand_for_freezes(what_if, was, finish, runs)
   runs.any(
-    run => joins(trial, run, was.server.rebuild_time()) and outlasts(run, was.server, finish)
+    run => joins(what_if, run, was.server.rebuild_time()) and outlasts(run, was.server, finish)
   )
 }
 
 // Whether the proposal leaves no gap for a rebuild between itself and a run of declared freezes.
-fn joins(trial: Trial, run: Span, length: Duration) -> Bool {
-  run.start - trial.freeze.end < length and trial.freeze.start - run.end < length
+fn joins(what_if: WhatIf, run: Span, length: Duration) -> Bool {
+  run.start - what_if.freeze.end < length and what_if.freeze.start - run.end < length
 }
 
 // Whether a run of freezes outlasts a server whose next rebuild ends at `finish`.

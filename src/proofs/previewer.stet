@@ -1,55 +1,62 @@
 part of previewer
 
 // A declared freeze has the same gaps on each side of it as its whole run has.
-proof fn run_stands_for(trial: Trial, was: Placement, finish: Moment, run: Span, declared: Span) {
+proof fn run_stands_for(
+  what_if: WhatIf,
+  was: Placement,
+  finish: Moment,
+  run: Span,
+  declared: Span,
+) {
   spec length = was.server.rebuild_time()
 
-  require trial.next_finish(was) == finish and is_run(trial.situation.freezes, run, length)
-  require trial.situation.freezes.has(declared), declared.start < declared.end
+  require what_if.next_finish(was) == finish and is_run(what_if.situation.freezes, run, length)
+  require what_if.situation.freezes.has(declared), declared.start < declared.end
   require run.covers(declared.start)
 
-  claim trial.is_in_same_run(declared, length) == joins(trial, run, length)
-  claim Trial { ..trial, freeze: declared }.is_outlasted(was) == outlasts(run, was.server, finish)
+  claim what_if.is_in_same_run(declared, length) == joins(what_if, run, length)
+  claim WhatIf { ..what_if, freeze: declared }.is_outlasted(was)
+    == outlasts(run, was.server, finish)
 
-  freezes = trial.situation.freezes
+  freezes = what_if.situation.freezes
   prove every end: Moment {
     if run.start < end <= declared.start { not is_clear_until(freezes, end, length) }
   } by {
     prove if run.start < end <= declared.start { not is_clear_from(freezes, end - length, length) }
   }
 
-  prove if run.start - trial.freeze.end >= length {
+  prove if run.start - what_if.freeze.end >= length {
     is_clear_from(freezes, run.start - length, length)
   }
 }
 
 // So it's enough to ask about each run, and not about each declared freeze.
-proof fn runs_stand_for_freezes(trial: Trial, was: Placement, finish: Moment, runs: [Span]) {
+proof fn runs_stand_for_freezes(what_if: WhatIf, was: Placement, finish: Moment, runs: [Span]) {
   spec length = was.server.rebuild_time()
 
-  require trial.next_finish(was) == finish
-  require every run in runs { is_run(trial.situation.freezes, run, length) }
+  require what_if.next_finish(was) == finish
+  require every run in runs { is_run(what_if.situation.freezes, run, length) }
   require every moment: Moment {
-    if trial.situation.is_frozen(moment) {
+    if what_if.situation.is_frozen(moment) {
       any run in runs { run.covers(moment) }
     }
   }
 
-  claim trial.is_outlasted_today(was)
-    == runs.any(run => joins(trial, run, length) and outlasts(run, was.server, finish))
+  claim what_if.is_outlasted_today(was)
+    == runs.any(run => joins(what_if, run, length) and outlasts(run, was.server, finish))
 
-  freezes = trial.situation.freezes
+  freezes = what_if.situation.freezes
   prove every run in runs {
     every declared in freezes {
       if declared.start < declared.end and run.covers(declared.start) {
-        trial.is_in_same_run(declared, length) == joins(trial, run, length)
-          and Trial { ..trial, freeze: declared }.is_outlasted(was)
+        what_if.is_in_same_run(declared, length) == joins(what_if, run, length)
+          and WhatIf { ..what_if, freeze: declared }.is_outlasted(was)
             == outlasts(run, was.server, finish)
       }
     }
   } by {
     if declared.start < declared.end and run.covers(declared.start) {
-      run_stands_for(trial, was, finish, run, declared)
+      run_stands_for(what_if, was, finish, run, declared)
     }
   }
 }
