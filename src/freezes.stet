@@ -9,7 +9,7 @@ import ./inputs { NoQuery }
 import ./paging { Listing, Wanted }
 import ./plan { Situation }
 import ./plans
-import ./preview { Impact }
+import ./preview { RegionPreview }
 import ./previewer
 import ./span { Span }
 import ./state { database, Freeze, State }
@@ -98,7 +98,7 @@ fn list(caller: SignedIn<Text>, request: Request, wanted: Wanted) -> Listing<Fre
   })
 }
 
-data Preview is Json { as_of: Moment, overdue_count: Int, regions: List<Impact> }
+data Preview is Json { as_of: Moment, overdue_count: Int, regions: List<RegionPreview> }
 
 fn show_preview(
   caller: SignedIn<Text>,

@@ -119,10 +119,10 @@ fn Model.preview_and_declare(edit self, client: TestClient, span: Span, only: Pl
 
   shown = client.post("/freezes/preview", proposal)
   places = Place.all.filter(it => only is none or only == it)
-  impacts =
+  expected =
     places.map(it => previewer.make_preview(it.name, @situation(it, time_at(shown, "as_of")), span))
-  expect shown.json_at("regions") == json.encode(impacts)
-  expect shown.int_at("overdue_count") == impacts.sum(it => it.overdue.size)
+  expect shown.json_at("regions") == json.encode(expected)
+  expect shown.int_at("overdue_count") == expected.sum(it => it.overdue.size)
 
   @freezes.push(ModelFreeze { id: client.post("/freezes", proposal).text_at("id"), span, only })
 }

@@ -6,15 +6,16 @@ import ./fleet { NamedServer, sendable, Server }
 import ./plan { are_by_name, Placement, Situation }
 import ./span { Span }
 
-// The reason is one of a plan's, "outlasted" or "crowded_after".
-pub data Overdue is Json { server: Text, expires_at: Moment, reason: Text }
+// An expiration that a server would miss. The reason is one of a plan's, "outlasted" or
+// "crowded_after".
+pub data Missed is Json { server: Text, expires_at: Moment, reason: Text }
 pub data Moved is Json { server: Text, old_start_by: Moment, new_start_by: Moment }
 
-pub data Impact is Json {
+pub data RegionPreview is Json {
   region: Text,
-  overdue: List<Overdue> = [],
-  already_overdue: List<Overdue> = [],   // The proposal isn't to blame for these.
-  already_unplaced: List<Overdue> = [],  // They have no slot either way.
+  overdue: List<Missed> = [],
+  already_overdue: List<Missed> = [],   // The proposal isn't to blame for these.
+  already_unplaced: List<Missed> = [],  // They have no slot either way.
   pulled_earlier: List<Moved> = [],
   still_rebuilding: List<Text> = [],  // Their rebuilds have started, and would run into it.
   // They need a further rebuild before it, which no plan covers yet.
@@ -232,13 +233,13 @@ pub spec fn Trial.is_already_overdue(self, placed: Placement) -> Bool {
 }
 
 // Whether the entry gives the reason why the plan has no slot for a server that needs one.
-pub spec fn Overdue.shows(self, placed: Placement) -> Bool {
+pub spec fn Missed.shows(self, placed: Placement) -> Bool {
   placed.outcome is :unplaced(reason)
     and @reason == reason.name
     and @expires_at == sendable(placed.server.built_at + placed.server.profile.max_age_hours * 1h)
 }
 
-pub spec fn Overdue.is_true(self, trial: Trial, placed: Placement) -> Bool {
+pub spec fn Missed.is_true(self, trial: Trial, placed: Placement) -> Bool {
   @server == placed.name
     and if trial.loses_slot(placed) {
       @shows(placed)
@@ -252,7 +253,7 @@ pub spec fn Overdue.is_true(self, trial: Trial, placed: Placement) -> Bool {
 }
 
 // Whether all that it says is true, and about one of these servers.
-pub spec fn Impact.is_true(self, trial: Trial, servers: [Placement]) -> Bool {
+pub spec fn RegionPreview.is_true(self, trial: Trial, servers: [Placement]) -> Bool {
   every entry in @overdue {
     any placed in servers {
       entry.is_true(trial, placed) and not trial.is_already_overdue(placed)
@@ -285,7 +286,7 @@ pub spec fn Impact.is_true(self, trial: Trial, servers: [Placement]) -> Bool {
 }
 
 // Whether each of these servers is in every list that it belongs in.
-pub spec fn Impact.is_complete(self, trial: Trial, servers: [Placement]) -> Bool {
+pub spec fn RegionPreview.is_complete(self, trial: Trial, servers: [Placement]) -> Bool {
   every placed in servers {
     name = placed.name
     (if trial.is_already_overdue(placed) {
@@ -301,12 +302,12 @@ pub spec fn Impact.is_complete(self, trial: Trial, servers: [Placement]) -> Bool
 }
 
 // No server is in these two lists twice, so the size of `overdue` is a count of servers.
-pub spec fn Impact.warns_once(self) -> Bool {
+pub spec fn RegionPreview.warns_once(self) -> Bool {
   @overdue.all_distinct(it => it.server)
     and @already_overdue.all_distinct(it => it.server)
     and every entry in @overdue { not @already_overdue.any(it => it.server == entry.server) }
 }
 
-pub spec fn Impact.shows(self, trial: Trial) -> Bool {
+pub spec fn RegionPreview.shows(self, trial: Trial) -> Bool {
   @is_true(trial, trial.after) and @is_complete(trial, trial.after) and @warns_once()
 }

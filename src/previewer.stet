@@ -5,10 +5,10 @@ import ./calendar { Calendar, is_clear_from, is_clear_until, is_run }
 import ./fleet { NamedServer, sendable, Server }
 import ./plan { are_by_name, Placement, Situation, with_freeze }
 import ./planner
-import ./preview { are_crowded_in, Impact, Moved, Overdue, Trial, WhatIf }
+import ./preview { are_crowded_in, Missed, Moved, RegionPreview, Trial, WhatIf }
 import ./span { Span }
 
-pub fn make_preview(region: Str, situation: Situation, freeze: Span) -> Impact {
+pub fn make_preview(region: Str, situation: Situation, freeze: Span) -> RegionPreview {
   proved require situation.servers.all_distinct(it => it.name) and are_by_name(situation.servers)
   claim result.region == region and result.shows(make_trial(situation, freeze))
 
@@ -16,134 +16,118 @@ pub fn make_preview(region: Str, situation: Situation, freeze: Span) -> Impact {
   before = Map.of(trial.before, it => (it.name, it))
   calendar = Calendar(situation.freezes)
   by_urgency = trial.after.sorted_by(it => (it.server.expires_at(), it.name[..]))
-  var impact = Impact { region }
+  var shown = RegionPreview { region }
   for done, placed in by_urgency {
-    // The impact is right about the servers so far.
-    invariant impact.is_true(trial, by_urgency[..done])
-      and impact.is_complete(trial, by_urgency[..done])
+    // The lists are right about the servers so far.
+    invariant shown.is_true(trial, by_urgency[..done])
+      and shown.is_complete(trial, by_urgency[..done])
 
     was = before.get(placed.name) else panic("a plan has every server")
-    own = impact_on(trial, calendar, placed, was)
-    spec so_far = impact
-    extend(edit impact, own)
-    proof joined_is_right(trial, by_urgency, done, so_far, own, impact)
+    impact = impact_on(trial, calendar, placed, was)
+    spec so_far = shown
+    add_to_lists(edit shown, impact)
+    proof lists_stay_right(trial, by_urgency, done, so_far, impact, shown)
   }
 
-  proof order_is_ignored(trial, by_urgency, impact)
-  impact
+  proof order_is_ignored(trial, by_urgency, shown)
+  shown
 }
 
-fn extend(edit impact: Impact, other: Impact) {
-  claim is_joined(impact, old impact, other)
+// What the freeze does to one server. Whatever its fate, it may be moved or still rebuilding too.
+data Impact { name: Text, fate: Fate, moved: Moved?, is_still_rebuilding: Bool }
 
-  impact.overdue.extend(other.overdue)
-  impact.already_overdue.extend(other.already_overdue)
-  impact.already_unplaced.extend(other.already_unplaced)
-  impact.pulled_earlier.extend(other.pulled_earlier)
-  impact.still_rebuilding.extend(other.still_rebuilding)
-  impact.rebuilt_again.extend(other.rebuilt_again)
+type Fate =
+  | lasts
+  | rebuilt_again
+  | overdue(Missed)
+  | already_overdue(Missed)
+  | already_unplaced(Missed)
+
+fn add_to_lists(edit shown: RegionPreview, impact: Impact) {
+  claim impact.is_added(old shown, shown)
+
+  if impact.moved is some(moved) { shown.pulled_earlier.push(moved) }
+  if impact.is_still_rebuilding { shown.still_rebuilding.push(impact.name) }
+  match impact.fate {
+    :lasts => {}
+    :rebuilt_again => shown.rebuilt_again.push(impact.name)
+    :overdue(missed) => shown.overdue.push(missed)
+    :already_overdue(missed) => shown.already_overdue.push(missed)
+    :already_unplaced(missed) => shown.already_unplaced.push(missed)
+  }
 }
 
-// What the freeze does to one server, whose placement without it is `was`.
+// `placed` is the server's placement with the freeze, and `was` is its placement without it.
 fn impact_on(trial: Trial, calendar: Calendar, placed: Placement, was: Placement) -> Impact {
-  proved require calendar.is_of(trial.what_if.situation.freezes)
-  proved require trial.before.any(it => it.name == placed.name)
-  proved require every it in trial.before {
-    if it.name == placed.name { it == was }
+  proved require calendar.is_of(trial.what_if.situation.freezes) and are_paired(trial, placed, was)
+  claim result.shows(trial, placed)
+
+  now = trial.what_if.situation.now
+  rest_of_rebuild = Span { start: now, end: placed.server.back_at(now) }
+  Impact {
+    name: placed.name,
+    fate: fate_of(trial, calendar, placed, was),
+    moved: move_of(placed, was),
+    is_still_rebuilding: rest_of_rebuild.overlaps(trial.what_if.freeze),
   }
+}
 
-  proved require (placed.outcome is :unplaced(:rebuilding))
-    == (placed.server.down_since is not none)
-  claim result.is_true(trial, [placed]) and result.is_complete(trial, [placed])
-  claim result.overdue.size + result.already_overdue.size <= 1
+fn move_of(placed: Placement, was: Placement) -> Moved? {
+  :scheduled(slot) = placed.outcome else return none
+  :scheduled(old_slot) = was.outcome else return none
+  if slot.start >= old_slot.start { return none }
+  Moved { server: placed.name, old_start_by: old_slot.start, new_start_by: slot.start }
+}
 
-  Placement { name, server, outcome } = placed
-  var impact = Impact { region: server.region }
-  finish = match outcome {
-    :scheduled(slot) => {
-      if was.outcome is :scheduled(old_slot) and slot.start < old_slot.start {
-        impact.pulled_earlier = [
-          Moved { server: name, old_start_by: old_slot.start, new_start_by: slot.start },
-        ]
-      }
+fn fate_of(trial: Trial, calendar: Calendar, placed: Placement, was: Placement) -> Fate {
+  proved require calendar.is_of(trial.what_if.situation.freezes) and are_paired(trial, placed, was)
+  claim result.shows(trial, placed)
 
-      slot.end
-    }
-    :unplaced(:rebuilding) => {
-      now = trial.what_if.situation.now
-      rest = Span { start: now, end: server.back_at(now) }
-      if rest.overlaps(trial.what_if.freeze) { impact.still_rebuilding = [name] }
-      rest.end
-    }
+  finish = match placed.outcome {
+    :scheduled(slot) => slot.end
+    :unplaced(:rebuilding) => placed.server.back_at(trial.what_if.situation.now)
     :unplaced(reason) => {
-      entry = Overdue {
-        server: name,
-        expires_at: sendable(server.expires_at()),
-        reason: reason.name,
-      }
-
-      if was.outcome is :scheduled(_) {
-        impact.overdue = [entry]
-      } else {
-        impact.already_unplaced = [entry]
-      }
-
-      return impact
+      expires_at = sendable(placed.server.expires_at())
+      missed = Missed { server: placed.name, expires_at, reason: reason.name }
+      return if was.outcome is :scheduled(_) { :overdue(missed) } else { :already_unplaced(missed) }
     }
   }
 
-  entry = match outlook(trial, calendar, placed, finish) {
-    :lasts => return impact
-    :rebuilt_again => return Impact { ..impact, rebuilt_again: [name] }
-    :outlasted(expires_at) => Overdue { server: name, expires_at, reason: "outlasted" }
-    :crowded_after(expires_at) => Overdue { server: name, expires_at, reason: "crowded_after" }
-  }
-
-  if trial.crowded_anyway.has(name) or outlasted_today(trial.what_if, calendar, was) {
-    impact.already_overdue = [entry]
-  } else {
-    impact.overdue = [entry]
-  }
-
-  impact
+  later_fate(trial, calendar, placed, was, finish)
 }
 
 // What becomes of a server once its next rebuild is done, which is as far as a plan goes.
-type Outlook =
-  | lasts
-  | rebuilt_again
-  | outlasted(expires_at: Moment)
-  | crowded_after(expires_at: Moment)
+fn later_fate(
+  trial: Trial,
+  calendar: Calendar,
+  placed: Placement,
+  was: Placement,
+  finish: Moment,
+) -> Fate {
+  proved require calendar.is_of(trial.what_if.situation.freezes) and are_paired(trial, placed, was)
+  proved require trial.what_if.next_finish(placed) == finish
+  claim result.shows(trial, placed)
 
-fn outlook(trial: Trial, calendar: Calendar, placed: Placement, finish: Moment) -> Outlook {
-  proved require calendar.is_of(trial.what_if.situation.freezes)
-    and trial.what_if.next_finish(placed) == finish
-  claim (result is :outlasted(_)) == trial.what_if.is_outlasted(placed)
-  claim (result is :rebuilt_again) == trial.needs_another(placed)
-  claim if result is :outlasted(expires_at) { trial.what_if.is_last_expiration(placed, expires_at) }
-  claim (result is :crowded_after(_))
-    == (trial.is_crowded_after(placed) and not trial.what_if.is_outlasted(placed))
-  claim if result is :crowded_after(expires_at) {
-    trial.crowded_after.get(placed.name) == expires_at
-  }
-
-  server = placed.server
-  length = server.rebuild_time()
-  first_start = calendar.first_start(trial.what_if.freeze.end, length)
+  Placement { name, server, .. } = placed
+  (what_if, length) = (trial.what_if, server.rebuild_time())
+  first_start = calendar.first_start(what_if.freeze.end, length)
 
   // Only the first gap after the freeze matters, since any other is further off.
   prove every built_at: Moment {
-    trial.what_if.could_last(server, built_at)
-      == (first_start - built_at + length <= server.max_age())
+    what_if.could_last(server, built_at) == (first_start - built_at + length <= server.max_age())
   }
 
-  last_finish = last_finish_of(trial.what_if, calendar, placed, finish)
-  if first_start - last_finish + length > server.max_age() {
-    return :outlasted(last_finish + server.max_age())
+  last_finish = last_finish_of(what_if, calendar, placed, finish)
+  missed = if first_start - last_finish + length > server.max_age() {
+    Missed { server: name, expires_at: last_finish + server.max_age(), reason: "outlasted" }
+  } else if trial.crowded_after.get(name) is some(expires_at) {
+    Missed { server: name, expires_at, reason: "crowded_after" }
+  } else {
+    return if first_start - finish + length <= server.max_age() { :lasts } else { :rebuilt_again }
   }
 
-  if trial.crowded_after.get(placed.name) is some(expires_at) { return :crowded_after(expires_at) }
-  if first_start - finish + length <= server.max_age() { :lasts } else { :rebuilt_again }
+  is_excused = trial.crowded_anyway.has(name) or outlasted_today(what_if, calendar, was)
+  if is_excused { :already_overdue(missed) } else { :overdue(missed) }
 }
 
 pub fn make_trial(situation: Situation, freeze: Span) -> Trial {
@@ -205,11 +189,9 @@ fn best_case(what_if: WhatIf, after: [Placement]) -> Situation {
     if at_best(what_if, calendar, placed) is some(named) { servers.push(named) }
   }
 
+  until_over = Span { start: what_if.situation.now, end: what_if.freeze.end }
   Situation {
-    ..with_freeze(what_if.situation, Span {
-      start: what_if.situation.now,
-      end: what_if.freeze.end,
-    }),
+    ..with_freeze(what_if.situation, until_over),
     required_capacity: servers.sum(it => it.server.profile.capacity)
       - planner.spare_capacity(what_if.situation),
     servers,
@@ -271,11 +253,10 @@ fn outlasted_today(what_if: WhatIf, calendar: Calendar, was: Placement) -> Bool 
   claim result == what_if.is_outlasted_today(was)
 
   finish = finish_of(what_if, was) else return false
-  runs = calendar.runs(was.server.rebuild_time())
+  length = was.server.rebuild_time()
+  runs = calendar.runs(length)
   proof runs_stand_for_freezes(what_if, was, finish, runs)
-  runs.any(
-    run => joins(what_if, run, was.server.rebuild_time()) and outlasts(run, was.server, finish)
-  )
+  runs.any(run => joins(what_if, run, length) and outlasts(run, was.server, finish))
 }
 
 // Whether the proposal leaves no gap for a rebuild between itself and a run of declared freezes.

@@ -3,17 +3,18 @@ import ./samples { ancient, hour, hours, region, server, started }
 
 test "a freeze pulls some servers earlier, and leaves overdue those that no longer fit" {
   servers = [server("a", 5), server("b", 6), server("c", 30), server("d", -1)]
-  expect make_preview("east", region(1, servers), hours(1, 10)) == Impact {
+  expect make_preview("east", region(1, servers), hours(1, 10)) == RegionPreview {
     region: "east",
-    overdue: [Overdue { server: "b", expires_at: hour(6), reason: "crowded" }],
-    already_unplaced: [Overdue { server: "d", expires_at: hour(-1), reason: "expired" }],
+    overdue: [Missed { server: "b", expires_at: hour(6), reason: "crowded" }],
+    already_unplaced: [Missed { server: "d", expires_at: hour(-1), reason: "expired" }],
     pulled_earlier: [Moved { server: "a", old_start_by: hour(4), new_start_by: hour(0) }],
   }
 }
 
 test "a freeze that only touches a slot does nothing" {
   freeze = each(hours(2, 4), hours(5, 9))
-  expect make_preview("east", region(1, [server("a", 5)]), freeze) == Impact { region: "east" }
+  expect make_preview("east", region(1, [server("a", 5)]), freeze)
+    == RegionPreview { region: "east" }
 }
 
 test "a rebuild under way is named if it would run into the freeze" {
@@ -24,12 +25,12 @@ test "a rebuild under way is named if it would run into the freeze" {
 
 test "a freeze that outlasts a server's maximum age leaves it overdue, however far off it is" {
   situation = region(1, [server("a", 5, max_age: 10)])
-  outlasted = Overdue { server: "a", expires_at: hour(110), reason: "outlasted" }
+  outlasted = Missed { server: "a", expires_at: hour(110), reason: "outlasted" }
   expect make_preview("east", situation, hours(100, 110))
-    == Impact { region: "east", overdue: [outlasted] }
+    == RegionPreview { region: "east", overdue: [outlasted] }
   expect make_preview("east", situation, hours(100, 109))
-    == Impact { region: "east", rebuilt_again: ["a"] }
-  expect make_preview("east", situation, hours(6, 14)) == Impact { region: "east" }
+    == RegionPreview { region: "east", rebuilt_again: ["a"] }
+  expect make_preview("east", situation, hours(6, 14)) == RegionPreview { region: "east" }
 }
 
 test "freezes with no room for a rebuild between them count as one" {
@@ -42,50 +43,50 @@ test "freezes with no room for a rebuild between them count as one" {
 
 test "a rebuild under way that leaves no time for another before the freeze is outlasted" {
   situation = region(1, [started(server("a", 5, takes: 3, max_age: 10), -2)])
-  expect make_preview("east", situation, hours(3, 9)) == Impact {
+  expect make_preview("east", situation, hours(3, 9)) == RegionPreview {
     region: "east",
-    overdue: [Overdue { server: "a", expires_at: hour(11), reason: "outlasted" }],
+    overdue: [Missed { server: "a", expires_at: hour(11), reason: "outlasted" }],
   }
 
   expect make_preview("east", situation, hours(4, 9))
-    == Impact { region: "east", rebuilt_again: ["a"] }
+    == RegionPreview { region: "east", rebuilt_again: ["a"] }
 }
 
 test "a planned rebuild that leaves no time for another before the freeze is outlasted" {
   // It's rebuilt from hour 1 to 4, and a second rebuild couldn't end until 7.
   situation = region(1, [server("a", 4, takes: 3, max_age: 10)])
-  expect make_preview("east", situation, hours(each(5, 6), 12)) == Impact {
+  expect make_preview("east", situation, hours(each(5, 6), 12)) == RegionPreview {
     region: "east",
-    overdue: [Overdue { server: "a", expires_at: hour(14), reason: "outlasted" }],
+    overdue: [Missed { server: "a", expires_at: hour(14), reason: "outlasted" }],
   }
 
   expect make_preview("east", situation, hours(7, 12))
-    == Impact { region: "east", rebuilt_again: ["a"] }
+    == RegionPreview { region: "east", rebuilt_again: ["a"] }
 }
 
 test "servers that can't all be rebuilt in time after a freeze are overdue" {
   // However new they are as it starts, they have two hours after it, and take an hour each in turn.
   servers = ["a", "b", "c"].map(name => server(name, 9, max_age: 10))
   start = each(5, 100)
-  impact = make_preview("east", region(1, servers), hours(start, start + 8))
-  expect impact.overdue
-    == [Overdue { server: "c", expires_at: hour(start + 10), reason: "crowded_after" }]
-  expect not impact.rebuilt_again.has("c")
+  shown = make_preview("east", region(1, servers), hours(start, start + 8))
+  expect shown.overdue
+    == [Missed { server: "c", expires_at: hour(start + 10), reason: "crowded_after" }]
+  expect not shown.rebuilt_again.has("c")
   expect make_preview("east", region(1, servers), hours(start, start + 7)).overdue.is_empty()
   expect make_preview("east", region(2, servers), hours(start, start + 8)).overdue.is_empty()
 }
 
 test "of two servers that tie after a freeze, the first by name has the only slot" {
   servers = [server("a", 5 * 24, max_age: 720), server("b", 6 * 24, max_age: 720)]
-  impact = make_preview("east", region(1, servers), hours(10 * 24, 40 * 24 - 1))
-  expect impact.overdue
-    == [Overdue { server: "b", expires_at: hour(40 * 24), reason: "crowded_after" }]
-  expect impact.rebuilt_again == ["a"]
+  shown = make_preview("east", region(1, servers), hours(10 * 24, 40 * 24 - 1))
+  expect shown.overdue
+    == [Missed { server: "b", expires_at: hour(40 * 24), reason: "crowded_after" }]
+  expect shown.rebuilt_again == ["a"]
 }
 
 test "a stored server that expired before the year 0 is previewed as expiring in that year" {
-  impact = make_preview("east", region(1, [ancient("a")]), hours(1, 2))
-  expect "{impact.already_unplaced[0].expires_at}" == "0000-01-01T00:00:00.000Z"
+  shown = make_preview("east", region(1, [ancient("a")]), hours(1, 2))
+  expect "{shown.already_unplaced[0].expires_at}" == "0000-01-01T00:00:00.000Z"
 }
 
 fn days(start: Int, end: Int) -> Span { hours(start * 24, end * 24) }
@@ -106,21 +107,21 @@ test "an hour inside a declared freeze isn't blamed for what that freeze costs" 
   expect make_preview("east", situation, hours(45 * 24, 45 * 24 + 1)).overdue == []
 }
 
-fn hundred_entries(first: Int, last: Int, reason: Str, day: Int) -> List<Overdue> {
+fn hundred_entries(first: Int, last: Int, reason: Str, day: Int) -> List<Missed> {
   List.filled_by(last + 1 - first, i => {
-    Overdue { server: "b{(first + i).zero_pad(2)}", expires_at: hour(day * 24), reason }
+    Missed { server: "b{(first + i).zero_pad(2)}", expires_at: hour(day * 24), reason }
   })
 }
 
-fn lone_entry(reason: Str, day: Int) -> Overdue {
-  Overdue { server: "a", expires_at: hour(day * 24), reason }
+fn lone_entry(reason: Str, day: Int) -> Missed {
+  Missed { server: "a", expires_at: hour(day * 24), reason }
 }
 
 test "a server that a declared freeze in the same run outlasts is already overdue" {
   (proposed, expires) =
     each((hours(20 * 24, 20 * 24 + 1), 40), (days(9, 10), 39), (days(9, 51), 39))
   expect make_preview("east", lone_server([days(10, 50)]), proposed)
-    == Impact { region: "east", already_overdue: [lone_entry("outlasted", expires)] }
+    == RegionPreview { region: "east", already_overdue: [lone_entry("outlasted", expires)] }
 }
 
 test "a proposal is blamed for another run, for a lost slot, and for making a run too long" {
@@ -130,7 +131,7 @@ test "a proposal is blamed for another run, for a lost slot, and for making a ru
     (days(10, 30), days(30, 50), lone_entry("outlasted", 40)),
   )
   expect make_preview("east", lone_server([declared]), proposed)
-    == Impact { region: "east", overdue: [entry] }
+    == RegionPreview { region: "east", overdue: [entry] }
 }
 
 test "a proposal that joins two runs is excused only if one of them outlasts the server" {
@@ -154,9 +155,9 @@ test "a proposal that lengthens a freeze is blamed only for the servers that it 
     (days(39, 40), 90, "crowded_after", 69),
     (days(54, 71), 0, "outlasted", 70),
   )
-  impact = make_preview("east", hundred_servers([days(40, 54)]), proposed)
-  expect impact.overdue == hundred_entries(first, 95, reason, expires)
-  expect impact.already_overdue == hundred_entries(96, 99, reason, expires)
+  shown = make_preview("east", hundred_servers([days(40, 54)]), proposed)
+  expect shown.overdue == hundred_entries(first, 95, reason, expires)
+  expect shown.already_overdue == hundred_entries(96, 99, reason, expires)
 }
 
 type Hour = Int where -2 <= it <= 24
@@ -247,7 +248,7 @@ fn plan_best_case(
 
 // Goes by README.md's words, and tries every hour for the rebuilds on each side of the freeze.
 fn add_later_by_hour(
-  edit expected: Impact,
+  edit expected: RegionPreview,
   name: Str,
   drawn: Drawn,
   finish: Int,
@@ -261,11 +262,11 @@ fn add_later_by_hour(
   edit list = if is_excused { expected.already_overdue } else { expected.overdue }
   if last_expiration < first_after {
     expires_at = hour(last_expiration)
-    list.push(Overdue { server: name, expires_at, reason: "outlasted" })
+    list.push(Missed { server: name, expires_at, reason: "outlasted" })
   } else if outcome_of(name, best) is :unplaced(:crowded) {
     expires_at =
       hour(if finish <= proposed.end() { last_expiration } else { drawn.max_age - drawn.age })
-    list.push(Overdue { server: name, expires_at, reason: "crowded_after" })
+    list.push(Missed { server: name, expires_at, reason: "crowded_after" })
   } else if finish + drawn.max_age < first_after {
     expected.rebuilt_again.push(name)
   }
@@ -289,7 +290,7 @@ test "a preview is the difference between two plans, and a search for the rebuil
   best = plan_best_case(spare, named, after, declared, proposed, proposed.end())
   eased = plan_best_case(spare, named, after, declared, proposed, proposed.start)
 
-  var expected = Impact { region: "east" }
+  var expected = RegionPreview { region: "east" }
   for (it, NamedServer { name, .. }) in named.sorted_by(
     pair => (pair.1.server.expires_at(), pair.1.name[..])
   ) {
@@ -298,11 +299,7 @@ test "a preview is the difference between two plans, and a search for the rebuil
         if proposed.start < it.up_at() { expected.still_rebuilding.push(name) }
       }
       (was, :unplaced(reason)) => {
-        overdue = Overdue {
-          server: name,
-          expires_at: hour(it.max_age - it.age),
-          reason: "{reason}",
-        }
+        overdue = Missed { server: name, expires_at: hour(it.max_age - it.age), reason: "{reason}" }
 
         if was is :scheduled(_) {
           expected.overdue.push(overdue)
@@ -361,8 +358,8 @@ test "the servers that a preview doesn't warn of have capacity enough after the 
   if proposed.end() <= 0 { return }
   named = List.filled_by(drawn.size, i => (drawn[i], drawn[i].named("s{i}")))
   situation = region(spare, named.map(it => it.1), declared.map(it => it.span()))
-  impact = make_preview("east", situation, proposed.span())
-  warned = (impact.overdue + impact.already_overdue + impact.already_unplaced).map(it => it.server)
+  shown = make_preview("east", situation, proposed.span())
+  warned = (shown.overdue + shown.already_overdue + shown.already_unplaced).map(it => it.server)
 
   // One that's down now may be more than its region can spare, or not be back until the freeze is
   // over. Either way, the freeze doesn't delay its following rebuild.
@@ -385,8 +382,8 @@ test "of servers that are alike, a far-off freeze leaves overdue just as many as
   hours_left: Several,
 ) {
   servers = List.filled_by(count, i => server("s{i}", 100, takes, max_age: 100))
-  impact = make_preview("east", region(spare, servers), hours(500, 600 - hours_left))
-  expect impact.overdue.size == max(count - spare * (hours_left / takes), 0)
+  shown = make_preview("east", region(spare, servers), hours(500, 600 - hours_left))
+  expect shown.overdue.size == max(count - spare * (hours_left / takes), 0)
 }
 
 type Wait = Int where 50 <= it <= 100
@@ -397,11 +394,11 @@ test "of servers that are alike after a freeze, the last by name are overdue, wh
   hours_left: Few,
 ) {
   servers = List.filled_by(expirations.size, i => server("s{i}", expirations[i], max_age: 100))
-  impact = make_preview("east", region(spare, servers), hours(500, 600 - hours_left))
-  if not impact.already_unplaced.is_empty() { return }
+  shown = make_preview("east", region(spare, servers), hours(500, 600 - hours_left))
+  if not shown.already_unplaced.is_empty() { return }
   left_out =
     servers.map(it => it.name).sorted().last_items(max(servers.size - spare * hours_left, 0))
-  expect impact.overdue.map(it => it.server).sorted() == left_out
+  expect shown.overdue.map(it => it.server).sorted() == left_out
 }
 
 // It tries each end for which the declared freezes cover all of the proposal that isn't in the

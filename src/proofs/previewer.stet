@@ -61,38 +61,70 @@ proof fn runs_stand_for_freezes(what_if: WhatIf, was: Placement, finish: Moment,
   }
 }
 
-spec fn is_joined(joined: Impact, first: Impact, second: Impact) -> Bool {
-  joined.region == first.region
-    and joined.overdue == first.overdue + second.overdue
-    and joined.already_overdue == first.already_overdue + second.already_overdue
-    and joined.already_unplaced == first.already_unplaced + second.already_unplaced
-    and joined.pulled_earlier == first.pulled_earlier + second.pulled_earlier
-    and joined.still_rebuilding == first.still_rebuilding + second.still_rebuilding
-    and joined.rebuilt_again == first.rebuilt_again + second.rebuilt_again
+// Whether `was` is the same server's placement without the freeze, and its only one.
+spec fn are_paired(trial: Trial, placed: Placement, was: Placement) -> Bool {
+  trial.before.any(it => it.name == placed.name)
+    and every it in trial.before {
+      if it.name == placed.name { it == was }
+    }
+    and (placed.outcome is :unplaced(:rebuilding)) == (placed.server.down_since is not none)
 }
 
-// An impact that's right about the servers so far stays right when the next one's is appended.
-proof fn joined_is_right(
+spec fn Fate.shows(self, trial: Trial, placed: Placement) -> Bool {
+  (self is :rebuilt_again) == trial.needs_another(placed)
+    and (self is :overdue(_) | :already_overdue(_)) == trial.is_overdue(placed)
+    and (self is :already_overdue(_)) == trial.is_already_overdue(placed)
+    and (self is :already_unplaced(_)) == trial.never_has_slot(placed)
+    and match self {
+      :overdue(missed) | :already_overdue(missed) => missed.is_true(trial, placed)
+      :already_unplaced(missed) => missed.server == placed.name and missed.shows(placed)
+      :lasts | :rebuilt_again => true
+    }
+}
+
+spec fn Impact.shows(self, trial: Trial, placed: Placement) -> Bool {
+  @name == placed.name
+    and @fate.shows(trial, placed)
+    and @is_still_rebuilding == trial.what_if.is_down_in_freeze(placed.server)
+    and if @moved is some(it) {
+      it.server == placed.name and trial.is_pulled(placed, it.old_start_by, it.new_start_by)
+    } else {
+      not trial.starts_sooner(placed)
+    }
+}
+
+// Whether `shown` is `so_far`, with this server at the end of each list that it belongs in.
+spec fn Impact.is_added(self, so_far: RegionPreview, shown: RegionPreview) -> Bool {
+  var expected = so_far
+  if @moved is some(it) { expected.pulled_earlier += [it] }
+  if @is_still_rebuilding { expected.still_rebuilding += [@name] }
+  if @fate is :rebuilt_again { expected.rebuilt_again += [@name] }
+  if @fate is :overdue(it) { expected.overdue += [it] }
+  if @fate is :already_overdue(it) { expected.already_overdue += [it] }
+  if @fate is :already_unplaced(it) { expected.already_unplaced += [it] }
+  shown == expected
+}
+
+// Lists that are right about the servers so far stay right when the next one's impact is added.
+proof fn lists_stay_right(
   trial: Trial,
   servers: [Placement],
   done: Int,
-  so_far: Impact,
-  own: Impact,
-  joined: Impact,
+  so_far: RegionPreview,
+  impact: Impact,
+  shown: RegionPreview,
 ) {
   require 0 <= done < servers.size, servers.all_distinct(it => it.name)
   require so_far.is_true(trial, servers[..done]), so_far.is_complete(trial, servers[..done])
-  require own.is_true(trial, [servers[done]]), own.is_complete(trial, [servers[done]])
-  require so_far.warns_once(), own.overdue.size + own.already_overdue.size <= 1
-  require is_joined(joined, so_far, own)
-  claim joined.is_true(trial, servers[..done + 1])
-  claim joined.is_complete(trial, servers[..done + 1])
-  claim joined.warns_once()
+  require so_far.warns_once(), impact.shows(trial, servers[done]), impact.is_added(so_far, shown)
+  claim shown.is_true(trial, servers[..done + 1])
+  claim shown.is_complete(trial, servers[..done + 1])
+  claim shown.warns_once()
 }
 
-proof fn order_is_ignored(trial: Trial, servers: [Placement], impact: Impact) {
+proof fn order_is_ignored(trial: Trial, servers: [Placement], shown: RegionPreview) {
   require is_permutation(servers, trial.after)
-  require impact.is_true(trial, servers), impact.is_complete(trial, servers)
-  claim impact.is_true(trial, trial.after)
-  claim impact.is_complete(trial, trial.after)
+  require shown.is_true(trial, servers), shown.is_complete(trial, servers)
+  claim shown.is_true(trial, trial.after)
+  claim shown.is_complete(trial, trial.after)
 }
