@@ -6,5 +6,7 @@ limits src/main.stet
   may read $BACKUP_SENT
   // `including` lets an operator link a subfolder to another disk, which they name in MORE_DATA.
   may edit ($DATA or data) including $MORE_DATA
+  // An input of our own can reach the body only through this.
+  only src/inputs may use http.Request.any_sent
   // So that what's proved of the stored data covers every route.
   nobody may use saved_state.Tx.skip_proof

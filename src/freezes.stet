@@ -5,7 +5,7 @@ import server/http { Created, Reply, Request, Response, SignedIn }
 import server/verbs { Verbs }
 import ./access
 import ./fleet { GivenTime, Name, sendable }
-import ./inputs { NoQuery }
+import ./inputs { NoQuery, OnlyQuery }
 import ./paging { Listing, Wanted }
 import ./plan { Situation }
 import ./plans
@@ -87,8 +87,12 @@ fn reply_for(id: Str, freeze: Freeze) -> FreezeReply {
   FreezeReply { id, title, starts_at: sendable(span.start), ends_at: sendable(span.end), regions }
 }
 
-fn list(caller: SignedIn<Text>, request: Request, wanted: Wanted) -> Listing<FreezeReply> {
-  inputs.allow_query(request, paging.parameters)
+fn list(
+  caller: SignedIn<Text>,
+  request: Request,
+  wanted: Wanted,
+  _: OnlyQuery<Wanted>,
+) -> Listing<FreezeReply> {
   now = Clock.now()
   database.read(request, state => {
     access.require_any_role(state, caller.id)

@@ -6,7 +6,7 @@ import server/verbs { Verbs }
 import ./access
 import ./catch_up { CatchUp, make_catch_ups }
 import ./fleet { Name, sendable }
-import ./inputs { NoQuery }
+import ./inputs { NoQuery, OnlyQuery }
 import ./plan { are_by_name, lists_each_name, Placement, Reason, Situation }
 import ./planner
 import ./span { Span }
@@ -161,8 +161,12 @@ fn plan_region(region: Str, situation: Situation) -> RegionPlan {
 data Scope is http.Query { region: Name? }
 data PlanReply is Json { as_of: Moment, regions: List<RegionPlan> }
 
-fn show_plan(caller: SignedIn<Text>, request: Request, scope: Scope) -> Response {
-  inputs.allow_query(request, ["region"])
+fn show_plan(
+  caller: SignedIn<Text>,
+  request: Request,
+  scope: Scope,
+  _: OnlyQuery<Scope>,
+) -> Response {
   now = Clock.now()
   database.read(request, state => {
     access.require_any_role(state, caller.id)

@@ -4,7 +4,7 @@ import server/http { Request, Response, SignedIn }
 import server/verbs { Verbs }
 import ./access
 import ./fleet { Name, Server }
-import ./inputs { NoQuery }
+import ./inputs { NoFields, NoQuery }
 import ./servers
 import ./span { Span }
 import ./state { database, State }
@@ -50,9 +50,8 @@ fn start(
   request: Request,
   _: NoQuery,
   server: Name,
-  body: http.Body,
+  _: NoFields,
 ) -> Response {
-  inputs.allow_no_fields(request, body)
   database.write(request, caller, (state, tx) => {
     access.require_role(state, tx.user_id, :engineer)
     var row = error.found(state.servers.get(server))
@@ -71,9 +70,8 @@ fn complete(
   request: Request,
   _: NoQuery,
   server: Name,
-  body: http.Body,
+  _: NoFields,
 ) -> Response {
-  inputs.allow_no_fields(request, body)
   database.write(request, caller, (state, tx) => {
     access.require_role(state, tx.user_id, :engineer)
     _ = being_rebuilt(state, server)
@@ -87,9 +85,8 @@ fn abandon(
   request: Request,
   _: NoQuery,
   server: Name,
-  body: http.Body,
+  _: NoFields,
 ) -> Response {
-  inputs.allow_no_fields(request, body)
   database.write(request, caller, (state, tx) => {
     access.require_role(state, tx.user_id, :engineer)
     row = Server { ..being_rebuilt(state, server), down_since: none }

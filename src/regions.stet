@@ -5,7 +5,7 @@ import server/http { Request, Response, SignedIn }
 import server/verbs { Verbs }
 import ./access
 import ./fleet { Name, Region, RequiredCapacity }
-import ./inputs { NoQuery }
+import ./inputs { NoQuery, OnlyQuery }
 import ./paging { Listing, Wanted }
 import ./state { database }
 
@@ -18,8 +18,12 @@ pub fn add_routes(edit router: http.Router<Text>) {
 data RegionSettings is Json { required_capacity: RequiredCapacity }
 data RegionReply is Json { name: Text, required_capacity: Int }
 
-fn list(caller: SignedIn<Text>, request: Request, wanted: Wanted) -> Listing<RegionReply> {
-  inputs.allow_query(request, paging.parameters)
+fn list(
+  caller: SignedIn<Text>,
+  request: Request,
+  wanted: Wanted,
+  _: OnlyQuery<Wanted>,
+) -> Listing<RegionReply> {
   database.read(request, state => {
     access.require_any_role(state, caller.id)
     page = state.regions.all().page(wanted.from, wanted.limit, (name, region) => {

@@ -5,7 +5,7 @@ import server/http { Created, Reply, Request, Response, SignedIn }
 import server/verbs { Verbs }
 import ./access
 import ./fleet { Capacity, GivenTime, MaxAgeHours, Name, Profile, RebuildMinutes, sendable, Server }
-import ./inputs { NoQuery }
+import ./inputs { NoQuery, OnlyQuery }
 import ./paging { Listing, Wanted }
 import ./state { database }
 
@@ -41,8 +41,12 @@ pub fn reply_for(name: Str, server: Server) -> ServerReply {
   }
 }
 
-fn list(caller: SignedIn<Text>, request: Request, wanted: Wanted) -> Listing<ServerReply> {
-  inputs.allow_query(request, paging.parameters)
+fn list(
+  caller: SignedIn<Text>,
+  request: Request,
+  wanted: Wanted,
+  _: OnlyQuery<Wanted>,
+) -> Listing<ServerReply> {
   database.read(request, state => {
     access.require_any_role(state, caller.id)
     page = state.servers.all().page(wanted.from, wanted.limit, (name, row) => reply_for(name, row))
