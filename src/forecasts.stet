@@ -7,16 +7,17 @@ import ./access
 import ./fleet { GivenTime, Name }
 import ./forecast { Forecast, Overdue, Rebuild }
 import ./forecaster { TooLarge }
-import ./freezes { Period }
 import ./inputs { NoQuery }
 import ./plan { Situation, with_freeze }
+import ./proposal { Period }
 import ./state { database, State }
-
-// The largest forecast is 100 plans of a full region, which can outlast the usual 30 s.
-const forecasting = http.Options { time_limit: 10m }
+import ./time_limits
 
 pub fn add_routes(edit router: http.Router<Text>) {
-  router.with(forecasting, group => group.read("POST /regions/:region/forecast", show_forecast))
+  router.with(
+    time_limits.forecasting,
+    group => group.read("POST /regions/:region/forecast", show_forecast),
+  )
 }
 
 const furthest_ahead = 366 * 24h

@@ -13,6 +13,7 @@ import ./accounts
 import ./forecasts
 import ./freezes
 import ./plans
+import ./previews
 import ./rebuilds
 import ./regions
 import ./servers
@@ -28,6 +29,7 @@ fn add_routes(edit router: http.Router<Text>) {
   rebuilds.add_routes(edit router)
   freezes.add_routes(edit router)
   plans.add_routes(edit router)
+  previews.add_routes(edit router)
   forecasts.add_routes(edit router)
   router.health("/healthz", () => true)
 }

@@ -11,14 +11,10 @@ import ./plan { are_by_name, lists_each_name, Placement, Reason, Situation }
 import ./planner
 import ./span { Span }
 import ./state { database, State }
-
-// Planning the largest fleet takes seconds. With a `time_limit`, the CPU limit is only on each
-// stretch that holds up other requests. So a large reply is encoded inside `database.read`, which
-// takes turns.
-pub const planning = http.Options { time_limit: 10m, slow: :finish }
+import ./time_limits
 
 pub fn add_routes(edit router: http.Router<Text>) {
-  router.with(planning, group => {
+  router.with(time_limits.planning, group => {
     group.read("GET /plan", show_plan)
     group.read("GET /servers/:server/plan", show_server)
   })
