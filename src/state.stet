@@ -1,5 +1,5 @@
-// The stored data, and the rules that every change to it has to keep.
-part proofs/state
+// The stored data. rules.stet has the rules that every change to it has to keep.
+part rules, proofs/state
 
 import server/saved_state { Tx }
 import server/store
@@ -184,115 +184,3 @@ pub fn State.complete_rebuild(edit self, name: Str, now: Moment) {
 }
 
 fn State.completion_count(self, name: Str) -> Int { @completions.get(name) else 0 }
-
-fn State.built_at(self, name: Str) -> Moment? {
-  @servers.get(name)?.built_at else @retired.get(name)
-}
-
-fn State.is_down(self, name: Str) -> Bool { @servers.get(name)?.down_since is not none }
-
-// Whether a change leaves this server's age on record, and no less unless it completes a rebuild.
-fn keeps_age(before: State, after: State, name: Str, now: Moment) -> Bool {
-  earlier = before.built_at(name) else return true
-  later = after.built_at(name) else return false
-  is_back_up = before.is_down(name) and after.servers.has(name) and not after.is_down(name)
-  is_completed = after.completion_count(name) > before.completion_count(name)
-  later <= earlier or (is_back_up and is_completed and later == now)
-}
-
-// Whether this server's region has the capacity that it needs, and no freeze during the rebuild.
-fn State.is_safe_start(self, server: Server, now: Moment) -> Bool {
-  claim @regions.row(server.region) is some(region)
-    and result
-      == (@in_service(server.region) >= region.required_capacity and @is_unfrozen_for(server, now))
-
-  situation = @situation(server.region, @freezes_after(now), now)
-  up = situation.servers.filter(it => it.server.down_since is none)
-  rebuild = Span { start: now, end: now + server.rebuild_time() }
-  up.sum(it => it.server.profile.capacity) >= situation.required_capacity
-    and not situation.freezes.any(freeze => freeze.overlaps(rebuild))
-}
-
-pub State is saved_state.Stored {
-  keeps_members = true
-
-  fn rules(before: State, after: State, edit tx: Tx) {
-    // A new table won't compile until it's listed here.
-    State { roles, regions, servers, freezes, retired, completions } = after
-
-    tx.guard_rule(
-      "only the admin grants roles",
-      roles.all_changes(before.roles, (_, _, _) => tx.role >= admin_rank),
-    )
-
-    is_engineer = before.has_role(tx.user_id, :engineer)
-    only_engineers = regions.all_changes(before.regions, (_, _, _) => is_engineer)
-      and servers.all_changes(before.servers, (_, _, _) => is_engineer)
-      and retired.all_changes(before.retired, (_, _, _) => is_engineer)
-      and completions.all_changes(before.completions, (_, _, _) => is_engineer)
-    kept_engineers = tx.keeps_rule("only an engineer changes regions and servers", only_engineers)
-    proved require kept_engineers
-
-    is_manager = before.has_role(tx.user_id, :release_manager)
-    only_managers = freezes.all_changes(before.freezes, (_, _, _) => is_manager)
-    kept_managers = tx.keeps_rule("only a release manager changes freezes", only_managers)
-    proved require kept_managers
-
-    ages = servers.all_changes(
-      before.servers,
-      (name, _, _) => keeps_age(before, after, name, tx.now),
-    )
-      and retired.all_changes(
-        before.retired,
-        (name, _, _) => keeps_age(before, after, name, tx.now),
-      )
-    kept_ages = tx.keeps_rule("only a completed rebuild resets a server's age", ages)
-    proved require kept_ages
-
-    // A plan is made for each region, so a server that had none would be left out.
-    in_regions = servers.all_new_values(before.servers, row => row.region, it => regions.has(it))
-      and regions.all_changes(before.regions, (name, _, _) => {
-        regions.has(name) or after.server_count(name) == 0
-      })
-
-    kept_regions = tx.keeps_rule("every server's region exists", in_regions)
-    proved require kept_regions
-
-    safe_starts = servers.all_changes(before.servers, (_, old_row, row) => {
-      server = row else return true
-      if server.down_since is none or server.down_since == old_row?.down_since { return true }
-      server.down_since == tx.now and after.is_safe_start(server, tx.now)
-    })
-
-    kept_starts =
-      tx.keeps_rule("a rebuild starts only outside freezes, with capacity to spare", safe_starts)
-    proved require kept_starts
-
-    // Quotas, which bound the time that a plan takes.
-    tx.guard_rule(
-      "there are at most 1,000 regions",
-      regions.size() <= max(1_000, before.regions.size()),
-      message: "There are too many regions.",
-    )
-    tx.guard_rule(
-      "there are at most 50,000 servers",
-      servers.size() <= max(50_000, before.servers.size()),
-      message: "There are too many servers.",
-    )
-    tx.guard_rule(
-      "a region has at most 10,000 servers",
-      servers.all_new_values(
-        before.servers,
-        row => row.region,
-        it => after.server_count(it) <= 10_000,
-      ),
-      message: "That region has too many servers.",
-    )
-    tx.guard_rule(
-      "at most 1,000 freezes are yet to end",
-      freezes.size() <= before.freezes.size()
-        or freezes.all_by(it => it.end).after(tx.now).count() <= 1_000,
-      message: "There are too many freezes.",
-    )
-  }
-}
