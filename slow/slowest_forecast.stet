@@ -1,7 +1,6 @@
 // Asks the built server for the slowest forecast that we know of, which outlasts a request's usual
-// time limit. The gate doesn't run this, so run it as test/harness.stet says.
-import exec
-import /test/harness { fill_region, forecast, freeze_json, send, send_each, Server, sign_in, start }
+// time limit. The gate doesn't run this, and README.md says how to.
+import /test/harness { fill_freezes, fill_region, forecast, Server, sign_in, start, stop }
 
 // Each rebuild takes months and overlaps thousands of others, and every order is tried.
 fn slow_server(i: Int, now: Moment) -> Server {
@@ -18,14 +17,11 @@ fn main() {
   server = start()
   (api, now) = (sign_in(timeout: 10m), Clock.now())
   fill_region(api, "slow", required_capacity: 1_000, i => slow_server(i, now))
-  send_each(
-    1_000,
-    i => send(api, "POST", "/freezes", freeze_json(now + i * 12m, now + i * 12m + 6m)),
-  )
+  fill_freezes(api, now, period: 12m, length: 6m)
   slowest = forecast(api, "slow", step_hours: 1)
   if not (slowest.rebuilds.is_empty() and slowest.overdue.is_empty()) {
     panic("nothing falls due so soon")
   }
 
-  if exec.stop(server, :term, 10s) is not :exited(0) { panic("the server didn't stop cleanly") }
+  stop(server)
 }

@@ -1,17 +1,12 @@
 // Registers servers on the built server, each built at the `as_of` of a plan just received. On the
 // real clock, most of those are in the same millisecond as the request.
-import exec
-import json { Json }
-import ./harness { send, Server, sign_in, start }
-
-data Plan is Json { as_of: Moment }
+import json
+import ./harness { Plan, Server, set_region, sign_in, start, stop }
 
 fn main() {
   server = start()
-  api = sign_in(timeout: 120s)
-  for region in ["east", "empty"] {
-    send(api, "PUT", "/regions/{region}", `{"required_capacity":0}`)
-  }
+  api = sign_in()
+  for region in ["east", "empty"] { set_region(api, region, 0) }
 
   for i in 0..1_000 {
     built_at = api.get_json<Plan>("/plan?region=empty").as_of
@@ -21,5 +16,5 @@ fn main() {
     }
   }
 
-  if exec.stop(server, :term, 10s) is not :exited(0) { panic("the server didn't stop cleanly") }
+  stop(server)
 }

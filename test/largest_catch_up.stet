@@ -1,13 +1,9 @@
 // Fills the built server to its quotas of servers and freezes, with every server late, and asks for
 // their catch-ups.
-import exec
-import json { Json }
-import web
-import ./harness { fill_region, freeze_json, send, send_each, Server, sign_in, start }
-
-data Entry is Json { server: Text, catch_up_start: Moment?, catch_up_finish: Moment? }
-data RegionPlan is Json { unplaced: List<Entry> }
-data Plan is Json { regions: List<RegionPlan> }
+import ./harness {
+  Entry, fill_freezes, fill_region, get_plan, max_servers_in_region, RegionPlan, Server, sign_in,
+  start, stop,
+}
 
 // Each region can spare one server, so every catch-up has to look past all those before it.
 fn late_server(region: Str, i: Int, minutes: Int, now: Moment) -> Server {
@@ -32,21 +28,20 @@ fn count_catch_ups(region: RegionPlan) -> Int {
 
 fn main() {
   server = start()
-  (api, now) = (sign_in(timeout: 120s), Clock.now())
+  (api, now) = (sign_in(), Clock.now())
   for region in ["a", "b", "c", "d"] {
     fill_region(api, region, 9_999, i => late_server(region, i, 10 + i * 7 % 23, now))
   }
 
   // These take the longest that's allowed, which adds up to 19,000 years.
   fill_region(api, "e", 9_999, i => late_server("e", i, 1_000_000, now))
-  send_each(1_000, i => send(api, "POST", "/freezes", freeze_json(now + i * 2h, now + i * 2h + 5m)))
+  fill_freezes(api, now, period: 2h, length: 5m)
 
   asked_at = Clock.now()
-  reply = api.request("/plan", web.Request { max_body: 100 << 20 })
+  regions = get_plan(api).regions
   Console.print("planned in {Clock.now() - asked_at}")
-  regions = json.decode<Plan>(reply.body).regions
   counts = regions.map(it => count_catch_ups(it))
-  if counts[..4].any(it => it != 10_000) { panic("a late server has no catch-up") }
+  if counts[..4].any(it => it != max_servers_in_region) { panic("a late server has no catch-up") }
 
   end_of_9999 = Moment.from_seconds(253_402_300_800)
   if counts[4] != (end_of_9999 - (now + 999 * 2h + 5m)) / (1_000_000 * 1m) {
@@ -58,5 +53,5 @@ fn main() {
     panic("a server's own plan isn't its region's")
   }
 
-  if exec.stop(server, :term, 10s) is not :exited(0) { panic("the server didn't stop cleanly") }
+  stop(server)
 }

@@ -1,6 +1,5 @@
 // Asks the built server for the largest forecast that its limits allow.
-import exec
-import ./harness { fill_region, forecast, Server, sign_in, start }
+import ./harness { fill_region, forecast, Server, sign_in, start, stop }
 
 // The first 2,000 are rebuilt every day, and the rest have expired. Their names are the longest.
 fn daily_server(i: Int, now: Moment) -> Server {
@@ -15,12 +14,12 @@ fn daily_server(i: Int, now: Moment) -> Server {
 
 fn main() {
   server = start()
-  (api, now) = (sign_in(timeout: 120s), Clock.now())
+  (api, now) = (sign_in(), Clock.now())
   fill_region(api, "daily", required_capacity: 0, i => daily_server(i, now))
   largest = forecast(api, "daily", step_hours: 24)
   if largest.rebuilds.size != 200_000 or largest.overdue.size != 8_000 {
     panic("the largest forecast isn't whole")
   }
 
-  if exec.stop(server, :term, 10s) is not :exited(0) { panic("the server didn't stop cleanly") }
+  stop(server)
 }

@@ -1,10 +1,9 @@
 // Starts the built server on data that an older build (8e14e53) saved. A scene can't, since it
 // doesn't hash passwords for real. The data has two admins, root and boss, who each have a role,
 // and the account alice@example.com.
-import exec
 import io
 import web
-import ./harness { log_in, send, start }
+import ./harness { log_in, put, start, stop }
 
 const older_data = embed "older_data/"
 
@@ -25,7 +24,7 @@ fn main() {
     expect_status(admin, "/plan", 200)
   }
 
-  _ = exec.stop(server, :term, 10s)
+  stop(server)
   server = start(admin: "chief")
   chief = log_in("chief")
   expect_status(chief, "/roles", 200)
@@ -35,10 +34,10 @@ fn main() {
   }
 
   alice = log_in("alice@example.com")
-  send(chief, "PUT", "/roles/alice@example.com", `{"roles":["engineer"]}`)
+  put(chief, "/roles/alice@example.com", `{"roles":["engineer"]}`)
   expect_status(alice, "/plan", 200)
-  send(chief, "PUT", "/roles/alice%40example.com", `{"roles":[]}`)
+  put(chief, "/roles/alice%40example.com", `{"roles":[]}`)
   expect_status(alice, "/plan", 403)
 
-  if exec.stop(server, :term, 10s) is not :exited(0) { panic("the server didn't stop cleanly") }
+  stop(server)
 }
