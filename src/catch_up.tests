@@ -1,3 +1,4 @@
+import ./drawn { Drawn, drawn_region, DrawnFreeze, long_life }
 import ./fleet { NamedServer }
 import ./samples { ancient, hour, hours, in_year, region, server, started }
 
@@ -75,13 +76,14 @@ test "a stored freeze that ends after 9999 leaves no catch-up" {
     == "a none"
 }
 
-type Hour = Int where -4 <= it <= 12
-type Few = Int where 1 <= it <= 4
+// These expire soon, so that many are late.
+type Urgent = Drawn where it.short_life is none and it.expires <= 12
+type Fleet = List<Urgent> where it.size <= 12
+type EarlyFreeze = DrawnFreeze where it.start <= 12 and it.length <= 4
 type Spare = Int where -1 <= it <= 6
-data Drawn { expires: Hour, takes: Few, capacity: Few, down_for: Few? }
-type Fleet = List<Drawn> where it.size <= 12
 
-// The capacity that's left to take down in each hour, going by the ticket's and the spec's words.
+// The capacity that's left to take down in each hour. That's none in a freeze, and otherwise what's
+// spare, less the rebuilds that are under way or scheduled.
 fn free_by_hour(spare: Int, situation: Situation, plan: [Placement]) -> List<Int> {
   List.filled_by(80, n => {
     if situation.freezes.any(it => it.start <= hour(n) < it.end) { return 0 }
@@ -97,22 +99,16 @@ fn free_by_hour(spare: Int, situation: Situation, plan: [Placement]) -> List<Int
 test "catch-ups agree with a model that tries each hour" (
   spare: Spare,
   fleet: Fleet,
-  freezes: [(Hour, Few)],
+  freezes: [EarlyFreeze],
 ) {
-  var servers = List<NamedServer>()
-  for i, it in fleet {
-    named = server("s{i}", it.expires, it.takes, it.capacity)
-    servers.push(if it.down_for is some(n) { started(named, -n) } else { named })
-  }
-
-  situation = region(spare, servers, freezes.map(((start, length)) => hours(start, start + length)))
+  situation = drawn_region(spare, fleet, freezes)
   var free = free_by_hour(spare, situation, planner.make_plan(situation))
   var expected = List<CatchUp>()
   for expires in -4..=12 {
     for NamedServer { name, server } in situation.servers {
       (takes, capacity) = (server.profile.rebuild_minutes / 60, server.profile.capacity)
       is_late = server.down_since is none and expires < takes
-      if not is_late or server.built_at != hour(expires - 1_000) { continue }
+      if not is_late or server.built_at != hour(expires - long_life) { continue }
 
       var slot: Span? = none
       for start in 0..free.size - takes {

@@ -1,3 +1,4 @@
+import ./drawn { Drawn, drawn_region, DrawnFreeze, Few, Several }
 import ./previewer
 import ./samples { ancient, hour, hours, region, server, started }
 
@@ -153,24 +154,14 @@ test "there may be 200,000 rebuilds, and no more" {
   expect forecast(region(201, hourly + [server("last", 1_000)]), 1_000, step: 1) fails TooLarge {}
 }
 
-type Hour = Int where -2 <= it <= 24
-type Few = Int where 1 <= it <= 4
-type Hours = Int where 1 <= it <= 16
+// These fall due several times in a forecast.
+type ShortLived = Drawn where it.short_life is not none
+type Fleet = List<ShortLived> where it.size <= 8
+type ShortFreeze = DrawnFreeze where it.length <= 4
 type Horizon = Int where 1 <= it <= 60
-data Drawn { expires: Hour, takes: Few, capacity: Few, max_age: Hours, down_for: Few? }
-type Fleet = List<Drawn> where it.size <= 8
 
-fn drawn_region(spare: Int, fleet: Fleet, freezes: [(Horizon, Few)]) -> Situation {
-  var servers = List<NamedServer>()
-  for i, it in fleet {
-    named = server("s{i}", it.expires, it.takes, it.capacity, it.max_age)
-    servers.push(if it.down_for is some(n) { started(named, 1 - n) } else { named })
-  }
-
-  region(spare, servers, freezes.map(((start, length)) => hours(start - 2, start - 2 + length)))
-}
-
-// Acts out the ticket's words an hour at a time, as engineers would.
+// Goes an hour at a time, as engineers would. They look at the plan once in each step, start each
+// rebuild at its start-by time, and complete it when it's due to end.
 fn act_out(today: Situation, until: Int, step: Int) -> Forecast {
   var situation = today, plan = List<Placement>(), rebuilds = List<Rebuild>()
   var ends = Map.of(today.servers, it => (it.name, it.server.back_at(today.now)))
@@ -218,9 +209,9 @@ fn act_out(today: Situation, until: Int, step: Int) -> Forecast {
 test "a forecast is what happens if the plan is followed an hour at a time" (
   spare: Few,
   fleet: Fleet,
-  freezes: [(Horizon, Few)],
+  freezes: [ShortFreeze],
   until: Horizon,
-  step: Hours,
+  step: Several,
 ) {
   today = drawn_region(spare, fleet, freezes)
   expect forecast(today, until, step) == act_out(today, until, step)
@@ -230,9 +221,9 @@ test "a forecast is what happens if the plan is followed an hour at a time" (
 test "no hour of a forecast is short of capacity, frozen and busy, or has a hidden expiration" (
   spare: Few,
   fleet: Fleet,
-  freezes: [(Horizon, Few)],
+  freezes: [ShortFreeze],
   until: Horizon,
-  step: Hours,
+  step: Several,
 ) {
   today = drawn_region(spare, fleet, freezes)
   season = forecast(today, until, step)

@@ -1,3 +1,4 @@
+import ./drawn { Drawn, drawn_region, DrawnFreeze, Few, long_life }
 import ./samples { hour, hours, region, server, started, summary }
 
 fn planned(spare: Int, servers: [NamedServer], freezes: [Span] = []) -> Text {
@@ -61,42 +62,33 @@ test "a long rebuild gets the only gap that it fits" {
   expect planned(1, servers, [hours(2, 4), hours(7, 12)]) == "a 0, b 4, c 1"
 }
 
-type Hour = Int where -2 <= it <= 24
-type Few = Int where 1 <= it <= 4
-data Drawn { expires: Hour, takes: Few, capacity: Few }
-
-fn drawn_region(spare: Int, drawn: [Drawn], freezes: [(Hour, Few)]) -> Situation {
-  var servers = List<NamedServer>()
-  for i, it in drawn {
-    servers.push(server("s{i}", it.expires, it.takes, it.capacity))
-  }
-
-  region(spare, servers, freezes.map(((start, length)) => hours(start, start + length)))
-}
+// Each server needs just one rebuild, which hasn't started.
+type Waiting = Drawn where it.short_life is none and it.down_for is none
+type ShortFreeze = DrawnFreeze where it.start <= 24 and it.length <= 4
 
 // This goes by the spec's words, an hour at a time, in case plan.stet has defined a rule wrongly.
 test "no hour is short of capacity, or both frozen and busy" (
   spare: Few,
-  drawn: [Drawn],
-  freezes: [(Hour, Few)],
+  fleet: [Waiting],
+  freezes: [ShortFreeze],
 ) {
-  situation = drawn_region(spare, drawn, freezes)
+  situation = drawn_region(spare, fleet, freezes)
   plan = make_plan(situation)
-  expect plan.size == drawn.size and Set.of(plan.map(it => it.name)).size == drawn.size
+  expect plan.size == fleet.size and Set.of(plan.map(it => it.name)).size == fleet.size
   for n in -5..30 {
     down = plan.filter(it => it.outcome is :scheduled(slot) and slot.start <= hour(n) < slot.end)
     expect down.sum(it => it.server.profile.capacity) <= spare
-    expect down.all(it => 0 <= n and hour(n + 1) - it.server.built_at <= 1_000h)
-    if freezes.any(((start, length)) => start <= n < start + length) { expect down.is_empty() }
+    expect down.all(it => 0 <= n and hour(n + 1) - it.server.built_at <= long_life * 1h)
+    if freezes.any(it => it.start <= n < it.end()) { expect down.is_empty() }
   }
 }
 
 test "following a plan that has room for everyone leaves nobody overdue" (
   spare: Few,
-  drawn: [Drawn],
-  freezes: [(Hour, Few)],
+  fleet: [Waiting],
+  freezes: [ShortFreeze],
 ) {
-  var situation = drawn_region(spare, drawn, freezes)
+  var situation = drawn_region(spare, fleet, freezes)
   while make_plan(situation).first_where(it => it.outcome is :unplaced(_)) is some(left_out) {
     situation =
       region(spare, situation.servers.filter(it => it.name != left_out.name), situation.freezes)

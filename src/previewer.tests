@@ -1,3 +1,4 @@
+import ./drawn { Drawn, drawn_region, drawn_servers, DrawnFreeze, Few, Several }
 import ./plan { Outcome }
 import ./samples { ancient, hour, hours, region, server, started }
 
@@ -160,28 +161,23 @@ test "a proposal that lengthens a freeze is blamed only for the servers that it 
   expect shown.already_overdue == hundred_entries(96, 99, reason, expires)
 }
 
+// These were built in the last few hours, and fall due again around the freezes.
+type Recent = Drawn where 0 <= it.max_age() - it.expires <= 5
 type Hour = Int where -2 <= it <= 24
-type Few = Int where 1 <= it <= 4
-type Several = Int where 1 <= it <= 16
-type HoursAgo = Int where 0 <= it <= 5
-data Drawn { age: HoursAgo, max_age: Several, takes: Few, capacity: Few, started: HoursAgo? }
-data DrawnFreeze { start: Hour, length: Several }
-type DrawnFreezes = List<DrawnFreeze> where it.size <= 4
+type NearFreeze = DrawnFreeze where -2 <= it.start <= 24
+type NearFreezes = List<NearFreeze> where it.size <= 4
 
-fn Drawn.named(self, name: Str) -> NamedServer {
-  named = server(name, @max_age - @age, @takes, @capacity, @max_age)
-  if @started is some(ago) { started(named, -ago) } else { named }
+// Pairs what was drawn with the server that's made from it.
+fn with_servers(fleet: [Drawn]) -> List<(Drawn, NamedServer)> {
+  servers = drawn_servers(fleet)
+  List.filled_by(fleet.size, i => (fleet[i], servers[i]))
 }
 
 // The hour at which it can next be taken down.
 fn Drawn.up_at(self) -> Int {
-  ago = @started else return 0
+  ago = @down_for else return 0
   if ago < @takes { @takes - ago } else { @takes }
 }
-
-fn DrawnFreeze.end(self) -> Int { @start + @length }
-
-fn DrawnFreeze.span(self) -> Span { hours(@start, @end()) }
 
 // The hours at which a rebuild of this server could end, if it's to overlap no declared freeze.
 fn Drawn.clear_ends(self, declared: [DrawnFreeze]) -> List<Int> {
@@ -220,7 +216,7 @@ fn Drawn.is_outlasted_in_run(
       min(it.end(), proposed.end()) + @takes <= end <= max(it.start, proposed.start)
     })
 
-    not is_apart and @last_before(finish, declared, it) + @max_age < @first_after(declared, it)
+    not is_apart and @last_before(finish, declared, it) + @max_age() < @first_after(declared, it)
   })
 }
 
@@ -237,8 +233,8 @@ fn plan_best_case(
   for placed in plan {
     (drawn, original) = named.first_where(it => it.1.name == placed.name) else panic("it was drawn")
     finish = drawn.finish(placed.outcome) else continue
-    expires = drawn.last_before(finish, declared, proposed) + drawn.max_age
-    renewed = server(placed.name, expires, drawn.takes, drawn.capacity, drawn.max_age)
+    expires = drawn.last_before(finish, declared, proposed) + drawn.max_age()
+    renewed = server(placed.name, expires, drawn.takes, drawn.capacity, drawn.max_age())
     servers.push(if finish <= proposed.end() { renewed } else { original })
   }
 
@@ -257,17 +253,16 @@ fn add_later_by_hour(
   best: [Placement],
   is_excused: Bool,
 ) {
-  last_expiration = drawn.last_before(finish, declared, proposed) + drawn.max_age
+  last_expiration = drawn.last_before(finish, declared, proposed) + drawn.max_age()
   first_after = drawn.first_after(declared, proposed)
   edit list = if is_excused { expected.already_overdue } else { expected.overdue }
   if last_expiration < first_after {
     expires_at = hour(last_expiration)
     list.push(Missed { server: name, expires_at, reason: "outlasted" })
   } else if outcome_of(name, best) is :unplaced(:crowded) {
-    expires_at =
-      hour(if finish <= proposed.end() { last_expiration } else { drawn.max_age - drawn.age })
+    expires_at = hour(if finish <= proposed.end() { last_expiration } else { drawn.expires })
     list.push(Missed { server: name, expires_at, reason: "crowded_after" })
-  } else if finish + drawn.max_age < first_after {
+  } else if finish + drawn.max_age() < first_after {
     expected.rebuilt_again.push(name)
   }
 }
@@ -278,15 +273,14 @@ fn outcome_of(name: Str, plan: [Placement]) -> Outcome {
 
 test "a preview is the difference between two plans, and a search for the rebuilds after them" (
   spare: Few,
-  drawn: [Drawn],
-  declared: DrawnFreezes,
-  proposed: DrawnFreeze,
+  fleet: [Recent],
+  declared: NearFreezes,
+  proposed: NearFreeze,
 ) {
   if proposed.end() <= 0 { return }  // The route refuses a freeze that's over.
-  named = List.filled_by(drawn.size, i => (drawn[i], drawn[i].named("s{i}")))
-  (servers, spans) = (named.map(it => it.1), declared.map(it => it.span()))
-  before = planner.make_plan(region(spare, servers, spans))
-  after = planner.make_plan(region(spare, servers, [proposed.span()] + spans))
+  (named, today) = (with_servers(fleet), drawn_region(spare, fleet, declared))
+  before = planner.make_plan(today)
+  after = planner.make_plan(drawn_region(spare, fleet, [proposed] + declared))
   best = plan_best_case(spare, named, after, declared, proposed, proposed.end())
   eased = plan_best_case(spare, named, after, declared, proposed, proposed.start)
 
@@ -299,7 +293,7 @@ test "a preview is the difference between two plans, and a search for the rebuil
         if proposed.start < it.up_at() { expected.still_rebuilding.push(name) }
       }
       (was, :unplaced(reason)) => {
-        overdue = Missed { server: name, expires_at: hour(it.max_age - it.age), reason: "{reason}" }
+        overdue = Missed { server: name, expires_at: hour(it.expires), reason: "{reason}" }
 
         if was is :scheduled(_) {
           expected.overdue.push(overdue)
@@ -324,14 +318,14 @@ test "a preview is the difference between two plans, and a search for the rebuil
     add_later_by_hour(edit expected, name, it, finish, declared, proposed, best, is_excused)
   }
 
-  expect make_preview("east", region(spare, servers, spans), proposed.span()) == expected
+  expect make_preview("east", today, proposed.span()) == expected
 }
 
 // A warning is no use if it comes only once the plan has been followed, and nothing can be done.
 test "starting a rebuild at its start-by time doesn't change who a freeze leaves overdue" (
-  drawn: Drawn,
-  declared: DrawnFreezes,
-  proposed: DrawnFreeze,
+  drawn: Recent,
+  declared: NearFreezes,
+  proposed: NearFreeze,
 ) {
   (named, spans) = (drawn.named("a"), declared.map(it => it.span()))
   plan = planner.make_plan(region(drawn.capacity, [named], [proposed.span()] + spans))
@@ -351,26 +345,24 @@ test "starting a rebuild at its start-by time doesn't change who a freeze leaves
 // up without making a plan.
 test "the servers that a preview doesn't warn of have capacity enough after the freeze" (
   spare: Few,
-  drawn: [Drawn],
-  declared: DrawnFreezes,
-  proposed: DrawnFreeze,
+  fleet: [Recent],
+  declared: NearFreezes,
+  proposed: NearFreeze,
 ) {
   if proposed.end() <= 0 { return }
-  named = List.filled_by(drawn.size, i => (drawn[i], drawn[i].named("s{i}")))
-  situation = region(spare, named.map(it => it.1), declared.map(it => it.span()))
-  shown = make_preview("east", situation, proposed.span())
+  shown = make_preview("east", drawn_region(spare, fleet, declared), proposed.span())
   warned = (shown.overdue + shown.already_overdue + shown.already_unplaced).map(it => it.server)
 
   // One that's down now may be more than its region can spare, or not be back until the freeze is
   // over. Either way, the freeze doesn't delay its following rebuild.
-  rest = named
+  rest = with_servers(fleet)
     .filter(it => not warned.has(it.1.name))
     .map(it => it.0)
     .filter(it => it.capacity <= spare and it.up_at() <= proposed.end())
   var room = 0
   for n in proposed.end()..60 {
     if not declared.any(it => it.start <= n < it.end()) { room += spare }
-    due = rest.filter(it => max(proposed.start, it.up_at()) + it.max_age <= n + 1)
+    due = rest.filter(it => max(proposed.start, it.up_at()) + it.max_age() <= n + 1)
     expect due.sum(it => it.capacity * it.takes) <= room
   }
 }
@@ -405,12 +397,11 @@ test "of servers that are alike after a freeze, the last by name are overdue, wh
 // past.
 test "a proposal that adds no frozen time leaves nobody overdue" (
   spare: Few,
-  drawn: [Drawn],
-  declared: DrawnFreezes,
+  fleet: [Recent],
+  declared: NearFreezes,
   start: Hour,
 ) {
-  servers = List.filled_by(drawn.size, i => drawn[i].named("s{i}"))
-  situation = region(spare, servers, declared.map(it => it.span()))
+  situation = drawn_region(spare, fleet, declared)
   var end = max(start, 0)
   while declared.any(it => it.start <= end < it.end()) {
     end += 1
