@@ -172,6 +172,7 @@ pub fn left_free(situation: Situation, plan: [Placement]) -> Timeline {
   }
 
   for done, placed in plan {
+    // Each scheduled rebuild so far has taken its share.
     invariant every moment: Moment {
       if situation.now <= moment {
         timeline.free_at(moment) == open.free_at(moment) - planned_down(plan[..done], moment)

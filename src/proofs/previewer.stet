@@ -46,6 +46,8 @@ proof fn runs_stand_for_freezes(what_if: WhatIf, was: Placement, finish: Moment,
     == runs.any(run => joins(what_if, run, length) and outlasts(run, was.server, finish))
 
   freezes = what_if.situation.freezes
+
+  // Each declared freeze gives the same answers as the run that it starts in.
   prove every run in runs {
     every declared in freezes {
       if declared.start < declared.end and run.covers(declared.start) {
