@@ -47,7 +47,8 @@ Neither SPEC.md nor README.md gives these.
   An abandoned rebuild puts the server back in service at its old age.
 - A rebuild counts as down until someone completes or abandons it. One that has overrun is allowed one
   more full rebuild time from now.
-- A freeze may be declared over a rebuild that has begun, and an engineer may lengthen one into a freeze.
+- A freeze may be declared over a rebuild that has begun, and an engineer may lengthen one into a
+  freeze.
 - A start, a completion and a freeze's declaration count as made at the last whole millisecond. So if a
   freeze's end has microseconds, a start may be refused for the rest of that millisecond.
 

@@ -329,8 +329,8 @@ nothing. The quotas, and that only the admin grants roles, are checked as each c
     stet test --thorough --scripts    # The tests in full, and the scripts in test/
     stet prove --thorough             # The proofs
 
-A change has to pass the last two. Neither runs the scripts in slow/, which take about a minute
-each. One asks for the slowest forecast that we know of, and the other asks for the plan 50 times at
+A change has to pass the last two. Neither runs the scripts in slow/, which take a few minutes
+in all. One asks for the slowest forecast that we know of, and the other asks for the plan 50 times at
 each of 14 sizes. Run them like this:
 
     stet build
